@@ -1,0 +1,152 @@
+// A board's measurements, and how they're read from its file.
+import ./lengths { Length, show, ticks_per_inch }
+import ./sheet { Line, Mistake }
+
+// What the shaper says is deliberate about a measurement.
+pub type Mark = corner | hollow | flat
+
+// One row of the file.
+//   outline: x is the distance from the tail, and y is how far the rail is from the stringer
+//   bottom:  x is the distance from the tail, and y is the height above a level baseline
+//   section: x is the distance from the stringer, and y is the height above the bottom curve
+pub data Measurement { line: Int, x: Length, y: Length, mark: Mark? = none }
+
+// Half of a cross section: from the stringer along the bottom, round the rail and back on the deck.
+pub data Section { line: Int, from_tail: Length, points: List<Measurement> }
+
+pub data Board {
+  outline: List<Measurement> = [],
+  bottom: List<Measurement> = [],
+  sections: List<Section> = [],  // These are in order, from the tail.
+  tolerance: Length = ticks_per_inch / 32,
+}
+
+// Names one of a board's curves.
+pub type Part = outline | bottom | section(from_tail: Length)
+
+pub fn Board.nose(self) -> Measurement { @outline[@outline.size - 1] }
+
+// The first of a section's widest points, where the bottom gives way to the deck.
+pub fn Section.rail_index(self) -> Size {
+  @points.find_max_by(point => point.x) else panic("a section has points")
+}
+
+pub fn parse(text: Str) -> Board {
+  var board = Board {}, has_tolerance = false, headings = List<Part>()
+  for line in sheet.lines(text) {
+    if line.keyword() is ("tolerance", value) {
+      if has_tolerance { fail line.mistake("the tolerance is given twice") }
+      has_tolerance = true
+      board.tolerance = line.size(value)
+    } else if parse_heading(line) is some(part) {
+      if headings.has(part) { fail line.mistake("`{line.text}` is given twice") }
+      headings.push(part)
+      if part is :section(from_tail) {
+        board.sections.push(Section { line: line.number, from_tail, points: [] })
+      }
+    } else {
+      part = headings.last() else fail line.mistake(
+        "expected `outline`, `bottom`, `section DISTANCE` or `tolerance LENGTH`"
+      )
+
+      board.add_row(part, line)
+    }
+  }
+
+  board.sections.sort_by(section => section.from_tail)
+  board.check_complete()
+  board
+}
+
+fn parse_heading(line: Line) -> Part? {
+  match line.keyword() {
+    ("outline", "") => :outline
+    ("bottom", "") => :bottom
+    ("section", distance) => :section(line.size(distance))
+    else => none
+  }
+}
+
+fn parse_row(line: Line) -> Measurement {
+  cells = line.cells()
+  if cells.size is not 2 | 3 {
+    fail line.mistake("expected a heading, or a row such as `12, 7 1/4` or `12, 7 1/4, corner`")
+  }
+
+  var point = Measurement { line: line.number, x: line.size(cells[0]), y: line.length(cells[1]) }
+  if cells.get(2) is some(word) {
+    mark = Mark.from_name(word) else fail line.mistake("`{word}` isn't corner, hollow or flat")
+    point.mark = mark
+  }
+
+  point
+}
+
+fn Board.add_row(edit self, part: Part, line: Line) {
+  point = parse_row(line)
+  match part {
+    :outline => {
+      if point.y < 0 { fail line.mistake("the outline can't cross the stringer") }
+      line.check_order(@outline.last()?.x, point.x)
+      @outline.push(point)
+    }
+    :bottom => {
+      line.check_order(@bottom.last()?.x, point.x)
+      @bottom.push(point)
+    }
+    :section(_) => @sections[@sections.size - 1].points.push(point)
+  }
+}
+
+fn Board.check_complete(self) {
+  if @outline.size < 2 {
+    fail missing("an `outline`, with a row for the tail and one for the nose")
+  }
+
+  if @bottom.size < 2 {
+    fail missing("a `bottom`, with a row for the tail and one for the nose")
+  }
+
+  if @sections.is_empty() { fail missing("a `section`, to give it a thickness") }
+
+  length = @nose().x
+  end = @bottom[@bottom.size - 1]
+  if end.x != length {
+    message = "the bottom has to end where the outline does, at {show(length)}"
+    fail Mistake { line: end.line, message }
+  }
+
+  for section in @sections { section.check_complete(length) }
+}
+
+fn missing(what: Str) -> Mistake { Mistake { line: none, message: "the board needs {what}" } }
+
+fn Section.check_complete(self, board_length: Length) {
+  if @from_tail > board_length {
+    fail Mistake { line: @line, message: "this section is beyond the nose" }
+  }
+
+  [first, .., last] = @points
+    else fail Mistake { line: @line, message: "a section needs at least two rows" }
+
+  if first.x != 0 or first.y != 0 {
+    fail Mistake { line: first.line, message: "a section starts on the bottom curve, at `0, 0`" }
+  }
+
+  if last.x != 0 or last.y <= 0 {
+    fail Mistake { line: last.line, message: "a section ends on the deck, at `0, THICKNESS`" }
+  }
+
+  var seen = Set<(Int, Int)>()
+  for point in @points[1..@points.size - 1] {
+    if point.x == 0 {
+      fail Mistake { line: point.line, message: "only a section's two ends are on the stringer" }
+    }
+
+    if seen.has((point.x, point.y)) {
+      fail Mistake { line: point.line, message: "this point is already in the section" }
+    }
+
+    seen.add((point.x, point.y))
+  }
+}
