@@ -3,6 +3,9 @@
 // With this many, halves down to 1/1024, thirds and nine decimal places are all whole.
 pub const ticks_per_inch = 6_000_000_000
 
+// Lengths that are worked out, and not measured, are reported in steps of this.
+pub const sixty_fourth = ticks_per_inch / 64
+
 // No board comes near 100 feet, and the limit keeps sums of lengths far from overflow.
 const longest = 100 * 12 * ticks_per_inch
 
@@ -92,4 +95,12 @@ pub fn show(ticks: Int) -> Text {
 
   lead = if whole == 0 { "" } else { "{whole} " }
   "{sign}{lead}{rest / common}/{denominator}\""
+}
+
+// Curves are fitted in inches, as floats.
+pub fn to_inches(ticks: Int) -> F64 { F64(ticks) / F64(ticks_per_inch) }
+
+// Rounds to the nearest tick.
+pub fn from_inches(inches: F64) -> Int {
+  (inches * F64(ticks_per_inch)).round().to_int() else panic("a fitted length is finite")
 }

@@ -70,3 +70,7 @@ test "a length is shown as a fraction, or else as a decimal" {
 test "a length that's shown reads back the same" (length: Length) {
   expect parse(show(length)) == length
 }
+
+test "a length survives being turned into a float" (length: Length) {
+  expect from_inches(to_inches(length)) == length
+}
