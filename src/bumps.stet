@@ -1,11 +1,21 @@
 // Finds the places where a curve isn't fair, much as a shaper does with a straightedge.
-import ./curves { Point, bulge }
-import ./lengths { Length, from_inches }
+import ./curves { Bend, Point, bulge }
+import ./lengths { Length, from_inches, to_inches }
+
+// A point is a kink if it turns this many times as sharply as both of its neighbors.
+const kink_ratio = 3.0
+
+// A point is a flat spot, even if it isn't quite straight, if both of its neighbors turn this many
+// times as sharply. The middle of a longboard that's measured in five places can come close to 5.
+const flat_ratio = 6.0
 
 // Some consecutive points of a curve, by index, with both ends included.
 pub data Span { first: Size, last: Size }
 
-pub type Kind = reversal
+pub type Kind =
+  | reversal   // The curve bends the wrong way, so a straightedge bridges it.
+  | flat_spot  // It stops bending, and then starts again.
+  | kink       // It turns a corner at one point.
 
 // The fault lies strictly between the ends of `span`. At the point `worst`, it's `size` inches.
 pub data Bump { kind: Kind, span: Span, worst: Size, size: F64 }
@@ -14,13 +24,21 @@ pub data Bump { kind: Kind, span: Span, worst: Size, size: F64 }
 pub fn find(points: [Point], tolerance: Length) -> List<Bump> {
   var found = List<Bump>()
   for stretch in split_at(deliberate_points(points)) {
-    found.append(reversals(points, stretch, tolerance))
+    dents = reversals(points, stretch, tolerance)
+    others = flat_spots(points, stretch, tolerance) + kinks(points, stretch, tolerance)
+
+    // The edge of a dent is sharp and its floor may be flat, but they are all the one fault.
+    found.append(others.filter(bump => not dents.any(dent => dent.span.overlaps(bump.span))))
+    found.append(dents)
   }
 
   // What's wholly in a section's mirrored half is also found in the measured half.
   found.retain(bump => points[bump.span.first + 1..bump.span.last].any(p => not p.is_mirrored()))
   found.sorted_by(bump => bump.worst)
 }
+
+// Whether they share more than an end.
+fn Span.overlaps(self, other: Span) -> Bool { max(@first, other.first) < min(@last, other.last) }
 
 // Says of each point whether it's marked, or lies in a hollow that has a `hollow` mark anywhere.
 fn deliberate_points(points: [Point]) -> List<Bool> {
@@ -69,7 +87,7 @@ fn gaps(points: [Point], stretch: Span) -> List<Span> {
 fn reversals(points: [Point], stretch: Span, tolerance: Length) -> List<Bump> {
   var found = List<Bump>()
   for gap in gaps(points, stretch) {
-    depths = offsets(points, gap)
+    depths = points[gap.first + 1..gap.last].map(point => offset(points, gap, point))
     deepest = depths.find_max_by(depth => depth) else panic("a gap has a point in it")
     if exceeds(depths[deepest], tolerance) {
       worst = gap.first + 1 + deepest
@@ -80,10 +98,87 @@ fn reversals(points: [Point], stretch: Span, tolerance: Length) -> List<Bump> {
   found
 }
 
-// How far each point inside the span is from a straightedge laid across it.
-fn offsets(points: [Point], span: Span) -> List<F64> {
-  inside = points[span.first + 1..span.last]
-  inside.map(point => bulge(points[span.first], point, points[span.last]).abs())
+// Tries straightedges of many lengths at every point, and keeps the worst of those that overlap.
+fn flat_spots(points: [Point], stretch: Span, tolerance: Length) -> List<Bump> {
+  var candidates = List<Bump>()
+  for first in stretch.first + 1..stretch.last {
+    var last = first + 2
+    while last < stretch.last {
+      if flat_spot(points, stretch, Span { first, last }, tolerance) is some(bump) {
+        candidates.push(bump)
+      }
+
+      last += 1 + (last - first) / 8
+    }
+  }
+
+  var kept = List<Bump>()
+  for bump in candidates.sorted_by(candidate => -candidate.size) {
+    if not kept.any(worse => worse.span.overlaps(bump.span)) { kept.push(bump) }
+  }
+
+  kept
+}
+
+// A straight run is only a fault between two curves. Its size is how much further the middle would
+// stand out if it bent as the gentler of them does.
+fn flat_spot(points: [Point], stretch: Span, span: Span, tolerance: Length) -> Bump? {
+  // A section's bottom or deck may be level across the stringer.
+  if points[span.first].at.x <= 0.0 or points[span.last].at.x <= 0.0 { return none }
+
+  stride = (span.last - span.first) / 2
+  worst = span.first + stride
+  middle = Bend(points[span.first], points[worst], points[span.last])
+  before = bend_at(points, stretch, span.first, stride)
+  after = bend_at(points, stretch, span.last, stride)
+
+  // Rounding may have added up to the tolerance to the bulge on each side.
+  doubt = -to_inches(tolerance)
+  least_due = middle.bulge_for(min(before.curvature(doubt), after.curvature(doubt)))
+  if least_due <= 0.0 or not exceeds(least_due - middle.bulge, tolerance) { return none }
+
+  due = middle.bulge_for(min(before.curvature(), after.curvature()))
+  is_slack_point = span.last - span.first == 2 and middle.bulge * flat_ratio < due
+  if not is_slack_point and not is_straight(points, span, tolerance) { return none }
+  Bump { kind: :flat_spot, span, worst, size: due - middle.bulge }
+}
+
+fn is_straight(points: [Point], span: Span, tolerance: Length) -> Bool {
+  points[span.first + 1..span.last].all(
+    point => not exceeds(offset(points, span, point), tolerance)
+  )
+}
+
+// A kink's size is how much less it would stand out if it bent as its sharper neighbor does.
+fn kinks(points: [Point], stretch: Span, tolerance: Length) -> List<Bump> {
+  var found = List<Bump>()
+  for at in stretch.first + 2..stretch.last - 1 {
+    // The apex of a rail, where a section turns back toward the stringer, is meant to be tight.
+    if points[at].at.x >= max(points[at - 1].at.x, points[at + 1].at.x) { continue }
+
+    before = bend_at(points, stretch, at - 1, 1)
+    middle = bend_at(points, stretch, at, 1)
+    after = bend_at(points, stretch, at + 1, 1)
+    doubt = to_inches(tolerance)
+    due = middle.bulge_for(max(before.curvature().abs(), after.curvature().abs()))
+    most_due = middle.bulge_for(max(before.curvature(doubt), after.curvature(doubt)))
+    if middle.bulge > due * kink_ratio and exceeds(middle.bulge - max(due, most_due), tolerance) {
+      span = Span { first: at - 1, last: at + 1 }
+      found.push(Bump { kind: :kink, span, worst: at, size: middle.bulge - due })
+    }
+  }
+
+  found
+}
+
+// Looks `stride` points each way, or as far as the stretch goes.
+fn bend_at(points: [Point], stretch: Span, at: Size, stride: Size) -> Bend {
+  Bend(points[max(at - stride, stretch.first)], points[at], points[min(at + stride, stretch.last)])
+}
+
+// How far a point is from a straightedge laid across the span.
+fn offset(points: [Point], span: Span, point: Point) -> F64 {
+  bulge(points[span.first], point, points[span.last]).abs()
 }
 
 // Compares in ticks, so that a float's last digit can't tip a size that equals the limit.

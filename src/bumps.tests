@@ -75,3 +75,54 @@ test "a reversal is reported wherever a straightedge shows a dent" (steps: Steps
 
   expect reported.all(bump => dents.has(bump.worst))
 }
+
+test "a straight run between two curves is a flat spot, unless it's marked" {
+  expect found(outline("0,4; 12,7; 24,9; 36,9; 48,9; 60,6; 72,0")) == "flat_spot 24 36 48"
+  expect found(outline("0,4; 12,7; 24,9; 36,9,flat; 48,9; 60,6; 72,0")) == ""
+  expect found(bottom("0,2; 12,1; 24,1/2; 36,1/2; 48,1/2; 60,1/2; 72,1; 84,2"))
+    == "flat_spot 24 36 60"
+}
+
+test "a point that has lost nearly all of its curve is a flat spot" {
+  expect found(outline("0,3; 12,7; 24,9; 36,9 1/16; 48,9; 60,6; 72,0")) == "flat_spot 24 36 48"
+}
+
+test "a straight run into the tail isn't a flat spot" {
+  expect found(bottom("0,3; 12,2; 24,1; 36,1/2; 48,3/4; 60,2; 72,5")) == ""
+}
+
+test "a flat spot is found among close measurements, as one fault" {
+  rows = List.filled_by(73, x => {
+    from_middle = max((x - 36).abs(), 8)
+    "{x},{(1500 - from_middle * from_middle) / 5}/32"
+  })
+
+  [bump] = find(outline(rows.join(";")), 2 * sixty_fourth) else panic("one bump")
+  expect bump.kind == :flat_spot and bump.span == Span { first: 28, last: 44 }
+}
+
+test "a corner is a kink until it's marked" {
+  expect found(outline("0,3; 6,5.1; 12,7; 18,7.7; 24,8.2; 30,8.5")) == "kink 6 12 18"
+  expect found(outline("0,3; 6,5.1; 12,7,corner; 18,7.7; 24,8.2; 30,8.5")) == ""
+}
+
+test "a vee is a kink at the stringer until it's marked" {
+  rest = "3,1/8; 6,1/4; 8.5,1/2; 9.5,1.1; 8.5,1.8; 5,2.3; 0,2.5"
+  expect found(section("0,0; {rest}")) == "kink -3 0 3"
+  expect found(section("0,0,corner; {rest}")) == ""
+}
+
+test "rounding an arc to the tolerance makes no bumps, however it's spaced" (
+  steps: Steps,
+  extra_radius: u8,
+) {
+  marks_per_inch = each(8, 16, 32)
+  radius = 120.0 + 4.0 * F64(extra_radius)
+  rows = List.filled_by(steps.size, at => {
+    sixteenths = steps[..at].sum(step => Int(step) + 1)
+    height = radius - (radius.powi(2) - (F64(sixteenths) / 16.0 - 80.0).powi(2)).sqrt()
+    "{sixteenths}/16,{(height * F64(marks_per_inch)).round()}/{marks_per_inch}"
+  })
+
+  expect found(bottom(rows.join(";")), lengths.parse("1/{marks_per_inch}")) == ""
+}

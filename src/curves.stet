@@ -49,3 +49,17 @@ pub fn Point.is_mirrored(self) -> Bool { @at.x < 0.0 }
 pub fn bulge(before: Point, middle: Point, after: Point) -> F64 {
   (middle.at - before.at).cross((after.at - before.at).normalize_or_zero())
 }
+
+// The circle through three points. Its curvature is `bulge / leverage`.
+pub type Bend { pub readonly bulge: F64, leverage: F64 }
+
+pub fn Bend.new(before: Point, middle: Point, after: Point) -> Bend {
+  leverage = (middle.at - before.at).length() * (after.at - middle.at).length() / 2.0
+  Bend { bulge: bulge(before, middle, after), leverage }
+}
+
+// One over the circle's radius, if the middle point stood `further` out than it does.
+pub fn Bend.curvature(self, further: F64 = 0.0) -> F64 { (@bulge + further) / @leverage }
+
+// How far the middle point would stand out on a circle of another curvature.
+pub fn Bend.bulge_for(self, curvature: F64) -> F64 { curvature * @leverage }
