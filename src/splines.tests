@@ -1,0 +1,50 @@
+import ./shapes { bottom, section }
+
+test "the curve goes exactly through its measurements" {
+  points = bottom("0,2.1; 12,1; 24,1/3; 36,0; 72,5")
+  expect points.all(point => through(points).y_at(point.at.x) == point.at.y)
+}
+
+test "uneven points on a circle give that circle" {
+  spline = through(bottom("0,25; 1,18; 10,5; 25,0; 32,1; 45,10"))
+  for x in 0..=45 {
+    expect spline.y_at(F64(x)).is_near(25.0 - F64(625 - (x - 25) * (x - 25)).sqrt(), 0.001)
+  }
+}
+
+test "a rocker measured every foot is followed to a sixty-fourth" {
+  spline = through(bottom("0,2.25; 12,1; 24,1/4; 36,0; 48,1/4; 60,1; 72,2.25; 84,4"))
+  for x in 0..=84 {
+    expect spline.y_at(F64(x)).is_near((F64(x - 36) / 24.0).powi(2), 1.0 / 64.0)
+  }
+}
+
+test "a flat bottom stays flat beside a tight rail" {
+  spline = through(section("0,0; 4,0; 8,0; 9,1/4; 9.5,1; 9,1.6; 7,2.1; 4,2.4; 0,2.5"))
+  for x in 0..=8 { expect spline.extent_at(F64(x)).0.is_near(0.0, 1e-9) }
+  expect spline.extent_at(0.0) == (0.0, 2.5)
+}
+
+test "a marked corner stays sharp" {
+  expect through(bottom("0,2; 10,0,corner; 20,2")).y_at(5.0).is_near(1.0, 1e-9)
+  expect through(bottom("0,2; 10,0; 20,2")).y_at(5.0) < 0.6
+}
+
+type Steps = List<(u8, u8)> where 2 <= it.size <= 8
+
+test "points that only turn one way give a curve that does too" (steps: Steps) {
+  var rows: List<Text> = ["0,0"], x = 0, y = 0, slope = -300
+  for (step, steepening) in steps {
+    slope += Int(steepening)
+    x += Int(step) + 1
+    y += slope * (Int(step) + 1)
+    rows.push("{x}/4,{y}/1024")
+  }
+
+  for piece in through(bottom(rows.join(";"))).pieces {
+    places = List.filled_by(17, at => piece.at(F64(at) / 16.0))
+    for at in 1..16 {
+      expect (places[at] - places[at - 1]).cross(places[at + 1] - places[at]) > -1e-6
+    }
+  }
+}
