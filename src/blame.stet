@@ -2,6 +2,7 @@
 //
 // That needn't be where the bump shows: a point that stands too far out makes a dent on each side
 // of it. So each suspect is left out in turn, to see whose absence leaves the fairest curve.
+import ./boards { Measurement }
 import ./bumps { Bump }
 import ./curves { Bend, Point }
 import ./lengths { Length }
@@ -10,20 +11,31 @@ import ./splines
 // How many points on each side of a bump are looked at to judge it.
 const context = 4
 
-// Returns the index of the point to check.
-pub fn culprit(points: [Point], bump: Bump, tolerance: Length) -> Size {
-  nearby = points[max(bump.span.first - context, 0)..min(bump.span.last + context + 1, points.size)]
-  var best = bump.worst, best_score = unfairness_without(nearby, points[best], tolerance)
-  for suspect in [bump.worst - 1, bump.worst + 1, bump.span.first, bump.span.last] {
-    if points[suspect].source.mark is not none { continue }
-    score = unfairness_without(nearby, points[suspect], tolerance)
-    if score < best_score {
-      best = suspect
-      best_score = score
-    }
+// A bump, with the measurement to check and that measurement's `excess`.
+pub data Fault { bump: Bump, culprit: Measurement, excess: F64? }
+
+pub fn faults(points: [Point], tolerance: Length) -> List<Fault> {
+  var found = List<Fault>()
+  for bump in bumps.find(points, tolerance) {
+    at = culprit(points, bump, tolerance)
+    found.push(Fault { bump, culprit: points[at].source, excess: excess(points, at) })
   }
 
-  best
+  found
+}
+
+// Returns the index of the point to check.
+fn culprit(points: [Point], bump: Bump, tolerance: Length) -> Size {
+  nearby = points[max(bump.span.first - context, 0)..min(bump.span.last + context + 1, points.size)]
+  suspects = [bump.worst, bump.worst - 1, bump.worst + 1, bump.span.first, bump.span.last]
+    .filter(at => not points[at].is_deliberate())
+    .filter(at => bump.kind == :kink or not is_datum(points, at))
+  suspects.min_by(at => unfairness_without(nearby, points[at], tolerance)) else bump.worst
+}
+
+// A section is measured from its `0, 0`, so that can't be mismeasured. It can only lack a `corner`.
+fn is_datum(points: [Point], at: Size) -> Bool {
+  at > 0 and points[at].source.x == 0 and points[at].source.y == 0
 }
 
 // The size of the bumps that remain comes first, and how unevenly the curve bends settles a tie.
@@ -48,7 +60,7 @@ fn unevenness(points: [Point]) -> F64 {
 
 // How many inches a point stands outside the smooth curve through its neighbors. It's negative for
 // one that's inside, and none at the end of a curve, where there's nothing to go by.
-pub fn excess(points: [Point], at: Size) -> F64? {
+fn excess(points: [Point], at: Size) -> F64? {
   if at == 0 or at == points.size - 1 { return none }
   neighbors = points[max(at - context, 0)..at] + points[at + 1..].first_items(context)
   place = points[at].at

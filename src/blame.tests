@@ -1,11 +1,11 @@
 import ./lengths { sixty_fourth }
-import ./shapes { bottom, outline, section }
+import ./shapes { bottom, outline, section, shortboard }
 
 const tolerance = 2 * sixty_fourth
 
 // The x of each bump's culprit.
 fn blamed(points: [Point]) -> List<F64> {
-  bumps.find(points, tolerance).map(bump => points[culprit(points, bump, tolerance)].at.x)
+  faults(points, tolerance).map(fault => lengths.to_inches(fault.culprit.x))
 }
 
 test "a point that stands out is blamed for the dents on both sides of it" {
@@ -32,4 +32,23 @@ test "a marked point isn't blamed even if leaving it out would cure the bump" {
 test "a dent in a deck is blamed on the deck, and not on the rail beside it" {
   points = section("0,0; 8,0; 9,1/4; 9.5,1; 9,1.6; 7,1.7; 4,2.4; 0,2.5")
   expect blamed(points) == [7.0]
+}
+
+test "a point in a hollow isn't blamed when the hollow's mark is on another point" {
+  points = outline("0,5; 6,5,hollow; 12,5.5; 18,8; 30,9; 42,10; 54,9; 66,5")
+  expect points.map(point => point.is_deliberate())[..4] == [false, true, true, false]
+  expect blamed(points) is [x] and x > 12.0
+}
+
+test "a low point on a section's bottom is blamed, and not the point that it's measured from" {
+  expect blamed(section("0,0; 4,-1/4; 8,0; 9,1/4; 9.5,1; 9,1.6; 7,2.1; 4,2.4; 0,2.5")) == [4.0]
+}
+
+test "half an inch of error in the example's outline or bottom is traced to its row" {
+  fair = curves.of_board(boards.parse(shortboard))[each(0, 1)].points
+  at = each(1..11)
+  var points = copy fair
+  points[at].at.y += each(-0.5, 0.5)
+  found = faults(points, tolerance)
+  expect not found.is_empty() and found.all(fault => fault.culprit == fair[at].source)
 }

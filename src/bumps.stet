@@ -1,6 +1,6 @@
 // Finds the places where a curve isn't fair, much as a shaper does with a straightedge.
-import ./curves { Bend, Point, bulge }
-import ./lengths { Length, from_inches, to_inches }
+import ./curves { Bend, Point, Span, bulge }
+import ./lengths { Length, exceeds, to_inches }
 
 // A point is a kink if it turns this many times as sharply as both of its neighbors.
 const kink_ratio = 3.0
@@ -8,9 +8,6 @@ const kink_ratio = 3.0
 // A point is a flat spot, even if it isn't quite straight, if both of its neighbors turn this many
 // times as sharply. The middle of a longboard that's measured in five places can come close to 5.
 const flat_ratio = 6.0
-
-// Some consecutive points of a curve, by index, with both ends included.
-pub data Span { first: Size, last: Size }
 
 pub type Kind =
   | reversal   // The curve bends the wrong way, so a straightedge bridges it.
@@ -21,9 +18,10 @@ pub type Kind =
 pub data Bump { kind: Kind, span: Span, worst: Size, size: F64 }
   where span.first < worst < span.last
 
+// Only looks between the marks, so that nothing deliberate can be part of a bump.
 pub fn find(points: [Point], tolerance: Length) -> List<Bump> {
   var found = List<Bump>()
-  for stretch in split_at(deliberate_points(points)) {
+  for stretch in curves.split_at(points.map(point => point.is_deliberate())) {
     dents = reversals(points, stretch, tolerance)
     others = flat_spots(points, stretch, tolerance) + kinks(points, stretch, tolerance)
 
@@ -37,56 +35,9 @@ pub fn find(points: [Point], tolerance: Length) -> List<Bump> {
   found.sorted_by(bump => bump.worst)
 }
 
-// Whether they share more than an end.
-fn Span.overlaps(self, other: Span) -> Bool { max(@first, other.first) < min(@last, other.last) }
-
-// Says of each point whether it's marked, or lies in a hollow that has a `hollow` mark anywhere.
-fn deliberate_points(points: [Point]) -> List<Bool> {
-  var in_marked_hollow = List.filled(points.size, false)
-  for stretch in split_at(points.map(point => point.source.mark == :corner)) {
-    for gap in gaps(points, stretch) {
-      if points[gap.first..=gap.last].any(point => point.source.mark == :hollow) {
-        for at in gap.first + 1..gap.last { in_marked_hollow[at] = true }
-      }
-    }
-  }
-
-  List.filled_by(points.size, at => points[at].source.mark is not none or in_marked_hollow[at])
-}
-
-// Cuts a curve at each break. A break ends one stretch and begins the next.
-fn split_at(is_break: [Bool]) -> List<Span> {
-  var stretches = List<Span>(), first = 0
-  for last in 1..is_break.size {
-    if is_break[last] or last == is_break.size - 1 {
-      stretches.push(Span { first, last })
-      first = last
-    }
-  }
-
-  stretches
-}
-
-// Rolls a straightedge along the stretch, and returns each place where it bridges some points.
-fn gaps(points: [Point], stretch: Span) -> List<Span> {
-  var edges = List<Span>()
-  for last in stretch.first + 1..stretch.last + 1 {
-    var first = last - 1
-    while edges.last() is some(edge)
-        and exceeds(-bulge(points[edge.first], points[first], points[last]), 0) {
-      first = edge.first
-      _ = edges.pop()
-    }
-
-    edges.push(Span { first, last })
-  }
-
-  edges.filter(edge => edge.last > edge.first + 1)
-}
-
 fn reversals(points: [Point], stretch: Span, tolerance: Length) -> List<Bump> {
   var found = List<Bump>()
-  for gap in gaps(points, stretch) {
+  for gap in curves.gaps(points, stretch) {
     depths = points[gap.first + 1..gap.last].map(point => offset(points, gap, point))
     deepest = depths.find_max_by(depth => depth) else panic("a gap has a point in it")
     if exceeds(depths[deepest], tolerance) {
@@ -180,6 +131,3 @@ fn bend_at(points: [Point], stretch: Span, at: Size, stride: Size) -> Bend {
 fn offset(points: [Point], span: Span, point: Point) -> F64 {
   bulge(points[span.first], point, points[span.last]).abs()
 }
-
-// Compares in ticks, so that a float's last digit can't tip a size that equals the limit.
-fn exceeds(inches: F64, limit: Length) -> Bool { from_inches(inches) > limit }

@@ -2,12 +2,20 @@
 // serves them all: going along the points, the foam is on the left, so a fair curve turns left.
 import vectors { Vec2, vec2 }
 import ./boards { Board, Measurement, Part, Section }
-import ./lengths { to_inches }
+import ./lengths { exceeds, to_inches }
 
 // A place in inches, and the measurement that put it there.
 pub data Point { at: Vec2<F64>, source: Measurement }
 
 pub data Curve { part: Part, points: List<Point> }
+
+// Some consecutive points of a curve, by index, with both ends included.
+pub data Span { first: Size, last: Size }
+
+// Whether they share more than an end.
+pub fn Span.overlaps(self, other: Span) -> Bool {
+  max(@first, other.first) < min(@last, other.last)
+}
 
 // Returns the measurements just as the file has them.
 pub fn plot(measurements: [Measurement]) -> List<Point> {
@@ -26,7 +34,7 @@ pub fn of_board(board: Board) -> List<Curve> {
     all.push(Curve { part: :section(section.from_tail), points: of_section(section) })
   }
 
-  all
+  all.map(curve => Curve { ..curve, points: mark_whole_hollows(curve.points) })
 }
 
 // Goes all the way round, from the far rail and back to it. A hollow or a ridge at the stringer
@@ -42,7 +50,54 @@ fn mirror(points: [Point]) -> List<Point> {
   off_stringer.reversed().map(point => Point { ..point, at: vec2(-point.at.x, point.at.y) })
 }
 
+pub fn Point.is_deliberate(self) -> Bool { @source.mark is not none }
+
 pub fn Point.is_mirrored(self) -> Bool { @at.x < 0.0 }
+
+// Spreads each `hollow` mark to all the points that are in the same hollow.
+fn mark_whole_hollows(points: [Point]) -> List<Point> {
+  var marked = copy points
+  for stretch in split_at(points.map(point => point.source.mark == :corner)) {
+    for gap in gaps(points, stretch) {
+      if not points[gap.first..=gap.last].any(point => point.source.mark == :hollow) { continue }
+      for at in gap.first + 1..gap.last {
+        if not points[at].is_deliberate() { marked[at].source.mark = :hollow }
+      }
+    }
+  }
+
+  marked
+}
+
+// Cuts a curve at each break. A break ends one stretch and begins the next.
+pub fn split_at(is_break: [Bool]) -> List<Span> {
+  var stretches = List<Span>(), first = 0
+  for last in 1..is_break.size {
+    if is_break[last] or last == is_break.size - 1 {
+      stretches.push(Span { first, last })
+      first = last
+    }
+  }
+
+  stretches
+}
+
+// Rolls a straightedge along the stretch, and returns each place where it bridges some points.
+pub fn gaps(points: [Point], stretch: Span) -> List<Span> {
+  var edges = List<Span>()
+  for last in stretch.first + 1..stretch.last + 1 {
+    var first = last - 1
+    while edges.last() is some(edge)
+        and exceeds(-bulge(points[edge.first], points[first], points[last]), 0) {
+      first = edge.first
+      _ = edges.pop()
+    }
+
+    edges.push(Span { first, last })
+  }
+
+  edges.filter(edge => edge.last > edge.first + 1)
+}
 
 // How far `middle` stands out from a straightedge laid from `before` to `after`. It's negative in a
 // hollow.

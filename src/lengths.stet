@@ -104,3 +104,6 @@ pub fn to_inches(ticks: Int) -> F64 { F64(ticks) / F64(ticks_per_inch) }
 pub fn from_inches(inches: F64) -> Int {
   (inches * F64(ticks_per_inch)).round().to_int() else panic("a fitted length is finite")
 }
+
+// Compares in ticks, so that a float's last digit can't tip a size that equals the limit.
+pub fn exceeds(inches: F64, limit: Length) -> Bool { from_inches(inches) > limit }

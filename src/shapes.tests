@@ -2,6 +2,8 @@
 import ./boards { Board }
 import ./curves { Point }
 
+pub const shortboard: Str = embed "../examples/shortboard.txt"
+
 pub fn board(rows: Str) -> Board { boards.parse(rows.replace(";", "\n")) }
 
 pub fn outline(rows: Str) -> List<Point> {
