@@ -31,6 +31,8 @@ pub fn Section.rail_index(self) -> Size {
   @points.find_max_by(point => point.x) else panic("a section has points")
 }
 
+pub fn Section.rail(self) -> Measurement { @points[@rail_index()] }
+
 pub fn parse(text: Str) -> Board {
   var board = Board {}, has_tolerance = false, headings = List<Part>()
   for line in sheet.lines(text) {

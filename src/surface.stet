@@ -1,0 +1,110 @@
+// Joins a board's curves into a surface, and samples it.
+import vectors { vec2 }
+import ./blanks { Spot }
+import ./boards { Board, Measurement, Section }
+import ./curves { Point }
+import ./lengths { Length, from_inches, ticks_per_inch, to_inches }
+import ./splines { Spline }
+
+const slice_spacing = ticks_per_inch / 4
+const steps_across = 16
+
+// The sampled points at one distance from the tail, and the measurements that shape them most.
+pub data Slice {
+  from_tail: Length,
+  spots: List<Spot>,
+  width_source: Measurement,
+  rocker_source: Measurement,
+  thickness_source: Measurement,
+} where spots.size > 0
+
+// A line from the first section to the last, which keeps to one share of the way from the stringer
+// to the rail. `heights` gives its height above the bottom curve.
+data Batten { share: F64, heights: Spline }
+
+// Returns slices in order from the tail to the nose. Every measured point is in one of them.
+pub fn sample(board: Board) -> List<Slice> {
+  outline = splines.through(curves.plot(board.outline))
+  bottom = splines.through(curves.plot(board.bottom))
+  battens = battens_through(board.sections)
+  first_section = board.sections[0].from_tail
+  last_section = board.sections[board.sections.size - 1].from_tail
+
+  var slices = List<Slice>()
+  for along in distances(board) {
+    // A fitted outline that overshoots the stringer has no width there.
+    half_width = max(outline.y_at(to_inches(along)), 0.0)
+    rocker = from_inches(bottom.y_at(to_inches(along)))
+
+    // Past the end sections there's no telling how the board thins, so it's taken not to.
+    on_battens = to_inches(along.clamp(first_section, last_section))
+    spots = battens.map(batten => Spot {
+      along,
+      out: from_inches(half_width * batten.share),
+      up: rocker + from_inches(batten.heights.y_at(on_battens)),
+    })
+
+    slices.push(slice_at(board, along, rocker, spots))
+  }
+
+  slices
+}
+
+fn distances(board: Board) -> List<Length> {
+  var all = (board.outline + board.bottom).map(point => point.x)
+  for section in board.sections { all.push(section.from_tail) }
+  for along in 0..board.nose().x by slice_spacing { all.push(along) }
+  all.sort()
+  all.dedup()
+  all
+}
+
+fn battens_through(sections: [Section]) -> List<Batten> {
+  fitted = sections.map(section => splines.through(curves.of_section(section)))
+  var battens = List<Batten>()
+  for step in 0..=steps_across {
+    // They lie closer together toward the rail, where the surface turns fastest.
+    share = 1.0 - (F64(step) / F64(steps_across)).powi(2)
+    var bottom = List<Point>(), deck = List<Point>()
+    for at, section in sections {
+      (low, high) = fitted[at].extent_at(to_inches(section.rail().x) * share)
+
+      // A corner across the board isn't one along it.
+      source = Measurement { ..section.rail(), mark: none }
+      bottom.push(Point { at: vec2(to_inches(section.from_tail), low), source })
+      deck.push(Point { at: vec2(to_inches(section.from_tail), high), source })
+    }
+
+    battens.push(Batten { share, heights: splines.through(bottom) })
+    battens.push(Batten { share, heights: splines.through(deck) })
+  }
+
+  battens
+}
+
+fn slice_at(board: Board, along: Length, rocker: Int, take spots: List<Spot>) -> Slice {
+  section = board.sections.min_by(each => (each.from_tail - along).abs())
+    else panic("a board has a section")
+  var width_source = nearest(board.outline, along)
+
+  // Battens are stretched to the outline, so a section is also sampled just as it was measured.
+  if section.from_tail == along {
+    if spots.all(spot => spot.out < section.rail().x) { width_source = section.rail() }
+    for point in section.points {
+      spots.push(Spot { along, out: point.x, up: rocker + point.y })
+    }
+  }
+
+  Slice {
+    from_tail: along,
+    spots,
+    width_source,
+    rocker_source: nearest(board.bottom, along),
+    thickness_source: section.points.max_by(point => point.y.abs())
+      else panic("a section has points"),
+  }
+}
+
+fn nearest(curve: [Measurement], along: Length) -> Measurement {
+  curve.min_by(point => (point.x - along).abs()) else panic("a curve has points")
+}

@@ -1,0 +1,53 @@
+import ./shapes { board, shortboard }
+
+const inch = ticks_per_inch
+
+fn spots_at(slices: [Slice], along: Int) -> List<Spot> {
+  slices.filter(slice => slice.from_tail == along).flat_map(slice => copy slice.spots)
+}
+
+test "every measurement is sampled exactly" {
+  design = boards.parse(shortboard.replace("54, ", "54 1/3, "))
+  slices = sample(design)
+  expect slices.size == 74 * 4 + 2
+  for point in design.outline {
+    expect spots_at(slices, point.x).map(spot => spot.out).max() == point.y
+  }
+
+  for keel in design.bottom {
+    spots = spots_at(slices, keel.x)
+    expect spots.has(Spot { along: keel.x, out: 0, up: keel.y })
+    for section in design.sections.filter(each => each.from_tail == keel.x) {
+      expect section.points.all(p => spots.has(Spot { along: keel.x, out: p.x, up: keel.y + p.y }))
+    }
+  }
+}
+
+test "thickness follows a curve between sections, and holds beyond them" {
+  slices = sample(board("""
+    outline; 0,9; 72,9; bottom; 0,0; 72,0
+    section 12; 0,0; 9,1/2; 0,1; section 36; 0,0; 9,1; 0,3; section 60; 0,0; 9,1/2; 0,1
+    """))
+  for (along, thickness) in [(0, 1.0), (24, 2.5), (36, 3.0), (48, 2.5), (72, 1.0)] {
+    on_stringer = spots_at(slices, along * inch).filter(spot => spot.out == 0)
+    expect on_stringer.map(spot => spot.up).max() is some(top)
+      and to_inches(top).is_near(thickness, 0.01)
+  }
+}
+
+test "a box is sampled out to its edges and no further" {
+  slices = sample(
+    board("outline; 0,5; 9,5; bottom; 0,0; 9,0; section 4; 0,0; 5,0,corner; 5,2,corner; 0,2")
+  )
+  for slice in slices {
+    expect slice.spots.all(spot => spot.out <= 5 * inch and (spot.up == 0 or spot.up == 2 * inch))
+    expect slice.spots.has(Spot { along: slice.from_tail, out: 5 * inch, up: 0 })
+    expect slice.spots.has(Spot { along: slice.from_tail, out: 5 * inch, up: 2 * inch })
+  }
+}
+
+test "a section that's wider than the outline counts, and answers for the width" {
+  slices = sample(board("outline; 0,5; 9,5; bottom; 0,0; 9,0; section 0; 0,0; 6,1; 0,2"))
+  expect slices[0].spots.any(spot => spot.out == 6 * inch)
+  expect slices[..2].map(slice => slice.width_source.line) == [9, 2]
+}
