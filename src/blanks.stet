@@ -19,6 +19,17 @@ pub fn ByFace.at(self, face: Face) -> Int {
 
 pub fn ByFace.least(self) -> Int { min(min(min(@tail, @nose), @rails), min(@bottom, @deck)) }
 
+// Takes the smaller length for each face.
+pub fn ByFace.lesser(self, other: ByFace) -> ByFace {
+  ByFace {
+    tail: min(@tail, other.tail),
+    nose: min(@nose, other.nose),
+    rails: min(@rails, other.rails),
+    bottom: min(@bottom, other.bottom),
+    deck: min(@deck, other.deck),
+  }
+}
+
 // A point, by its distance from the tail, out from the stringer and up from the baseline. It stands
 // for its mirror image too.
 pub data Spot { along: Int, out: Int, up: Int }

@@ -67,6 +67,6 @@ fn explain(excess: F64?) -> Text {
 }
 
 fn roughly(inches: F64) -> Text {
-  nearest = (from_inches(inches) + sixty_fourth / 2).round_down(sixty_fourth)
+  nearest = lengths.nearest_sixty_fourth(from_inches(inches))
   if nearest == 0 { "under {show(sixty_fourth)}" } else { show(nearest) }
 }

@@ -1,0 +1,59 @@
+import ./blanks { ByFace, Station }
+
+const inch = lengths.ticks_per_inch
+
+// The corners of a box 60" by 20" by 2".
+const box: List<Spot> = [
+  Spot { along: 0, out: 10 * inch, up: 0 },
+  Spot { along: 0, out: 10 * inch, up: 2 * inch },
+  Spot { along: 60 * inch, out: 10 * inch, up: 0 },
+  Spot { along: 60 * inch, out: 10 * inch, up: 2 * inch },
+]
+
+test "a box is centered in a roomy slab" {
+  blank = blanks.parse("foam 1/8\n0, 22, 0, 3\n64, 22, 0, 3")
+  expect best_position(blank, box, 60 * inch)
+    == Position { along: 2 * inch, up: inch / 2, rise: 0, length: 60 * inch }
+}
+
+test "a fit with nothing to spare is found, even between sixty-fourths" {
+  blank = blanks.parse("foam 0.1\n0, 20.2, 0, 2.2\n60.2, 20.2, 0, 2.2")
+  expect best_position(blank, box, 60 * inch)
+    == Position { along: inch / 10, up: inch / 10, rise: 0, length: 60 * inch }
+}
+
+test "a board is slid to the one end that's wide enough" {
+  blank = blanks.parse("foam 0\n0, 10, 0, 3\n30, 20, 0, 3\n91, 21, 0, 3")
+  expect least_spare(blank, box, best_position(blank, box, 60 * inch)).least() >= 0
+}
+
+// Wraps a blank closely round a curved board in some position, which the search has to find again.
+test "a hidden position is found" (slide: u8, tilt: i8, overhang: u8) {
+  hidden = Position {
+    along: (Int(slide) + 8) * inch / 16,
+    up: inch,
+    rise: Int(tilt) * inch / 50,
+    length: 72 * inch,
+  }
+
+  var spots = List<Spot>(), stations = List<Station>()
+  for x in 0..=72 by 6 {
+    curve = (x - 33) * (x - 33) * inch / 400
+    keel = Spot { along: x * inch, out: 10 * inch - 2 * curve, up: curve }
+    spots.extend([keel, Spot { ..keel, up: curve + 2 * inch }])
+    placed = hidden.place(keel)
+    stations.push(Station {
+      along: placed.along,
+      width: 2 * keel.out + inch / 4,
+      rocker: placed.up - inch / 32,
+      thickness: 2 * inch + inch / 16,
+    })
+  }
+
+  nose = stations[stations.size - 1]
+  stations.insert(0, Station { ..stations[0], along: 0 })
+  stations.push(Station { ..nose, along: nose.along + (Int(overhang) + 8) * inch / 16 })
+  blank = Blank { stations, required: ByFace { tail: 0, nose: 0, rails: 0, bottom: 0, deck: 0 } }
+  expect least_spare(blank, spots, hidden).least() >= 0
+  expect least_spare(blank, spots, best_position(blank, spots, 72 * inch)).least() >= 0
+}
