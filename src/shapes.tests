@@ -3,6 +3,7 @@ import ./boards { Board }
 import ./curves { Point }
 
 pub const shortboard: Str = embed "../examples/shortboard.txt"
+pub const blank: Str = embed "../examples/blank.txt"
 
 pub fn board(rows: Str) -> Board { boards.parse(rows.replace(";", "\n")) }
 

@@ -1,0 +1,91 @@
+// Decides whether a board fits a blank, and if it doesn't, where and why.
+import ./blanks { Blank, ByFace, Face, Spot, leaves_foam }
+import ./boards { Measurement }
+import ./curves { Span }
+import ./positions { Position, least_spare }
+import ./search
+import ./surface { Slice }
+
+pub type Verdict = fits(spare: ByFace) | short(List<Shortage>)
+pub data Fit { position: Position, verdict: Verdict }
+
+pub type Cause = length | width | thickness | rocker
+
+// A run of the board that lacks foam toward one face. Distances are from the board's tail.
+pub data Shortage {
+  face: Face,
+  from: Int,
+  to: Int,
+  worst_at: Int,
+  amount: Int,
+  cause: Cause,
+  culprit: Measurement,
+}
+
+// `slices` runs from the board's tail to its nose.
+pub fn fit(blank: Blank, slices: [Slice]) -> Fit {
+  // The board is said to fit just when the one position leaves the foam at every sampled point.
+  claim (result.verdict is :fits(_)) == every slice in slices {
+    every spot in slice.spots { leaves_foam(blank, result.position.place(spot)) }
+  }
+
+  spots = slices.flat_map(slice => copy slice.spots)
+  position = search.best_position(blank, spots, slices[slices.size - 1].from_tail)
+  spare = least_spare(blank, spots, position)
+  if spare.least() >= 0 { return Fit { position, verdict: :fits(spare) } }
+  Fit { position, verdict: :short(shortages(blank, slices, position)) }
+}
+
+fn shortages(blank: Blank, slices: [Slice], position: Position) -> List<Shortage> {
+  spares = slices.map(slice => least_spare(blank, slice.spots, position))
+  var found = List<Shortage>()
+  for face in Face.all {
+    for run in runs(spares.map(spare => spare.at(face) < 0)) {
+      tightest = spares[run.first..=run.last].find_min_by(spare => spare.at(face))
+      worst = run.first + (tightest else panic("a run isn't empty"))
+      (cause, culprit) = blame(face, slices, spares, worst)
+      found.push(Shortage {
+        face,
+        from: slices[run.first].from_tail,
+        to: slices[run.last].from_tail,
+        worst_at: slices[worst].from_tail,
+        amount: -spares[worst].at(face),
+        cause,
+        culprit,
+      })
+    }
+  }
+
+  found
+}
+
+fn blame(face: Face, slices: [Slice], spares: [ByFace], worst: Size) -> (Cause, Measurement) {
+  match face {
+    :tail | :nose => (:length, slices[slices.size - 1].rocker_source)
+    :rails => (:width, slices[worst].width_source)
+    :bottom | :deck => {
+      // A place that's too thick pushes the whole board toward each face by half of its excess.
+      // It's blamed if that makes up at least half of the shortage, even from elsewhere on the
+      // board.
+      room = spares.map(spare => spare.bottom + spare.deck)
+      thickest = room.find_min_by(left => left) else panic("a board has slices")
+      match [worst, thickest].first_where(at => room[at] <= spares[worst].at(face)) {
+        some(at) => (:thickness, slices[at].thickness_source)
+        none => (:rocker, slices[worst].rocker_source)
+      }
+    }
+  }
+}
+
+fn runs(is_short: [Bool]) -> List<Span> {
+  var found = List<Span>(), first = 0
+  for last in 0..is_short.size {
+    if not is_short[last] {
+      first = last + 1
+    } else if is_short.get(last + 1) != true {
+      found.push(Span { first, last })
+    }
+  }
+
+  found
+}

@@ -1,0 +1,57 @@
+import ./lengths { show }
+import ./shapes
+
+// Changes a row of the example board, and tries it in a blank.
+fn fit_with(row: Str, typed: Str, blank: Str = shapes.blank) -> Fit {
+  fit(blanks.parse(blank), surface.sample(boards.parse(shapes.shortboard.replace(row, typed))))
+}
+
+// Lists each shortage's face, its cause and the row that's blamed.
+fn summary(found: Fit) -> List<Text> {
+  :short(all) = found.verdict else return ["fits"]
+  all.map(s => "{s.face.name} {s.cause.name} {show(s.culprit.x)} {show(s.culprit.y)}")
+}
+
+test "the example board fits the example blank" { expect summary(fit_with("#", "#")) == ["fits"] }
+
+test "a board that's too wide blames its outline" {
+  expect summary(fit_with("36, 9 5/8", "36, 11")) == [`rails width 36" 11"`]
+}
+
+test "a board that's too thick blames its section" {
+  // It's pushed down onto the blank's bottom in two other places too.
+  bottom = `bottom thickness 0" 3"`
+  expect summary(fit_with("0, 2 1/2", "0, 3")) == [bottom, bottom, bottom, `deck thickness 0" 3"`]
+}
+
+test "a board with too much nose rocker blames its bottom curve" {
+  expect summary(fit_with("74, 5", "74, 9")).has(`deck rocker 74" 9"`)
+}
+
+test "a board that's too long blames its length" {
+  block = "foam 0\n0, 24, 0, 6\n70, 24, 0, 6"
+  expect summary(fit_with("#", "#", block)) == [`tail length 74" 5"`, `nose length 74" 5"`]
+}
+
+fn box() -> List<Slice> {
+  section = "section 4; 0,0; 5,0,corner; 5,2,corner; 0,2"
+  surface.sample(shapes.board("outline; 0,5; 9,5; bottom; 0,0; 9,0; {section}"))
+}
+
+test "a box fits with exactly the required foam, and not with a billionth less" {
+  slab = "foam 1/3\n0, 10 2/3, 0, 2 2/3\n9 2/3, 10 2/3, 0, 2 2/3"
+  expect fit(blanks.parse(slab), box()).verdict is :fits(spare) and spare.least() == 0
+
+  face = each(Face.all)
+  expect fit(blanks.parse("{slab}\nfoam {face.name} 0.333333334"), box()).verdict is :short([_, ..])
+}
+
+test "a board doesn't fit if its width needs one position and its thickness another" {
+  blank = blanks.parse("foam 0\n0, 12, 0, 1\n12, 12, 0, 1\n13, 8, 0, 3\n25, 8, 0, 3")
+  expect fit(blank, box()).verdict is :short([_, ..])
+}
+
+test "each run of short slices is reported once" {
+  expect runs([true, true, false, false, true])
+    == [Span { first: 0, last: 1 }, Span { first: 4, last: 4 }]
+}
