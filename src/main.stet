@@ -1,22 +1,26 @@
 // The command. It reads the files and prints the report, and is the only module that uses ports.
 import cli
 import io
+import ./blanks
 import ./boards
+import ./fitting
 import ./report
 import ./sheet { Mistake }
+import ./surface
 
-// Checks a surfboard's measurements for bumps.
+// Checks a surfboard's measurements for bumps, and that the board fits inside a blank.
 data Options {
-  board: cli.File,  // the board's outline, bottom curve and cross sections
+  board: cli.File,   // the board's outline, bottom curve and cross sections
+  blank: cli.File?,  // the blank's dimensions, and how much foam to leave
 }
 
-Options is cli.Cli { board as "BOARD" }
+Options is cli.Cli { board as "BOARD", blank as "BLANK" }
 
-table Outcome  | exit_code: u8 {
-  ready_to_cut | 0
-  has_faults   | 1
-  bad_input    | 2
-  output_lost  | 3
+table Outcome | exit_code: u8 {
+  no_faults   | 0
+  has_faults  | 1
+  bad_input   | 2
+  output_lost | 3
 }
 
 data BadInput { message: Text }
@@ -35,12 +39,18 @@ fn complain(outcome: Outcome, message: Str) -> Outcome {
 }
 
 fn run(options: Options) -> Outcome {
-  found = report.on_bumps(load(options.board, boards.parse))
-  io.with_stdout(print => print(found.text)) catch e {
+  board = load(options.board, boards.parse)
+  var reports: List<report.Report> = [report.on_bumps(board)]
+  if options.blank is some(file) {
+    blank = load(file, blanks.parse)
+    reports.push(report.on_fit(fitting.fit(blank, surface.sample(board))))
+  }
+
+  io.with_stdout(print => print(reports.map(each => each.text).join("\n"))) catch e {
     return complain(:output_lost, "the report is incomplete: {e.unquoted()}")
   }
 
-  if found.has_faults { :has_faults } else { :ready_to_cut }
+  if reports.any(each => each.has_faults) { :has_faults } else { :no_faults }
 }
 
 fn main() -> u8 {

@@ -1,9 +1,10 @@
 // These tests run the real main on a simulated machine.
 import server/scenarios { CommandResult, run_command, start_command, write_file }
-import ./shapes { shortboard }
+import ./lengths { to_inches }
+import ./shapes { blank, shortboard }
 
 fn with_tool(scene: fn()) {
-  scenarios.run(main, autostart: false, files: [("board", shortboard)], scene)
+  scenarios.run(main, autostart: false, files: [("board", shortboard), ("blank", blank)], scene)
 }
 
 // Changes one row of the example board.
@@ -61,5 +62,81 @@ test "a reader that goes away ends the tool with 141" with scenarios {
     process = start_command("board")
     process.close_output()
     expect process.wait_for_exit(1m) == 141
+  })
+}
+
+test "the example board fits the example blank" with scenarios {
+  stdout = """
+    No bumps over 1/32".
+
+    It fits the blank, in this position:
+      the board's baseline starts 2 7/64" from the blank's tail, on its stringer
+      it's 25/64" above the blank's baseline at the tail, and 27/64" at the nose
+    Foam to spare, beyond what's required:
+      tail 1 31/32", nose 1 49/64", rails 47/64", bottom 5/64", deck 5/64"
+
+    """
+  with_tool(() => {
+    expect run_command("board blank") == CommandResult { stdout }
+  })
+}
+
+test "a blank that's too narrow is a fault" with scenarios {
+  stdout = """
+    No bumps over 1/32".
+
+    It doesn't fit the blank in any position that was tried. The closest was:
+      the board's baseline starts 7/64" from the blank's tail, on its stringer
+      it's 21/32" above the blank's baseline at the tail, and 9/64" at the nose
+    That leaves too little foam in 1 place:
+      38 3/4" from the tail: 5/16" short at the rails, in a run from 32" to 43 1/4"
+        check line 10 (36", 9 5/8"): the board is too wide there
+
+    """
+  with_tool(() => {
+    write_file("blank", blank.replace("39, 21 1/2", "39, 19"))
+    expect run_command("board blank") == CommandResult { exit_code: 1, stdout }
+  })
+}
+
+test "a board that fits but has a bump still has faults" with scenarios {
+  with_tool(() => {
+    mistype(", hollow", "")
+    ran = run_command("board blank")
+    expect ran.exit_code == 1 and ran.stdout.contains("It fits")
+  })
+}
+
+test "nothing is reported if the blank's file is bad" with scenarios {
+  with_tool(() => {
+    write_file("blank", blank.replace("foam 1/8", "foam -1"))
+    expect run_command("board blank")
+      == CommandResult { exit_code: 2, stderr: "bumps: blank:3: `-1` can't be negative\n" }
+  })
+}
+
+// Reads the length that follows some words of a report.
+fn inches_after(text: Str, words: Str) -> F64 {
+  rest = text.cut_text(words).1 else panic("the report has those words")
+  to_inches(lengths.parse(rest.cut('"').0))
+}
+
+// Works from the printed words alone, with its own trigonometry and its own idea of the blank.
+test "the position that's printed leaves the required foam in a sloping slab" with scenarios {
+  climb = each(-9.0, 0.0, 2.5, 14.0)
+  with_tool(() => {
+    write_file("blank", "foam 1/4\n0, 20, 0, 5\n76, 20, {climb}, 5")
+    text = run_command("board blank").stdout
+    expect text.contains("It fits")
+
+    start = inches_after(text, "starts ")
+    lift = inches_after(text, "it's ")
+    angle = ((inches_after(text, "tail, and ") - lift) / 74.0).asin()
+    for spot in surface.sample(boards.parse(shortboard)).flat_map(slice => copy slice.spots) {
+      x = start + to_inches(spot.along) * angle.cos() - to_inches(spot.up) * angle.sin()
+      y = lift + to_inches(spot.along) * angle.sin() + to_inches(spot.up) * angle.cos()
+      expect 0.25 <= x <= 75.75 and 0.25 <= y - climb * x / 76.0 <= 4.75
+      expect to_inches(spot.out) <= 9.75
+    }
   })
 }

@@ -1,8 +1,11 @@
 // Puts what was found into a shaper's words.
 import ./blame { Fault }
+import ./blanks { Face }
 import ./boards { Board, Measurement }
 import ./curves { Curve }
+import ./fitting { Fit, Shortage }
 import ./lengths { from_inches, show, sixty_fourth }
+import ./positions { Position }
 
 pub data Report { text: Text, has_faults: Bool }
 
@@ -69,4 +72,55 @@ fn explain(excess: F64?) -> Text {
 fn roughly(inches: F64) -> Text {
   nearest = lengths.nearest_sixty_fourth(from_inches(inches))
   if nearest == 0 { "under {show(sixty_fourth)}" } else { show(nearest) }
+}
+
+pub fn on_fit(fit: Fit) -> Report {
+  claim result.has_faults == (fit.verdict is :short(_))
+
+  match fit.verdict {
+    :fits(spare) => {
+      amounts = Face.all.map(face => "{face.name} {show(spare.at(face).round_down(sixty_fourth))}")
+      text = """
+        It fits the blank, in this position:
+        {describe(fit.position)}
+        Foam to spare, beyond what's required:
+          {amounts.join(", ")}
+
+        """
+      Report { text, has_faults: false }
+    }
+    :short(shortages) => {
+      text = """
+        It doesn't fit the blank in any position that was tried. The closest was:
+        {describe(fit.position)}
+        That leaves too little foam in {shortages.size.with_noun("place")}:
+        {list(shortages.map(shortage_entry))}
+        """
+      Report { text, has_faults: true }
+    }
+  }
+}
+
+// These numbers aren't rounded, since it's this very position that was checked.
+fn describe(position: Position) -> Text {
+  up_at_nose = position.up + position.rise
+  "  the board's baseline starts {show(position.along)} from the blank's tail, on its stringer\n"
+    + "  it's {show(position.up)} above the blank's baseline at the tail,"
+    + " and {show(up_at_nose)} at the nose"
+}
+
+fn shortage_entry(shortage: Shortage) -> Entry {
+  var what = "{show(shortage.amount.round_up(sixty_fourth))} short at the {shortage.face.name}"
+  if shortage.from < shortage.to {
+    what.add(", in a run from {show(shortage.from)} to {show(shortage.to)}")
+  }
+
+  why = match shortage.cause {
+    :length => "the board is too long for the blank"
+    :width => "the board is too wide there"
+    :thickness => "that section is too thick"
+    :rocker => "the bottom curve strays from the blank's there"
+  }
+
+  Entry { from_tail: shortage.worst_at, what, culprit: shortage.culprit, why }
 }
