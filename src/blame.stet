@@ -15,6 +15,10 @@ const context = 4
 pub data Fault { bump: Bump, culprit: Measurement, excess: F64? }
 
 pub fn faults(points: [Point], tolerance: Length) -> List<Fault> {
+  // What's marked as deliberate is never in a bump, and never blamed for one.
+  claim every fault in result { bumps.is_clear_of_marks(points, fault.bump.span) }
+  claim every fault in result { fault.culprit.mark is none }
+
   var found = List<Fault>()
   for bump in bumps.find(points, tolerance) {
     at = culprit(points, bump, tolerance)
@@ -26,6 +30,8 @@ pub fn faults(points: [Point], tolerance: Length) -> List<Fault> {
 
 // Returns the index of the point to check.
 fn culprit(points: [Point], bump: Bump, tolerance: Length) -> Size {
+  claim result == bump.worst or (result < points.size and points[result].source.mark is none)
+
   nearby = points[max(bump.span.first - context, 0)..min(bump.span.last + context + 1, points.size)]
   suspects = [bump.worst, bump.worst - 1, bump.worst + 1, bump.span.first, bump.span.last]
     .filter(at => not points[at].is_deliberate())

@@ -18,8 +18,15 @@ pub type Kind =
 pub data Bump { kind: Kind, span: Span, worst: Size, size: F64 }
   where span.first < worst < span.last
 
+pub spec fn is_clear_of_marks(points: [Point], span: Span) -> Bool {
+  span.last < points.size
+    and every at in span.first + 1..span.last { points[at].source.mark is none }
+}
+
 // Only looks between the marks, so that nothing deliberate can be part of a bump.
 pub fn find(points: [Point], tolerance: Length) -> List<Bump> {
+  claim every bump in result { is_clear_of_marks(points, bump.span) }
+
   var found = List<Bump>()
   for stretch in curves.split_at(points.map(point => point.is_deliberate())) {
     dents = reversals(points, stretch, tolerance)
@@ -36,6 +43,8 @@ pub fn find(points: [Point], tolerance: Length) -> List<Bump> {
 }
 
 fn reversals(points: [Point], stretch: Span, tolerance: Length) -> List<Bump> {
+  claim every bump in result { stretch.holds(bump.span) }
+
   var found = List<Bump>()
   for gap in curves.gaps(points, stretch) {
     depths = points[gap.first + 1..gap.last].map(point => offset(points, gap, point))
@@ -51,6 +60,8 @@ fn reversals(points: [Point], stretch: Span, tolerance: Length) -> List<Bump> {
 
 // Tries straightedges of many lengths at every point, and keeps the worst of those that overlap.
 fn flat_spots(points: [Point], stretch: Span, tolerance: Length) -> List<Bump> {
+  claim every bump in result { stretch.holds(bump.span) }
+
   var candidates = List<Bump>()
   for first in stretch.first + 1..stretch.last {
     var last = first + 2
@@ -74,6 +85,8 @@ fn flat_spots(points: [Point], stretch: Span, tolerance: Length) -> List<Bump> {
 // A straight run is only a fault between two curves. Its size is how much further the middle would
 // stand out if it bent as the gentler of them does.
 fn flat_spot(points: [Point], stretch: Span, span: Span, tolerance: Length) -> Bump? {
+  claim if result is some(bump) { bump.span == span }
+
   // A section's bottom or deck may be level across the stringer.
   if points[span.first].at.x <= 0.0 or points[span.last].at.x <= 0.0 { return none }
 
@@ -102,6 +115,8 @@ fn is_straight(points: [Point], span: Span, tolerance: Length) -> Bool {
 
 // A kink's size is how much less it would stand out if it bent as its sharper neighbor does.
 fn kinks(points: [Point], stretch: Span, tolerance: Length) -> List<Bump> {
+  claim every bump in result { stretch.holds(bump.span) }
+
   var found = List<Bump>()
   for at in stretch.first + 2..stretch.last - 1 {
     // The apex of a rail, where a section turns back toward the stringer, is meant to be tight.

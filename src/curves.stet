@@ -12,6 +12,8 @@ pub data Curve { part: Part, points: List<Point> }
 // Some consecutive points of a curve, by index, with both ends included.
 pub data Span { first: Size, last: Size }
 
+pub spec fn Span.holds(self, inner: Span) -> Bool { @first <= inner.first and inner.last <= @last }
+
 // Whether they share more than an end.
 pub fn Span.overlaps(self, other: Span) -> Bool {
   max(@first, other.first) < min(@last, other.last)
@@ -56,6 +58,12 @@ pub fn Point.is_mirrored(self) -> Bool { @at.x < 0.0 }
 
 // Spreads each `hollow` mark to all the points that are in the same hollow.
 fn mark_whole_hollows(points: [Point]) -> List<Point> {
+  // No mark is lost.
+  claim result.size == points.size
+  claim every at in 0..points.size {
+    points[at].source.mark is none or result[at].source == points[at].source
+  }
+
   var marked = copy points
   for stretch in split_at(points.map(point => point.source.mark == :corner)) {
     for gap in gaps(points, stretch) {
@@ -71,6 +79,11 @@ fn mark_whole_hollows(points: [Point]) -> List<Point> {
 
 // Cuts a curve at each break. A break ends one stretch and begins the next.
 pub fn split_at(is_break: [Bool]) -> List<Span> {
+  claim every stretch in result {
+    stretch.last < is_break.size
+      and every at in stretch.first + 1..stretch.last { not is_break[at] }
+  }
+
   var stretches = List<Span>(), first = 0
   for last in 1..is_break.size {
     if is_break[last] or last == is_break.size - 1 {
@@ -84,6 +97,8 @@ pub fn split_at(is_break: [Bool]) -> List<Span> {
 
 // Rolls a straightedge along the stretch, and returns each place where it bridges some points.
 pub fn gaps(points: [Point], stretch: Span) -> List<Span> {
+  claim every gap in result { stretch.holds(gap) }
+
   var edges = List<Span>()
   for last in stretch.first + 1..stretch.last + 1 {
     var first = last - 1
