@@ -41,6 +41,10 @@ test "a concave is one hollow across the stringer, and one mark anywhere in it c
   expect found(section("0,0; 3,-1/32; 6,-1/8,hollow; 8,-1/4,corner; {rail}")) == ""
 }
 
+test "a hollow's mark reaches past a corner inside the hollow" {
+  expect found(outline("0,9; 6,7,hollow; 12,6,corner; 18,7; 24,9")) == ""
+}
+
 test "a wing is a reversal until its corners are marked" {
   expect found(outline("0,4; 10,6; 11,7; 24,9; 36,9.5")) == "reversal 0 10 11"
   expect found(outline("0,4; 10,6,corner; 11,7,corner; 24,9; 36,9.5")) == ""

@@ -65,12 +65,10 @@ fn mark_whole_hollows(points: [Point]) -> List<Point> {
   }
 
   var marked = copy points
-  for stretch in split_at(points.map(point => point.source.mark == :corner)) {
-    for gap in gaps(points, stretch) {
-      if not points[gap.first..=gap.last].any(point => point.source.mark == :hollow) { continue }
-      for at in gap.first + 1..gap.last {
-        if not points[at].is_deliberate() { marked[at].source.mark = :hollow }
-      }
+  for gap in gaps(points, Span { first: 0, last: points.size - 1 }) {
+    if not points[gap.first..=gap.last].any(point => point.source.mark == :hollow) { continue }
+    for at in gap.first + 1..gap.last {
+      if not points[at].is_deliberate() { marked[at].source.mark = :hollow }
     }
   }
 
