@@ -89,6 +89,8 @@ pub fn Blank.spare(self, spot: Spot) -> ByFace {
   width = mean_rounded_down(a.width, of_a, b.width, of_b)
   bottom = -mean_rounded_down(-a.rocker, of_a, -b.rocker, of_b)
   deck = mean_rounded_down(a.rocker + a.thickness, of_a, b.rocker + b.thickness, of_b)
+
+  // Rounding changes none of the three comparisons.
   spec run = b.along - a.along
   prove (2 * (spot.out + @required.rails) <= width)
     == (2 * (spot.out + @required.rails) * run <= a.width * of_a + b.width * of_b)

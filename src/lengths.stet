@@ -106,7 +106,9 @@ pub fn from_inches(inches: F64) -> Int {
 }
 
 // Compares in ticks, so that a float's last digit can't tip a size that equals the limit.
-pub fn exceeds(inches: F64, limit: Length) -> Bool { from_inches(inches) > limit }
+pub fn exceeds(inches: F64, limit: Length) -> Bool {
+  (inches * F64(ticks_per_inch)).round() > F64(limit)
+}
 
 pub fn nearest_sixty_fourth(ticks: Int) -> Int {
   (ticks + sixty_fourth / 2).round_down(sixty_fourth)

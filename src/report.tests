@@ -1,0 +1,51 @@
+import ./boards { Mark }
+import ./shapes
+import ./surface
+
+// The smallest and the largest steps meet ordinary ones, to strain the floats.
+table Step | inches: Str {
+  tiny     | "0.000000001"
+  small    | "1/64"
+  inch     | "1"
+  foot     | "12"
+  huge     | "149"
+}
+
+data Row { run: Step, height: Step, is_below: Bool, mark: Mark? }
+type Rows = List<Row> where 1 <= it.size <= 8
+
+// Uses the same rows for the outline, the bottom and a section.
+fn wild_board(rows: Rows, tolerance: Step?) -> Board {
+  var outline = "", others = "", x = 0
+  for row in rows {
+    x += lengths.parse(row.run.inches)
+    rest = "{row.height.inches}{row.mark.map(mark => ",{mark.name}") else ""};"
+    outline.add("{show(x)},{rest}")
+    others.add("{show(x)},{if row.is_below { "-" } else { "" }}{rest}")
+  }
+
+  shapes.board("""
+    tolerance {tolerance?.inches else "0"}; outline; 0,1; {outline} bottom; 0,0; {others}
+    section 0; 0,0; {others} 0,1; section {show(x)}; 0,0; 0,1
+    """)
+}
+
+test "any board that can be read gets a report, and a misfit names a line" (
+  rows: Rows,
+  tolerance: Step?,
+) {
+  board = wild_board(rows, tolerance)
+  bumps = on_bumps(board)
+  expect bumps.has_faults == bumps.text.contains("check line")
+
+  fit = on_fit(fitting.fit(blanks.parse(shapes.blank), surface.sample(board)))
+  expect fit.has_faults == fit.text.contains("check line")
+}
+
+test "rows that are a billionth of an inch apart don't overflow" {
+  outline = "outline; 0,2; 0.000000001,2; 99,2; 198,1; 297,0"
+  board = shapes.board("{outline}; bottom; 0,0; 297,0; section 0; 0,0; 0,1")
+
+  // Rows so close can't show that the tail is straight, so the turn at 99" isn't a kink.
+  expect on_bumps(board).text == "No bumps over 1/32\".\n"
+}
