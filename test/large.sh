@@ -1,0 +1,33 @@
+#!/bin/sh
+# Runs the built program, $PROGRAM, on a scan of a board of nearly the greatest length: 10,000 points
+# on each long curve, and 100 sections of 100 points. One point of the outline is 1/4" too far out.
+set -eu
+
+awk 'BEGIN {
+  print "outline"
+  for (i = 0; i <= 10000; i++) {
+    u = i / 5000 - 1
+    printf "%.3f, %d/32\n", i * 0.119, 32 * (12 - 9 * u * u) + 0.5 + (i == 4000 ? 8 : 0)
+  }
+  print "bottom"
+  for (i = 0; i <= 10000; i++) {
+    u = i / 5000 - 1
+    printf "%.3f, %d/32\n", i * 0.119, 32 * 4 * u * u + 0.5
+  }
+  for (s = 0; s < 100; s++) {
+    u = s * 12 / 595 - 1
+    printf "section %d\n0, 0\n", s * 12
+    for (i = 1; i < 100; i++) {
+      printf "%.4f, %.4f\n", (12 - 9 * u * u) * sin(i * 0.0314159), 1.5 - 1.5 * cos(i * 0.0314159)
+    }
+    print "0, 3"
+  }
+}' > board
+printf '%s\n' 'foam 1/8' '0, 26, 3, 5' "50', 26, 0, 5" "100', 26, 3, 5" > blank
+
+code=0
+"$PROGRAM" board blank > out || code=$?
+cat out
+test "$code" = 1
+test "$(grep -o 'check line [0-9]*' out | sort -u)" = 'check line 4002'
+grep -q '^It fits the blank' out
