@@ -13,3 +13,13 @@
 4. A fair curve isn't called bumpy just because I rounded my measurements to the tolerance.
 5. A dent that I didn't mark is reported if it's deeper than the tolerance.
 6. Every fault tells me how far from the tail it is, and which line of my file to check.
+
+## Other rules
+- A length may have halves down to 1/1024, thirds, or nine decimal places, and be up to 100 feet. One such as 1/7 is refused.
+- Sizes that are worked out are shown in sixty-fourths: a bump to the nearest, spare foam rounded down, and a shortage rounded up. A position is never rounded.
+- A flat spot or a kink at the edge of a reversal is reported only as that reversal.
+- A section's `0, 0` is what the rest is measured from, so a dent there is blamed on another row if there's an unmarked one.
+- A section that disagrees with the outline about the width isn't a fault. It's stretched to the outline, and also has to fit as it was measured.
+- The board is tilted by at most 30 degrees, and is never turned end for end, rolled or moved sideways.
+- If no position fits, the one that lacks the least foam is reported, with each run of the board that's short there. Too much rocker usually shows at the tail, the middle and the nose at once, and each names its nearest row.
+- A section that's too thick is blamed for the shortages that it causes elsewhere, by pushing the board toward a face.
