@@ -56,8 +56,8 @@ For the fit, smooth curves through the measurements are sampled every 1/4" at 34
 
 ## How sure it is
 **Proved:**
-- No marked point lies inside a bump that's found, or is blamed for one. Reading the marks, and spreading one over its hollow, are only tested.
+- No marked point lies inside a bump that's found, or is blamed for one. Reading the marks, carrying them onto the curves and spreading one over its hollow are only tested.
 - Turning a numerator and a denominator into a length rounds nothing, and accepts every sixty-fourth up to 100 feet. Picking them out of the text, and adding up feet, inches and fraction, are only tested.
-- The verdict is "fits" exactly when the one position that comes with it leaves the required foam at every sampled point. Sampling the board, moving its points to that position and printing the position are only tested.
+- The verdict is "fits" exactly when the one position that comes with it leaves the required foam at every sampled point. Reading the blank, sampling the board, moving its points to that position and printing the position are only tested.
 
 **Only tested:** that a dent deeper than the tolerance is found, that rounding an arc makes no bumps, the flat spots and kinks, the fitted curves, and which distance and line a fault names. So is the search, which could miss a very tight fit.
