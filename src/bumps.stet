@@ -1,6 +1,6 @@
 // Finds the places where a curve isn't fair, much as a shaper does with a straightedge.
 import ./curves { Bend, Point, Span, bulge }
-import ./lengths { Length, exceeds, to_inches }
+import ./lengths { Length, exceeds }
 
 // A point is a kink if it turns this many times as sharply as both of its neighbors.
 const kink_ratio = 3.0
@@ -8,6 +8,11 @@ const kink_ratio = 3.0
 // A point is a flat spot, even if it isn't quite straight, if both of its neighbors turn this many
 // times as sharply. The middle of a longboard that's measured in five places can come close to 5.
 const flat_ratio = 6.0
+
+// A fair curve may bend this many times as sharply, or as gently, as it does on both sides.
+// Rounding can make that look like any ratio at all, so what could be such a curve is no kink or
+// flat spot.
+const fair_ratio = 2.0
 
 pub type Kind =
   | reversal   // The curve bends the wrong way, so a straightedge bridges it.
@@ -95,11 +100,11 @@ fn flat_spot(points: [Point], stretch: Span, span: Span, tolerance: Length) -> B
   middle = Bend(points[span.first], points[worst], points[span.last])
   before = bend_at(points, stretch, span.first, stride)
   after = bend_at(points, stretch, span.last, stride)
-
-  // Rounding may have added up to the tolerance to the bulge on each side.
-  doubt = -to_inches(tolerance)
-  least_due = middle.bulge_for(min(before.curvature(doubt), after.curvature(doubt)))
+  least_due = middle.bulge_for(min(before.gentlest(tolerance), after.gentlest(tolerance)))
   if least_due <= 0.0 or not exceeds(least_due - middle.bulge, tolerance) { return none }
+  if could_be_fair(before, middle, tolerance) or could_be_fair(after, middle, tolerance) {
+    return none
+  }
 
   due = middle.bulge_for(min(before.curvature(), after.curvature()))
   is_slack_point = span.last - span.first == 2 and middle.bulge * flat_ratio < due
@@ -125,9 +130,12 @@ fn kinks(points: [Point], stretch: Span, tolerance: Length) -> List<Bump> {
     before = bend_at(points, stretch, at - 1, 1)
     middle = bend_at(points, stretch, at, 1)
     after = bend_at(points, stretch, at + 1, 1)
-    doubt = to_inches(tolerance)
+    if could_be_fair(middle, before, tolerance) or could_be_fair(middle, after, tolerance) {
+      continue
+    }
+
     due = middle.bulge_for(max(before.curvature().abs(), after.curvature().abs()))
-    most_due = middle.bulge_for(max(before.curvature(doubt), after.curvature(doubt)))
+    most_due = middle.bulge_for(max(before.sharpest(tolerance), after.sharpest(tolerance)))
     if middle.bulge > due * kink_ratio and exceeds(middle.bulge - max(due, most_due), tolerance) {
       span = Span { first: at - 1, last: at + 1 }
       found.push(Bump { kind: :kink, span, worst: at, size: middle.bulge - due })
@@ -135,6 +143,11 @@ fn kinks(points: [Point], stretch: Span, tolerance: Length) -> List<Bump> {
   }
 
   found
+}
+
+// Whether two bends may have been within `fair_ratio` of each other before they were rounded.
+fn could_be_fair(sharper: Bend, gentler: Bend, tolerance: Length) -> Bool {
+  sharper.gentlest(tolerance) <= fair_ratio * gentler.sharpest(tolerance)
 }
 
 // Looks `stride` points each way, or as far as the stretch goes.

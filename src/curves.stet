@@ -2,7 +2,7 @@
 // serves them all: going along the points, the foam is on the left, so a fair curve turns left.
 import vectors { Vec2, vec2 }
 import ./boards { Board, Measurement, Part, Section }
-import ./lengths { exceeds, to_inches }
+import ./lengths { Length, exceeds, to_inches }
 
 // A place in inches, and the measurement that put it there.
 pub data Point { at: Vec2<F64>, source: Measurement }
@@ -118,16 +118,32 @@ pub fn bulge(before: Point, middle: Point, after: Point) -> F64 {
   (middle.at - before.at).cross((after.at - before.at).normalize_or_zero())
 }
 
-// The circle through three points. Its curvature is `bulge / leverage`.
-pub type Bend { pub readonly bulge: F64, leverage: F64 }
+// The circle through three points, given by the steps from each to the next.
+pub type Bend { pub readonly bulge: F64, arriving: Vec2<F64>, leaving: Vec2<F64> }
 
 pub fn Bend.new(before: Point, middle: Point, after: Point) -> Bend {
-  leverage = (middle.at - before.at).length() * (after.at - middle.at).length() / 2.0
-  Bend { bulge: bulge(before, middle, after), leverage }
+  Bend {
+    bulge: bulge(before, middle, after),
+    arriving: middle.at - before.at,
+    leaving: after.at - middle.at,
+  }
 }
 
-// One over the circle's radius, if the middle point stood `further` out than it does.
-pub fn Bend.curvature(self, further: F64 = 0.0) -> F64 { (@bulge + further) / @leverage }
+fn Bend.leverage(self) -> F64 { @arriving.length() * @leaving.length() / 2.0 }
+
+// One over the circle's radius.
+pub fn Bend.curvature(self) -> F64 { @bulge / @leverage() }
 
 // How far the middle point would stand out on a circle of another curvature.
-pub fn Bend.bulge_for(self, curvature: F64) -> F64 { curvature * @leverage }
+pub fn Bend.bulge_for(self, curvature: F64) -> F64 { curvature * @leverage() }
+
+// How much of the bulge may come from rounding to the tolerance. It's more on a slope, where both
+// of a row's numbers move the point toward the straightedge or away from it.
+fn Bend.doubt(self, tolerance: Length) -> F64 {
+  direction = (@arriving + @leaving).normalize_or_zero()
+  to_inches(tolerance) * (direction.x.abs() + direction.y.abs())
+}
+
+// The least and the most curvature that the points may have had before they were rounded.
+pub fn Bend.gentlest(self, tolerance: Length) -> F64 { (@bulge - @doubt(tolerance)) / @leverage() }
+pub fn Bend.sharpest(self, tolerance: Length) -> F64 { (@bulge + @doubt(tolerance)) / @leverage() }

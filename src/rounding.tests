@@ -1,0 +1,188 @@
+// A fair curve isn't called bumpy just because its measurements were rounded to the tolerance.
+import math { pi }
+import random { Rng }
+import vectors { Vec2, vec2 }
+import ./bumps { Bump }
+import ./curves { Point }
+import ./lengths { ticks_per_inch }
+import ./shapes { bottom, outline, section }
+
+// What rounding does depends on the last digits, so each generated seed draws this many curves.
+const curves_per_seed = 10
+
+// Marks to the inch, for a measurement that isn't rounded.
+const exactly = 1_000_000_000
+
+fn bumps_over(marks_per_inch: Int, points: [Point]) -> List<Bump> {
+  bumps.find(points, ticks_per_inch / marks_per_inch)
+}
+
+// Writes the rows as a shaper would, to the nearest mark on the tape.
+fn measured(places: [Vec2<F64>], marks_per_inch: Int, rounds_x: Bool = true) -> Text {
+  x_marks = if rounds_x { marks_per_inch } else { exactly }
+  places.map(place => "{to_mark(place.x, x_marks)},{to_mark(place.y, marks_per_inch)}").join(";")
+}
+
+fn to_mark(inches: F64, marks_per_inch: Int) -> Text {
+  "{(inches * F64(marks_per_inch)).round()}/{marks_per_inch}"
+}
+
+// Rounding both numbers of the rows on a slope can leave a dent of up to √2 tolerances. Rules 4 and
+// 5 disagree about that, and it's reported. See the open question in NOTES.md.
+fn is_shallow_dent(bump: Bump, marks_per_inch: Int) -> Bool {
+  bump.kind == :reversal and 1.0 < bump.size * F64(marks_per_inch) < 1.415
+}
+
+fn draw(edit rng: Rng, low: F64, high: F64) -> F64 { low + (high - low) * rng.float() }
+
+test "a rocker that eases in the middle gets no flat spot from rounding" {
+  heights = [2.201, 1.387, 0.851, 0.5, 0.27, 0.123, 0.036, 0.001, 0.03, 0.152, 0.376]
+  places = List.filled_by(heights.size, at => vec2(6.0 * F64(at), heights[at]))
+  expect bumps_over(16, bottom(measured(places, each(exactly, 16)))) == []
+}
+
+test "a rail that's measured closely gets no kink from rounding" {
+  rail = "9 3/16,5/16; 9 13/16,7/16; 10 5/16,5/8; 10 5/8,3/4; 10 11/16,1 1/16; 10 5/8,1 9/16"
+  expect bumps_over(16, section("0,0; {rail}; 9 3/16,2 3/8; 0,3")) == []
+}
+
+test "a rail that turned 3.4 times as sharply at one row before it was rounded has a kink" {
+  rail = "134/32,8/32; 156/32,14/32; 165/32,19/32; 166/32,30/32; 164/32,46/32"
+  expect bumps_over(32, section("0,0; {rail}; 4,2.5; 0,3")) is [bump] and bump.kind == :kink
+}
+
+// Heights are in sixteenths, one every 6".
+fn kinds_in(heights: [Int]) -> List<bumps.Kind> {
+  rows = List.filled_by(heights.size, at => "{at * 6},{heights[at]}/16")
+  bumps_over(16, bottom(rows.join(";"))).map(bump => bump.kind)
+}
+
+test "a flat spot or a kink is reported as soon as rounding can't explain it" {
+  expect kinds_in([5, 0, 0, 0, 5]) == []
+  expect kinds_in([7, 0, 0, 0, 7]) == [:flat_spot]
+  expect kinds_in([0, 0, 0, 5, 10]) == []
+  expect kinds_in([0, 0, 0, 7, 14]) == [:kink]
+}
+
+// How far a rocker rises, or an outline falls away, toward each end. It's a blend of a parabola and
+// a higher power that tightens the tips.
+fn sweep(edit rng: Rng, at_tail: F64, at_nose: F64) -> List<Vec2<F64>> {
+  length = 12 * rng.between(5, 10)
+  spacing = [3, 4, 6, 12][rng.below(4)]
+  apex = F64(length) * draw(edit rng, 0.35, 0.65)
+  share = draw(edit rng, 0.15, 1.0)
+  power = rng.between(3, 6)
+  List.filled_by(length / spacing + 1, at => {
+    x = F64(at * spacing)
+    (reach, rise) = if x < apex { (apex, at_tail) } else { (F64(length) - apex, at_nose) }
+    u = (x - apex).abs() / reach
+    vec2(x, rise * (share * u * u + (1.0 - share) * u.powi(power)))
+  })
+}
+
+// Whether the bump was there before the rounding: the curve bent less than half as sharply as on
+// each side, for a flat spot, or more than twice, for a kink.
+fn was_there(places: [Vec2<F64>], bump: Bump) -> Bool {
+  inside = radius(places, bump.span.first, bump.worst, bump.span.last)
+  reach = bump.worst - bump.span.first
+  [bump.span.first, bump.span.last].all(end => {
+    beside = radius(places, end - reach, end, end + reach)
+    match bump.kind {
+      :flat_spot => inside > 2.0 * beside
+      :kink => 2.0 * inside < beside
+      :reversal => false
+    }
+  })
+}
+
+fn radius(places: [Vec2<F64>], before: Int, at: Int, after: Int) -> F64 {
+  a = places[max(before, 0)] - places[at]
+  b = places[min(after, places.size - 1)] - places[at]
+  a.length() * b.length() * (a - b).length() / (2.0 * a.cross(b).abs())
+}
+
+test "rounding a rocker or an outline from a formula adds no bump" (seed: u64) {
+  marks = each(8, 16, 32)
+  var rng = random.stream(seed, marks)
+  for _ in 0..curves_per_seed {
+    at_tail = draw(edit rng, 1.0, 6.0)
+    at_nose = draw(edit rng, 2.0, 9.0)
+    rocker = sweep(edit rng, at_tail, at_nose)
+    widest = draw(edit rng, 9.0, 12.0)
+    rail = rocker.map(place => vec2(place.x, widest - place.y))
+    for points in [bottom(measured(rocker, marks)), outline(measured(rail, marks))] {
+      found = bumps_over(marks, points)
+      expect found.all(bump => was_there(rocker, bump))
+    }
+  }
+}
+
+test "rounding makes no bumps where the curvature jumps about, by less than double" (seed: u64) {
+  marks = each(8, 16, 32)
+  var rng = random.stream(seed, marks)
+  for _ in 0..curves_per_seed {
+    gentlest = 1.0 / draw(edit rng, 250.0, 900.0)
+    var heading = draw(edit rng, -0.5, 0.0), places: List<Vec2<F64>> = [vec2(0.0, rng.float())]
+    for at in 0..14 {
+      chord = draw(edit rng, 0.5, 12.0)
+      turn = chord * gentlest * if rng.chance(0.5) { 1.0 } else { 1.95 }
+      direction = heading + turn / 2.0
+      places.push(places[at] + vec2(direction.cos(), direction.sin()).scale(chord))
+      heading += turn
+    }
+
+    expect bumps_over(marks, bottom(measured(places, marks, rounds_x: false))) == []
+    found = bumps_over(marks, bottom(measured(places, marks)))
+    expect found.all(bump => is_shallow_dent(bump, marks))
+  }
+}
+
+// Half of a section, whose bottom and deck are each a quarter of an ellipse or of something boxier.
+// It's measured at uneven steps.
+fn oval(edit rng: Rng, steps_per_side: Int) -> List<Vec2<F64>> {
+  width = draw(edit rng, 5.0, 12.0)
+  thickness = draw(edit rng, 1.2, 3.5)
+  apex = thickness * draw(edit rng, 0.25, 0.5)
+  below = draw(edit rng, 0.5, 1.0)
+  above = draw(edit rng, 0.65, 1.0)
+  var places: List<Vec2<F64>> = [vec2(0.0, 0.0)]
+  for step in 1 - steps_per_side..steps_per_side {
+    angle = (F64(step) + draw(edit rng, -0.4, 0.4)) / F64(steps_per_side) * pi / 2.0
+    (power, height) = if angle < 0.0 { (below, -apex) } else { (above, thickness - apex) }
+    places.push(vec2(width * angle.cos().pow(power), apex + height * angle.sin().abs().pow(power)))
+  }
+
+  places + [vec2(0.0, thickness)]
+}
+
+test "rounding a section from a formula adds no flat spot or kink" (seed: u64) {
+  marks = each(8, 16, 32)
+  var rng = random.stream(seed, marks)
+  for _ in 0..curves_per_seed {
+    steps_per_side = rng.between(3, 16)
+
+    // A section that has the same row twice is refused.
+    var places = List<Vec2<F64>>(), rows = Set<Text>()
+    for place in oval(edit rng, steps_per_side) {
+      row = measured([place], marks)
+      if not rows.has(row) { places.push(place) }
+      rows.add(row)
+    }
+
+    points = section(measured(places, marks))
+    unrounded = points.map(point => {
+      place = places[point.source.line - 2]
+      vec2(if point.is_mirrored() { -place.x } else { place.x }, place.y)
+    })
+
+    found = bumps_over(marks, points)
+    expect found.all(bump => was_there(unrounded, bump) or is_shallow_dent(bump, marks))
+  }
+}
+
+test "rounding both numbers on a straight slope can leave a dent deeper than the tolerance" {
+  ramp = [vec2(0.0, 0.0), vec2(128.51, 0.49), vec2(136.49, 7.51), vec2(145.51, 15.49)]
+  places = ramp.map(sixteenths => sixteenths.scale(1.0 / 16.0))
+  expect bumps_over(exactly, bottom(measured(places, exactly))) == []
+  expect bumps_over(16, bottom(measured(places, 16))) is [dent] and is_shallow_dent(dent, 16)
+}
