@@ -6,7 +6,7 @@
 - **How small a bump matters?** Up to 1/32" is taken for rounding, unless the board's file gives another tolerance.
 - **What is a fair curve?** For rule 4, it's one that bends only one way, and nowhere more than twice or less than half as sharply as on both sides. What could be such a curve, rounded, is no flat spot or kink. So a dead straight run has to be missing about three tolerances of curve to be reported. A curve that's less even than that can pass when it's measured finely, and get a flat spot or a kink when it's rounded.
 - **Is a shallow dent on a slope a dent, or rounding?** Rules 4 and 5 disagree. Where both numbers of a row are rounded, as on a closely measured rail, a straight slope can show a dent of up to 1.42 tolerances. Rule 5 wins and it's reported, since a missed dent spoils a blank.
-- **How far does a mark reach?** One `hollow` covers the whole hollow that it's in, so a wrong measurement inside that hollow isn't reported either.
+- **How far does a mark reach?** One `hollow` covers the whole hollow that it's in, so a wrong measurement inside that hollow isn't reported either. A hollow is all that one straightedge bridges. A mark on its rim covers it too, unless there's another hollow, or another `hollow` row, just beyond that rim.
 
 ## Rules that must always hold
 1. A corner or hollow that I marked as deliberate is never called a bump, or blamed for one.

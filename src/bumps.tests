@@ -1,5 +1,6 @@
 import ./lengths { sixty_fourth }
-import ./shapes { bottom, outline, section }
+import ./shapes { bottom, outline, section, shortboard }
+import ./boards
 
 // Lists each bump's kind, and the x of its start, its worst point and its end.
 fn found(points: [Point], tolerance: Length = 2 * sixty_fourth) -> Text {
@@ -53,6 +54,33 @@ test "a wing is a reversal until its corners are marked" {
 test "a mark doesn't hide a dent elsewhere" {
   mark = each("corner", "hollow", "flat")
   expect found(outline("0,4; 6,4.5,{mark}; 12,7; 24,8; 36,9.5; 48,9")) == "reversal 12 24 36"
+}
+
+test "a mark on a hollow's rim doesn't hide the dent on its other side" {
+  text = shortboard
+    .replace("12, 7 11/32", "12, 6 3/4, hollow")
+    .replace("18, 8 7/16", each("18, 8 7/16", "18, 8 7/16, hollow"))
+    .replace("24, 9 5/32", "24, 8 21/32")
+  expect found(curves.of_board(boards.parse(text))[0].points) == "reversal 18 24 30"
+}
+
+test "a mark on a rim covers the hollow beside it only if it can mean no other" {
+  expect found(outline("0,8; 6,9,hollow; 12,8; 18,9; 24,8")) == ""
+  expect found(outline("0,8; 6,9; 12,8; 18,9,hollow; 24,8")) == ""
+  expect found(outline("0,8; 6,7; 12,9,hollow; 18,7; 24,8")) == "reversal 0 6 12, reversal 12 18 24"
+
+  // The hollow that's marked here is too shallow to measure.
+  expect found(outline("0,8; 6,8.5,hollow; 12,9,hollow; 18,7; 24,8")) == "reversal 12 18 24"
+}
+
+test "a mark on the spine of a double concave covers both sides" {
+  rest = "3,1/8; 6,1/8; 9,0,corner; 9,1.5; 6,2.2; 0,2.5"
+  expect found(section("0,0; {rest}")).starts_with("reversal 0 ")
+  expect found(section("0,0,hollow; {rest}")) == ""
+}
+
+test "a deck's hollow that's marked out to the rail doesn't hide a dent across the bottom" {
+  expect found(section("0,0; 9,-1/4,hollow; 7,1/4,hollow; 5,2; 0,2.5")) == "reversal -9 0 9"
 }
 
 type Steps = List<u8> where 3 <= it.size <= 12

@@ -58,21 +58,68 @@ pub fn Point.is_mirrored(self) -> Bool { @at.x < 0.0 }
 
 // Spreads each `hollow` mark to all the points that are in the same hollow.
 fn mark_whole_hollows(points: [Point]) -> List<Point> {
+  require points.size > 0
+  spec all = gaps(points, Span { first: 0, last: points.size - 1 })
+
   // No mark is lost.
   claim result.size == points.size
   claim every at in 0..points.size {
     points[at].source.mark is none or result[at].source == points[at].source
   }
 
+  // A mark that's inside a hollow covers all of it.
+  claim every gap in all {
+    if any at in gap.first + 1..gap.last { points[at].source.mark == :hollow } {
+      every at in gap.first + 1..gap.last { result[at].source.mark is not none }
+    }
+  }
+
+  // No mark spreads further than its own hollow, where it could hide a dent.
+  claim every at in 0..points.size {
+    result[at].source == points[at].source
+      or any gap in all { gap.first < at < gap.last and has_own_mark(points, all, gap) }
+  }
+
+  hollows = gaps(points, Span { first: 0, last: points.size - 1 })
   var marked = copy points
-  for gap in gaps(points, Span { first: 0, last: points.size - 1 }) {
-    if not points[gap.first..=gap.last].any(point => point.source.mark == :hollow) { continue }
+  for gap in hollows {
+    if not is_marked_hollow(points, hollows, gap) { continue }
     for at in gap.first + 1..gap.last {
       if not points[at].is_deliberate() { marked[at].source.mark = :hollow }
     }
   }
 
   marked
+}
+
+// Whether a `hollow` mark is inside the gap, or on a rim that it doesn't share with another. What's
+// across the stringer from a hollow is only its mirror image.
+spec fn has_own_mark(points: [Point], hollows: [Span], gap: Span) -> Bool {
+  any at, point in points {
+    point.source.mark == :hollow
+      and (gap.first < at < gap.last
+        or (at == gap.first and (point.source.x == 0 or hollows.all(other => other.last != at)))
+        or (at == gap.last and (point.source.x == 0 or hollows.all(other => other.first != at))))
+  }
+}
+
+fn is_marked_hollow(points: [Point], hollows: [Span], gap: Span) -> Bool {
+  points[gap.first + 1..gap.last].any(point => point.source.mark == :hollow)
+    or is_marked_from_rim(points, hollows, gap.first, -1)
+    or is_marked_from_rim(points, hollows, gap.last, 1)
+}
+
+// A mark on a hollow's rim covers it, unless it could be meant for another that lies `outward`.
+fn is_marked_from_rim(points: [Point], hollows: [Span], rim: Size, outward: Int) -> Bool {
+  if points[rim].source.mark != :hollow { return false }
+  if points[rim].source.x == 0 { return true }
+
+  // A section ends at the row where it began.
+  end = points.size - 1
+  is_loop = points[0].source == points[end].source
+  beyond = if is_loop { (rim + outward).floor_mod(end) } else { rim + outward }
+  points.get(beyond)?.source.mark != :hollow
+    and not hollows.any(other => other.first < beyond < other.last)
 }
 
 // Cuts a curve at each break. A break ends one stretch and begins the next.
@@ -95,7 +142,7 @@ pub fn split_at(is_break: [Bool]) -> List<Span> {
 
 // Rolls a straightedge along the stretch, and returns each place where it bridges some points.
 pub fn gaps(points: [Point], stretch: Span) -> List<Span> {
-  claim every gap in result { stretch.holds(gap) }
+  claim every gap in result { stretch.holds(gap) and gap.last > gap.first + 1 }
 
   var edges = List<Span>()
   for last in stretch.first + 1..stretch.last + 1 {
