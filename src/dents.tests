@@ -1,0 +1,110 @@
+// Compares the dents that are reported on drawn curves, marks and all, with a plain model that lays
+// a straightedge across every pair of rows.
+import ./blame
+import ./boards { Mark }
+import ./curves { Point }
+import ./lengths { sixty_fourth }
+import ./shapes
+
+// Rows are 6" apart. `foam` is how far the skin stands out there, in 256ths of an inch.
+data Row { foam: Int, mark: Mark? }
+
+const tolerance = 8
+
+type Skin = outline | bottom | section_bottom | deck
+
+fn written(rows: [Row], height: fn(Int) -> Int) -> List<Text> {
+  List.filled_by(rows.size, at => {
+    "{at * 6},{height(rows[at].foam)}/256{rows[at].mark.map(mark => ",{mark.name}") else ""}"
+  })
+}
+
+fn points_of(skin: Skin, rows: [Row]) -> List<Point> {
+  rail = 6 * (rows.size - 1)
+  match skin {
+    :outline => shapes.outline(written(rows, foam => foam).join(";"))
+    :bottom => shapes.bottom(written(rows, foam => -foam).join(";"))
+    :section_bottom => {
+      shapes.section("{written(rows, foam => rows[0].foam - foam).join(";")}; {rail},99; 0,99")
+    }
+    :deck => shapes.section("0,0; {rail},0; {written(rows, foam => foam + 1).reversed().join(";")}")
+  }
+}
+
+// How far row `at` lies under a straightedge from row `a` to row `b`, square to it.
+fn depth(rows: [Row], a: Int, at: Int, b: Int) -> F64 {
+  rise = rows[b].foam - rows[a].foam
+  area = 6 * 256 * (rise * (at - a) - (rows[at].foam - rows[a].foam) * (b - a))
+  F64(area) / F64(6 * 256 * (b - a)).hypot(F64(rise))
+}
+
+// The greatest depth under any straightedge that passes over no row that `is_stop`.
+fn deepest(rows: [Row], at: Int, is_stop: [Bool]) -> F64 {
+  var most = 0.0
+  for a in 0..at {
+    for b in at + 1..rows.size {
+      if not is_stop[a + 1..b].has(true) { most = max(most, depth(rows, a, at, b)) }
+    }
+  }
+
+  most
+}
+
+// Whether each row is marked, or is in a marked hollow. A hollow is a run of sunken rows.
+fn deliberate(rows: [Row], stringer: Int) -> List<Bool> {
+  no_stops = List.filled(rows.size, false)
+  is_sunk = List.filled_by(rows.size, at => deepest(rows, at, no_stops) > 0.0)
+  List.filled_by(rows.size, at => {
+    if rows[at].mark is not none { return true }
+    is_sunk[at] and [-1, 1].any(step => {
+      var next = at
+      while is_sunk[next] and rows[next].mark != :hollow { next += step }
+      is_shared = is_sunk.get(next + step) == true or rows.get(next + step)?.mark == :hollow
+      rows[next].mark == :hollow and (is_sunk[next] or next == stringer or not is_shared)
+    })
+  })
+}
+
+// Half of the rows get no mark, and a quarter get `hollow`.
+const marks: List<Mark?> = [none, :hollow, none, :hollow, none, :corner, none, :flat]
+
+type Draws = List<(u8, u8)> where 3 <= it.size <= 12
+
+test "each unmarked dent is reported, and nothing deliberate is" (draws: Draws, arch: u8) {
+  skin = each(Skin.all)
+
+  // The arch parts the rows into several hollows, where a level curve mostly has one.
+  steepness = each(0, Int(arch) / 4)
+  half = List.filled_by(draws.size, at => Row {
+    foam: Int(draws[at].0) + steepness * at * (draws.size - at),
+    mark: marks[Int(draws[at].1) % marks.size],
+  })
+
+  rows = if skin is :outline | :bottom { copy half } else { half[1..].reversed() + half }
+  origin = rows.size - half.size
+  is_deliberate = deliberate(rows, origin)
+
+  points = points_of(skin, half)
+  row_of = points.map(point => origin + point.at.x.to_int_clamped(-99, 99) / 6)
+  faults = blame.faults(points, tolerance * sixty_fourth / 4)
+
+  // A mirrored row is reported by its measured twin.
+  var is_reported = List.filled(half.size, false)
+  for fault in faults {
+    bump = fault.bump
+    expect not is_deliberate[origin + fault.culprit.x / (6 * lengths.ticks_per_inch)]
+    for row in row_of[bump.span.first + 1..bump.span.last] {
+      expect not is_deliberate[row]
+      if bump.kind == :reversal { is_reported[(row - origin).abs()] = true }
+    }
+
+    if bump.kind == :reversal {
+      expect bump.size * 256.0 > F64(tolerance)
+      expect deepest(rows, row_of[bump.worst], is_deliberate) > bump.size * 256.0 - 1e-6
+    }
+  }
+
+  for at in 0..half.size {
+    if deepest(rows, origin + at, is_deliberate) > F64(tolerance) + 1e-6 { expect is_reported[at] }
+  }
+}
