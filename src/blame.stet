@@ -18,6 +18,9 @@ pub fn faults(points: [Point], tolerance: Length) -> List<Fault> {
   // What's marked as deliberate is never in a bump, and never blamed for one.
   claim every fault in result { bumps.is_clear_of_marks(points, fault.bump.span) }
   claim every fault in result { fault.culprit.mark is none }
+  claim every fault in result {
+    any point in points { point.source == fault.culprit }
+  }
 
   var found = List<Fault>()
   for bump in bumps.find(points, tolerance) {

@@ -24,6 +24,10 @@ pub data Board {
 // Names one of a board's curves.
 pub type Part = outline | bottom | section(from_tail: Length)
 
+pub spec fn Board.has_row(self, row: Measurement) -> Bool {
+  @outline.has(row) or @bottom.has(row) or any section in @sections { section.points.has(row) }
+}
+
 pub fn Board.nose(self) -> Measurement { @outline[@outline.size - 1] }
 
 // The first of a section's widest points, where the bottom gives way to the deck.
@@ -33,9 +37,45 @@ pub fn Section.rail_index(self) -> Size {
 
 pub fn Section.rail(self) -> Measurement { @points[@rail_index()] }
 
+// Whether the row is what the line says: two lengths, and a mark just if there's a third cell.
+pub spec fn is_read_from(row: Measurement, line: Line) -> Bool {
+  cells = line.cells()
+  row.line == line.number
+    and match row.mark {
+      none => cells.size == 2
+      some(mark) => cells.size == 3 and cells[2] == mark.name
+    }
+    and lengths.parse(cells[0]) returns x
+    and row.x == x
+    and lengths.parse(cells[1]) returns y
+    and row.y == y
+}
+
+// Whether the line is a heading, a setting, or one of the board's rows.
+pub spec fn Board.accounts_for(self, line: Line) -> Bool {
+  line.keyword().0 is "tolerance" | "outline" | "bottom" | "section"
+    or (parse_row(line) returns row and @has_row(row))
+}
+
 pub fn parse(text: Str) -> Board {
+  // Each row is just what its line of the file says, and no line that has a row is passed over.
+  claim if succeeds {
+    every row: Measurement {
+      if result.has_row(row) {
+        any line in sheet.lines(text) { is_read_from(row, line) }
+      }
+    }
+  }
+
+  claim if succeeds {
+    every line in sheet.lines(text) { result.accounts_for(line) }
+  }
+
   var board = Board {}, has_tolerance = false, headings = List<Part>()
-  for line in sheet.lines(text) {
+  lines = sheet.lines(text)
+  for at, line in lines {
+    invariant every done in 0..at { board.accounts_for(lines[done]) }
+
     if line.keyword() is ("tolerance", value) {
       if has_tolerance { fail line.mistake("the tolerance is given twice") }
       has_tolerance = true
@@ -55,7 +95,13 @@ pub fn parse(text: Str) -> Board {
     }
   }
 
+  spec unsorted = board
   board.sections.sort_by(section => section.from_tail)
+  prove every section in unsorted.sections { board.sections.has(section) }
+  prove every row: Measurement {
+    if unsorted.has_row(row) { board.has_row(row) }
+  }
+
   board.check_complete()
   board
 }
@@ -70,6 +116,8 @@ fn parse_heading(line: Line) -> Part? {
 }
 
 fn parse_row(line: Line) -> Measurement {
+  claim if succeeds { is_read_from(result, line) }
+
   cells = line.cells()
   if cells.size is not 2 | 3 {
     fail line.mistake("expected a heading, or a row such as `12, 7 1/4` or `12, 7 1/4, corner`")
@@ -85,6 +133,11 @@ fn parse_row(line: Line) -> Measurement {
 }
 
 fn Board.add_row(edit self, part: Part, line: Line) {
+  claim if succeeds { parse_row(line) returns row and @has_row(row) }
+  claim every row: Measurement {
+    if (old self).has_row(row) { @has_row(row) }
+  }
+
   point = parse_row(line)
   match part {
     :outline => {

@@ -24,7 +24,39 @@ pub fn plot(measurements: [Measurement]) -> List<Point> {
   measurements.map(source => Point { at: vec2(to_inches(source.x), to_inches(source.y)), source })
 }
 
+// Whether the point stands for this row. It has the row's mark, or that of the hollow that it's in.
+pub spec fn Point.stands_for(self, row: Measurement) -> Bool {
+  @source == row or (row.mark is none and @source == Measurement { ..row, mark: :hollow })
+}
+
+// Whether the points are just these rows, in order, with their marks.
+pub spec fn follows(points: [Point], rows: [Measurement]) -> Bool {
+  points.size == rows.size and every at in 0..rows.size { points[at].stands_for(rows[at]) }
+}
+
+// A section's rows as they come on the way round, from the far rail and back to it.
+pub spec fn all_round(section: Section) -> [Measurement] {
+  rail = section.rail_index()
+  far_side(section.points[..=rail]) + section.points + far_side(section.points[rail..])
+}
+
+spec fn far_side(rows: [Measurement]) -> [Measurement] { rows.filter(row => row.x > 0).reversed() }
+
 pub fn of_board(board: Board) -> List<Curve> {
+  // Every row is carried onto its curve, and keeps its mark.
+  claim result.size == 2 + board.sections.size
+  claim result[0].part == :outline and follows(result[0].points, board.outline)
+  claim result[1].part == :bottom and follows(result[1].points, board.bottom)
+  claim every at, section in board.sections {
+    result[2 + at].part == :section(section.from_tail)
+      and follows(result[2 + at].points, all_round(section))
+  }
+
+  // So a point that has no mark is a row that has none.
+  claim every curve in result {
+    every point in curve.points { point.source.mark is not none or board.has_row(point.source) }
+  }
+
   // From tail to nose, it's the right-hand rail that has the foam on its left.
   rail = plot(board.outline).map(point => Point { ..point, at: vec2(point.at.x, -point.at.y) })
   var all: List<Curve> = [
@@ -42,14 +74,27 @@ pub fn of_board(board: Board) -> List<Curve> {
 // Goes all the way round, from the far rail and back to it. A hollow or a ridge at the stringer
 // only shows with both halves there.
 pub fn of_section(section: Section) -> List<Point> {
+  claim result.map(point => point.source) == all_round(section)
+  claim every point in result { section.points.has(point.source) }
+
   half = plot(section.points)
   rail = section.rail_index()
   mirror(half[..=rail]) + half + mirror(half[rail..])
 }
 
 fn mirror(points: [Point]) -> List<Point> {
+  claim result.map(point => point.source) == far_side(points.map(point => point.source))
+
+  proof filter_keeps_sources(points)
   off_stringer = points.filter(point => point.source.x > 0)
   off_stringer.reversed().map(point => Point { ..point, at: vec2(-point.at.x, point.at.y) })
+}
+
+proof fn filter_keeps_sources(points: [Point]) {
+  claim points.filter(point => point.source.x > 0).map(point => point.source)
+    == points.map(point => point.source).filter(row => row.x > 0)
+
+  if points.size > 0 { filter_keeps_sources(points[..points.size - 1]) }
 }
 
 pub fn Point.is_deliberate(self) -> Bool { @source.mark is not none }
@@ -63,9 +108,7 @@ fn mark_whole_hollows(points: [Point]) -> List<Point> {
 
   // No mark is lost.
   claim result.size == points.size
-  claim every at in 0..points.size {
-    points[at].source.mark is none or result[at].source == points[at].source
-  }
+  claim every at in 0..points.size { result[at].stands_for(points[at].source) }
 
   // A mark that's inside a hollow covers all of it.
   claim every gap in all {
@@ -142,13 +185,18 @@ pub fn split_at(is_break: [Bool]) -> List<Span> {
 
 // Rolls a straightedge along the stretch, and returns each place where it bridges some points.
 pub fn gaps(points: [Point], stretch: Span) -> List<Span> {
-  claim every gap in result { stretch.holds(gap) and gap.last > gap.first + 1 }
+  claim every gap in result { stretch.holds(gap) }
+  claim every gap in result { gap.last > gap.first + 1 }
 
   var edges = List<Span>()
   for last in stretch.first + 1..stretch.last + 1 {
+    invariant every edge in edges { stretch.holds(edge) }
+
     var first = last - 1
     while edges.last() is some(edge)
         and exceeds(-bulge(points[edge.first], points[first], points[last]), 0) {
+      invariant stretch.first <= first and every kept in edges { stretch.holds(kept) }
+
       first = edge.first
       _ = edges.pop()
     }

@@ -23,10 +23,25 @@ fn list(entries: [Entry]) -> Text {
   text
 }
 
+spec fn is_unmarked_row(board: Board, row: Measurement) -> Bool {
+  board.has_row(row) and row.mark is none
+}
+
 pub fn on_bumps(board: Board) -> Report {
-  entries = curves.of_board(board).flat_map(curve => {
-    blame.faults(curve.points, board.tolerance).map(fault => bump_entry(curve, fault))
-  })
+  // Only rows that the shaper left unmarked are in a bump that's reported, or are blamed for it.
+  claim before bump_entry(curve, fault) {
+    span = fault.bump.span
+    is_unmarked_row(board, fault.culprit)
+      and span.last < curve.points.size
+      and every at in span.first + 1..span.last { is_unmarked_row(board, curve.points[at].source) }
+  }
+
+  var entries = List<Entry>()
+  for curve in curves.of_board(board) {
+    for fault in blame.faults(curve.points, board.tolerance) {
+      entries.push(bump_entry(curve, fault))
+    }
+  }
 
   limit = show(board.tolerance)
   if entries.is_empty() {
