@@ -1,4 +1,5 @@
 // Lengths as a shaper writes them, held exactly as a whole number of ticks.
+part notation
 
 // With this many, halves down to 1/1024, thirds and nine decimal places are all whole.
 pub const ticks_per_inch = 6_000_000_000
@@ -20,6 +21,9 @@ pub table BadLength | message: Str {
 
 // Reads inches such as `7 3/16`, `7-3/16"`, `-1/8` or `.25`, or feet and inches such as `6'2 1/2"`.
 pub fn parse(text: Str) -> Length {
+  // A length that's accepted is exactly what was written.
+  claim if succeeds { is_length(text, result) }
+
   size = match text.trim_prefix("-").cut('\'') {
     (inches, none) => parse_inches(inches)
     (feet, some("")) => parse_feet(feet)
@@ -32,6 +36,8 @@ pub fn parse(text: Str) -> Length {
 fn parse_feet(text: Str) -> Int { 12 * fraction(parse_whole(text), 1) }
 
 fn parse_inches(text: Str) -> Int {
+  claim if succeeds { is_inches(text, result) }
+
   (before_slash, after_slash) = text.trim_suffix(`"`).cut('/')
   denominator = parse_whole(after_slash else return parse_decimal(before_slash))
   separator: Ascii = if before_slash.has('-') { '-' } else { ' ' }
@@ -45,11 +51,23 @@ fn parse_inches(text: Str) -> Int {
 }
 
 fn parse_decimal(text: Str) -> Int {
+  claim if succeeds { is_decimal(text, result) }
+
   (whole, some(decimals)) = text.cut('.') else return fraction(parse_whole(text), 1)
   if not is_digits(decimals) { fail BadLength.malformed }
   places = decimals.bytes.find_last_where(digit => digit != '0').map(at => at + 1) else 0
   scale = 10.checked_pow(places) else fail BadLength.inexact
-  fraction(parse_whole("0{whole}{decimals.first_bytes(places)}"), scale)
+  digits = "0{whole}{decimals.first_bytes(places)}"
+  ticks = fraction(parse_whole(digits), scale)
+
+  // Neither the zero in front nor those that were dropped from the end change the value.
+  spec kept = whole.bytes + decimals.bytes[..places]
+  prove digits.bytes == ['0'] + kept
+  proof leading_zero_adds_nothing(kept)
+  proof trailing_zeros_add_nothing(whole, decimals, places, ticks)
+  prove every at in 0..whole.size { whole[at] == digits[at + 1] }
+  prove is_number(whole.bytes + decimals.bytes)
+  ticks
 }
 
 fn is_digits(text: Str) -> Bool {
@@ -57,6 +75,8 @@ fn is_digits(text: Str) -> Bool {
 }
 
 fn parse_whole(text: Str) -> Int {
+  claim if succeeds { is_number(text) and result == number(text) }
+
   if not is_digits(text) { fail BadLength.malformed }
   text.parse_digits(10) else fail BadLength.inexact
 }

@@ -74,3 +74,23 @@ test "a length that's shown reads back the same" (length: Length) {
 test "a length survives being turned into a float" (length: Length) {
   expect from_inches(to_inches(length)) == length
 }
+
+type Feet = Int where 0 <= it <= 99
+type Inches = Int where 0 <= it <= 11
+
+test "feet, inches and a fraction are accepted in every spelling, and add up" (
+  feet: Feet,
+  inches: Inches,
+  part: u16,
+) {
+  bottom = each(3, 16, 1024)
+  top = Int(part) % bottom
+  exact = ((12 * feet + inches) * bottom + top) * inch
+  text = "{feet}'{each("", " ")}{inches}{each(" ", "-")}{top}/{bottom}{each("", `"`)}"
+  expect parse(text) * bottom == exact
+  expect parse("-{text}") * bottom == -exact
+}
+
+test "a number with too many digits is refused" {
+  expect parse(each("99999999999999999999", "1/99999999999999999999")) fails :inexact
+}
