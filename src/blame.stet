@@ -22,13 +22,13 @@ pub fn faults(points: [Point], tolerance: Length) -> List<Fault> {
     any point in points { point.source == fault.culprit }
   }
 
-  var found = List<Fault>()
-  for bump in bumps.find(points, tolerance) {
-    at = culprit(points, bump, tolerance)
-    found.push(Fault { bump, culprit: points[at].source, excess: excess(points, at) })
-  }
+  // Each bump that's found gets a fault.
+  claim identical(result.map(fault => fault.bump), bumps.find(points, tolerance))
 
-  found
+  bumps.find(points, tolerance).map(bump => {
+    at = culprit(points, bump, tolerance)
+    Fault { bump, culprit: points[at].source, excess: excess(points, at) }
+  })
 }
 
 // Returns the index of the point to check.

@@ -28,33 +28,96 @@ pub spec fn is_clear_of_marks(points: [Point], span: Span) -> Bool {
     and every at in span.first + 1..span.last { points[at].source.mark is none }
 }
 
+// Whether a straightedge across the gap passes more than the tolerance above a measured point.
+spec fn is_deep(points: [Point], gap: Span, tolerance: Length) -> Bool {
+  gap.last < points.size and any at in gap.first + 1..gap.last {
+    not points[at].is_mirrored() and exceeds(offset(points, gap, points[at]), tolerance)
+  }
+}
+
+// A dent is a deep gap under a straightedge that's rolled from one mark to the next.
+pub spec fn is_dent(points: [Point], gap: Span, tolerance: Length) -> Bool {
+  is_deep(points, gap, tolerance) and any stretch: Span {
+    curves.is_stretch(points.map(point => point.is_deliberate()), stretch)
+      and curves.gaps(points, stretch).has(gap)
+  }
+}
+
+spec fn has_reversal(found: [Bump], gap: Span) -> Bool {
+  any bump in found { bump.kind == :reversal and bump.span == gap }
+}
+
+spec fn has_each_dent(found: [Bump], points: [Point], stretch: Span, tolerance: Length) -> Bool {
+  every gap in curves.gaps(points, stretch) {
+    if is_deep(points, gap, tolerance) { has_reversal(found, gap) }
+  }
+}
+
 // Only looks between the marks, so that nothing deliberate can be part of a bump.
 pub fn find(points: [Point], tolerance: Length) -> List<Bump> {
   claim every bump in result { is_clear_of_marks(points, bump.span) }
 
-  var found = List<Bump>()
-  for stretch in curves.split_at(points.map(point => point.is_deliberate())) {
-    dents = reversals(points, stretch, tolerance)
-    others = flat_spots(points, stretch, tolerance) + kinks(points, stretch, tolerance)
-
-    // The edge of a dent is sharp and its floor may be flat, but they are all the one fault.
-    found.append(others.filter(bump => not dents.any(dent => dent.span.overlaps(bump.span))))
-    found.append(dents)
+  // No dent is dropped, whatever else is found beside it.
+  claim every gap: Span {
+    if is_dent(points, gap, tolerance) { has_reversal(result, gap) }
   }
 
-  // What's wholly in a section's mirrored half is also found in the measured half.
-  found.retain(bump => points[bump.span.first + 1..bump.span.last].any(p => not p.is_mirrored()))
-  found.sorted_by(bump => bump.worst)
+  stretches = curves.split_at(points.map(point => point.is_deliberate()))
+  var found = List<Bump>()
+  for at, stretch in stretches {
+    invariant every done in 0..at { has_each_dent(found, points, stretches[done], tolerance) }
+
+    found.append(find_in(points, stretch, tolerance))
+  }
+
+  prove every gap: Span {
+    if is_dent(points, gap, tolerance) { has_reversal(found, gap) }
+  }
+
+  in_measured_half(points, found)
+}
+
+fn find_in(points: [Point], stretch: Span, tolerance: Length) -> List<Bump> {
+  claim every bump in result { stretch.holds(bump.span) }
+  claim has_each_dent(result, points, stretch, tolerance)
+
+  dents = reversals(points, stretch, tolerance)
+  others = flat_spots(points, stretch, tolerance) + kinks(points, stretch, tolerance)
+
+  // The edge of a dent is sharp and its floor may be flat, but they are all the one fault.
+  others.filter(bump => not dents.any(dent => dent.span.overlaps(bump.span))) + dents
+}
+
+// Puts the bumps in order. What's wholly in a section's mirrored half is left out, since it's also
+// found in the measured half.
+fn in_measured_half(points: [Point], found: [Bump]) -> List<Bump> {
+  claim every bump in result { found.any(other => identical(other, bump)) }
+  claim every bump in found {
+    result.any(other => identical(other, bump))
+      or every at in bump.span.first + 1..min(bump.span.last, points.size) {
+        points[at].is_mirrored()
+      }
+  }
+
+  found
+    .filter(bump => points[bump.span.first + 1..bump.span.last].any(p => not p.is_mirrored()))
+    .sorted_by(bump => bump.worst)
 }
 
 fn reversals(points: [Point], stretch: Span, tolerance: Length) -> List<Bump> {
   claim every bump in result { stretch.holds(bump.span) }
+  claim has_each_dent(result, points, stretch, tolerance)
 
+  gaps = curves.gaps(points, stretch)
   var found = List<Bump>()
-  for gap in curves.gaps(points, stretch) {
+  for at, gap in gaps {
+    invariant every done in 0..at {
+      if is_deep(points, gaps[done], tolerance) { has_reversal(found, gaps[done]) }
+    }
+
     depths = points[gap.first + 1..gap.last].map(point => offset(points, gap, point))
     deepest = depths.find_max_by(depth => depth) else panic("a gap has a point in it")
-    if exceeds(depths[deepest], tolerance) {
+    if depths.any(depth => exceeds(depth, tolerance)) {
       worst = gap.first + 1 + deepest
       found.push(Bump { kind: :reversal, span: gap, worst, size: depths[deepest] })
     }

@@ -165,6 +165,14 @@ fn is_marked_from_rim(points: [Point], hollows: [Span], rim: Size, outward: Int)
     and not hollows.any(other => other.first < beyond < other.last)
 }
 
+// Whether the span runs from one break, or an end of the curve, to the next.
+pub spec fn is_stretch(is_break: [Bool], span: Span) -> Bool {
+  span.first < span.last < is_break.size
+    and (span.first == 0 or is_break[span.first])
+    and (span.last == is_break.size - 1 or is_break[span.last])
+    and every at in span.first + 1..span.last { not is_break[at] }
+}
+
 // Cuts a curve at each break. A break ends one stretch and begins the next.
 pub fn split_at(is_break: [Bool]) -> List<Span> {
   claim every stretch in result {
@@ -172,8 +180,19 @@ pub fn split_at(is_break: [Bool]) -> List<Span> {
       and every at in stretch.first + 1..stretch.last { not is_break[at] }
   }
 
+  // No stretch is left out.
+  claim every stretch: Span {
+    if is_stretch(is_break, stretch) { result.has(stretch) }
+  }
+
   var stretches = List<Span>(), first = 0
   for last in 1..is_break.size {
+    invariant first < last and (first == 0 or is_break[first] or last == is_break.size)
+    invariant every at in first + 1..last { not is_break[at] }
+    invariant every stretch: Span {
+      if is_stretch(is_break, stretch) and stretch.last < last { stretches.has(stretch) }
+    }
+
     if is_break[last] or last == is_break.size - 1 {
       stretches.push(Span { first, last })
       first = last

@@ -2,10 +2,11 @@
 import ./blame { Fault }
 import ./blanks { Face }
 import ./boards { Board, Measurement }
-import ./curves { Curve }
+import ./curves { Curve, Span }
 import ./fitting { Fit, Shortage }
 import ./lengths { from_inches, show, sixty_fourth }
 import ./positions { Position }
+import ./bumps
 
 pub data Report { text: Text, has_faults: Bool }
 
@@ -34,6 +35,13 @@ pub fn on_bumps(board: Board) -> Report {
     is_unmarked_row(board, fault.culprit)
       and span.last < curve.points.size
       and every at in span.first + 1..span.last { is_unmarked_row(board, curve.points[at].source) }
+  }
+
+  // A board that has a dent is never said to have no bumps.
+  claim every curve in curves.of_board(board) {
+    every gap: Span {
+      if bumps.is_dent(curve.points, gap, board.tolerance) { result.has_faults }
+    }
   }
 
   var entries = List<Entry>()
