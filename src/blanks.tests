@@ -48,3 +48,9 @@ test "a point that's short of foam by less than a tick is short" {
   expect blank.spare(Spot { along: inch, out: seventh + 1, up: inch }).rails < 0
   expect blank.spare(Spot { along: inch, out: 0, up: inch + seventh + 1 }).deck < 0
 }
+
+test "each face's own foam goes to that face alone" {
+  face = each(Face.all)
+  required = parse("foam {face.name} 1\nfoam 0\n0, 1, 0, 1\n9, 1, 0, 1").required
+  expect Face.all.filter(other => required.at(other) != 0) == [face] and required.at(face) == inch
+}

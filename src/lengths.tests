@@ -94,3 +94,7 @@ test "feet, inches and a fraction are accepted in every spelling, and add up" (
 test "a number with too many digits is refused" {
   expect parse(each("99999999999999999999", "1/99999999999999999999")) fails :inexact
 }
+
+test "every fraction that's made of halves and a third is shown exactly" {
+  for part in -3072..=2 * 3072 { expect parse(show(part * inch / 3072)) * 3072 == part * inch }
+}

@@ -140,3 +140,27 @@ test "the position that's printed leaves the required foam in a sloping slab" wi
     }
   })
 }
+
+// A box that's 9" by 10" by 2", and a slab that leaves it just the required foam.
+const box = "outline; 0,5; 9,5; bottom; 0,0; 9,0; section 4; 0,0; 5,0,corner; 5,2,corner; 0,2"
+const snug_slab = "foam 1/3; 0, 10 2/3, 0.1, 2 2/3; 9 2/3, 10 2/3, 0.1, 2 2/3"
+
+fn run_on(board_rows: Str, blank_rows: Str) -> CommandResult {
+  write_file("board", board_rows.replace(";", "\n"))
+  write_file("blank", blank_rows.replace(";", "\n"))
+  run_command("board blank")
+}
+
+test "the only position that fits is printed with no rounding" with scenarios {
+  stdout = """
+    No bumps over 1/32".
+
+    It fits the blank, in this position:
+      the board's baseline starts 1/3" from the blank's tail, on its stringer
+      it's 13/30" above the blank's baseline at the tail, and 13/30" at the nose
+    Foam to spare, beyond what's required:
+      tail 0", nose 0", rails 0", bottom 0", deck 0"
+
+    """
+  with_tool(() => { expect run_on(box, snug_slab) == CommandResult { stdout } })
+}

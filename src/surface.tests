@@ -51,3 +51,23 @@ test "a section that's wider than the outline counts, and answers for the width"
   expect slices[0].spots.any(spot => spot.out == 6 * inch)
   expect slices[..2].map(slice => slice.width_source.line) == [9, 2]
 }
+
+test "a row or a section is sampled even where no other curve has one" {
+  slices =
+    sample(board("outline; 0,5; 0.3,6; 1,5; bottom; 0,0; 0.6,-1; 1,0; section 0.9; 0,0; 4,1; 0,2"))
+  expect slices.map(slice => slice.from_tail * 100 / inch) == [0, 25, 30, 50, 60, 75, 90, 100]
+}
+
+test "a tapered, sloping diamond is sampled at 34 points that are all on its skin" {
+  slices = sample(
+    board("outline; 0,4; 8,8; bottom; 0,0; 8,2; section 0; 0,0,corner; 4,1,corner; 0,2,corner")
+  )
+  for slice in slices[1..] {
+    expect slice.spots.size == 34 and Set.of(slice.spots).size == 33  // Two meet at the rail.
+    for spot in slice.spots {
+      along = to_inches(spot.along)
+      from_middle = (to_inches(spot.up) - along / 4.0 - 1.0).abs()
+      expect (to_inches(spot.out) / (4.0 + along / 2.0) + from_middle).is_near(1.0, 1e-6)
+    }
+  }
+}
