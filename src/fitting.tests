@@ -28,6 +28,10 @@ test "a board with too much nose rocker blames its bottom curve" {
   expect summary(fit_with("74, 5", "74, 9")).has(`deck rocker 74" 9"`)
 }
 
+test "a board with too much tail rocker blames the row at its tail" {
+  expect summary(fit_with("0, 2 1/4", "0, 6")).has(`deck rocker 0" 6"`)
+}
+
 test "a board that's too long blames its length" {
   block = "foam 0\n0, 24, 0, 6\n70, 24, 0, 6"
   expect summary(fit_with("#", "#", block)) == [`tail length 74" 5"`, `nose length 74" 5"`]

@@ -164,3 +164,46 @@ test "the only position that fits is printed with no rounding" with scenarios {
     """
   with_tool(() => { expect run_on(box, snug_slab) == CommandResult { stdout } })
 }
+
+test "the file's tolerance decides whether a dent is reported" with scenarios {
+  dented = box.replace("0,5;", "0,5; 4,4 7/8;")
+  with_tool(() => {
+    expect run_on("tolerance 1/8; {dented}", snug_slab).stdout.starts_with(`No bumps over 1/8".`)
+    expect run_on("tolerance 7/64; {dented}", snug_slab).stdout.starts_with(`1 bump over 7/64":`)
+  })
+}
+
+test "a face that has just enough foam isn't listed with one that's short" with scenarios {
+  with_tool(() => {
+    expect run_on(box, "{snug_slab}; foam rails 1/2").stdout.contains("too little foam in 1 place:")
+  })
+}
+
+test "each fault has a distance on the board, and quotes the line that it names" with scenarios {
+  lines = shortboard.lines()
+  row = each("6, 5 25/32", "54, 7 31/32", "6, 1 1/2", "68, 3 1/32", "4, 1 1/2", "3, 1 7/16")
+  index = lines.find(row) else panic("the example has that row")
+  var typed = lines.map(line => Text(line))
+  typed[index] = row.replace(", ", ", 1")  // This adds ten inches.
+
+  with_tool(() => {
+    write_file("board", typed.join("\n"))
+    ran = run_command("board blank")
+    expect ran.exit_code == 1 and ran.stdout.contains("check line {index + 1} ")
+
+    printed = ran.stdout.lines()
+    for at, line in printed {
+      (distance, some(_)) = line.cut_text(" from the tail: ") else continue
+      expect 0.0 <= to_inches(lengths.parse(distance.trim())) <= 74.0
+      (number, quoted) = printed[at + 1].trim_prefix("    check line ").cut(' ')
+      named = typed[(number.to_int() else panic("a line's number")) - 1]
+      cells = named.cut('#').0.split(',').list()[..2]
+      expect quoted is some(text)
+        and text.starts_with(
+          "({cells.map(cell => lengths.show(lengths.parse(cell.trim()))).join(", ")})"
+        )
+    }
+
+    expect ran.stdout.count(" from the tail: ") == ran.stdout.count("check line ")
+  })
+}

@@ -52,16 +52,29 @@ test "a rail that turned 3.4 times as sharply at one row before it was rounded h
 }
 
 // Heights are in sixteenths, one every 6".
-fn kinds_in(heights: [Int]) -> List<bumps.Kind> {
-  rows = List.filled_by(heights.size, at => "{at * 6},{heights[at]}/16")
+fn kinds_in(heights: [F64]) -> List<bumps.Kind> {
+  rows = List.filled_by(heights.size, at => "{at * 6},{to_mark(heights[at] / 16.0, exactly)}")
   bumps_over(16, bottom(rows.join(";"))).map(bump => bump.kind)
 }
 
 test "a flat spot or a kink is reported as soon as rounding can't explain it" {
-  expect kinds_in([5, 0, 0, 0, 5]) == []
-  expect kinds_in([7, 0, 0, 0, 7]) == [:flat_spot]
-  expect kinds_in([0, 0, 0, 5, 10]) == []
-  expect kinds_in([0, 0, 0, 7, 14]) == [:kink]
+  expect kinds_in([5.9, 0.0, 0.0, 0.0, 5.9]) == []
+  expect kinds_in([6.3, 0.0, 0.0, 0.0, 6.3]) == [:flat_spot]
+  expect kinds_in([0.0, 0.0, 0.0, 5.9, 11.8]) == []
+  expect kinds_in([0.0, 0.0, 0.0, 6.4, 12.8]) == [:kink]
+}
+
+test "rounding explains more on a slope, where both numbers count" {
+  expect bumps_over(16, bottom("0,0; 102/16,97/16; 204/16,194/16; 301/16,296/16; 398/16,398/16"))
+    == []
+  expect bumps_over(16, bottom("0,0; 6.5,6; 13,12; 19,18.5; 25,25")).size == 1
+}
+
+test "far above the tolerance, a kink turns three times as sharply, and a flat spot a sixth" {
+  expect kinds_in([37.0, 13.5, 0.0, 13.5, 37.0]) == []
+  expect kinds_in([41.0, 15.5, 0.0, 15.5, 41.0]) == [:kink]
+  expect kinds_in([27.0, 2.0, 0.0, 2.0, 27.0]) == []
+  expect kinds_in([30.0, 2.0, 0.0, 2.0, 30.0]) == [:flat_spot]
 }
 
 // How far a rocker rises, or an outline falls away, toward each end. It's a blend of a parabola and
