@@ -25,13 +25,8 @@ pub fn plot(measurements: [Measurement]) -> List<Point> {
 }
 
 // Whether the point stands for this row. It has the row's mark, or that of the hollow that it's in.
-pub spec fn Point.stands_for(self, row: Measurement) -> Bool {
+spec fn Point.stands_for(self, row: Measurement) -> Bool {
   @source == row or (row.mark is none and @source == Measurement { ..row, mark: :hollow })
-}
-
-// Whether the points are just these rows, in order, with their marks.
-pub spec fn follows(points: [Point], rows: [Measurement]) -> Bool {
-  points.size == rows.size and every at in 0..rows.size { points[at].stands_for(rows[at]) }
 }
 
 // A section's rows as they come on the way round, from the far rail and back to it.
@@ -43,18 +38,34 @@ pub spec fn all_round(section: Section) -> [Measurement] {
 spec fn far_side(rows: [Measurement]) -> [Measurement] { rows.filter(row => row.x > 0).reversed() }
 
 pub fn of_board(board: Board) -> List<Curve> {
-  // Every row is carried onto its curve, and keeps its mark.
-  claim result.size == 2 + board.sections.size
-  claim result[0].part == :outline and follows(result[0].points, board.outline)
-  claim result[1].part == :bottom and follows(result[1].points, board.bottom)
-  claim every at, section in board.sections {
-    result[2 + at].part == :section(section.from_tail)
-      and follows(result[2 + at].points, all_round(section))
+  // The curves have the rows' own marks, spread over their hollows, and no others.
+  claim result.size == lay_out(board).size
+  claim every at, curve in lay_out(board) {
+    result[at].part == curve.part and identical(result[at].points, mark_whole_hollows(curve.points))
   }
 
   // So a point that has no mark is a row that has none.
   claim every curve in result {
     every point in curve.points { point.source.mark is not none or board.has_row(point.source) }
+  }
+
+  lay_out(board).map(curve => Curve { ..curve, points: mark_whole_hollows(curve.points) })
+}
+
+spec fn Curve.is_of(self, part: Part, rows: [Measurement]) -> Bool {
+  @part == part and @points.map(point => point.source) == rows
+}
+
+fn lay_out(board: Board) -> List<Curve> {
+  // Every row is carried onto its curve, in order and with its mark.
+  claim result.size == 2 + board.sections.size
+  claim result[0].is_of(:outline, board.outline) and result[1].is_of(:bottom, board.bottom)
+  claim every at, section in board.sections {
+    result[2 + at].is_of(:section(section.from_tail), all_round(section))
+  }
+
+  claim every curve in result {
+    every point in curve.points { board.has_row(point.source) }
   }
 
   // From tail to nose, it's the right-hand rail that has the foam on its left.
@@ -68,7 +79,7 @@ pub fn of_board(board: Board) -> List<Curve> {
     all.push(Curve { part: :section(section.from_tail), points: of_section(section) })
   }
 
-  all.map(curve => Curve { ..curve, points: mark_whole_hollows(curve.points) })
+  all
 }
 
 // Goes all the way round, from the far rail and back to it. A hollow or a ridge at the stringer
