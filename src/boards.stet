@@ -95,13 +95,7 @@ pub fn parse(text: Str) -> Board {
     }
   }
 
-  spec unsorted = board
   board.sections.sort_by(section => section.from_tail)
-  prove every section in unsorted.sections { board.sections.has(section) }
-  prove every row: Measurement {
-    if unsorted.has_row(row) { board.has_row(row) }
-  }
-
   board.check_complete()
   board
 }

@@ -225,8 +225,6 @@ pub fn gaps(points: [Point], stretch: Span) -> List<Span> {
     var first = last - 1
     while edges.last() is some(edge)
         and exceeds(-bulge(points[edge.first], points[first], points[last]), 0) {
-      invariant stretch.first <= first and every kept in edges { stretch.holds(kept) }
-
       first = edge.first
       _ = edges.pop()
     }

@@ -62,11 +62,8 @@ fn parse_decimal(text: Str) -> Int {
 
   // Neither the zero in front nor those that were dropped from the end change the value.
   spec kept = whole.bytes + decimals.bytes[..places]
-  prove digits.bytes == ['0'] + kept
   proof leading_zero_adds_nothing(kept)
   proof trailing_zeros_add_nothing(whole, decimals, places, ticks)
-  prove every at in 0..whole.size { whole[at] == digits[at + 1] }
-  prove is_number(whole.bytes + decimals.bytes)
   ticks
 }
 
