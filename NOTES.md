@@ -6,7 +6,7 @@
 - **How small a bump matters?** Up to 1/32" is taken for rounding, unless the board's file gives another tolerance.
 - **What is a fair curve?** For rule 4, it's one that bends only one way, and nowhere more than twice or less than half as sharply as on both sides. What could be such a curve, rounded, is no flat spot or kink. So a dead straight run has to be missing about three tolerances of curve to be reported. A curve that's less even than that can pass when it's measured finely, and get a flat spot or a kink when it's rounded.
 - **Is a shallow dent on a slope a dent, or rounding?** Rules 4 and 5 disagree. Where both numbers of a row are rounded, as on a closely measured rail, a straight slope can show a dent of up to 1.42 tolerances. Rule 5 wins and it's reported, since a missed dent spoils a blank.
-- **How far does a mark reach?** One `hollow` covers the whole hollow that it's in, so a wrong measurement inside that hollow isn't reported either. A hollow is all that one straightedge bridges. A mark on its rim covers it too, unless there's another hollow, or another `hollow` row, just beyond that rim.
+- **How far does a mark reach?** One `hollow` covers the whole hollow that it's in, so a wrong measurement inside that hollow isn't reported either. A hollow is all that one straightedge bridges. A mark on its rim covers it too, unless there's another hollow, or another `hollow` row, just beyond that rim. One on the stringer covers both sides of a double concave.
 
 ## Rules that must always hold
 1. A corner or hollow that I marked as deliberate is never called a bump, or blamed for one.
@@ -19,6 +19,7 @@
 ## Other rules
 - A length may have halves down to 1/1024, thirds, or nine decimal places, and be up to 100 feet. One such as 1/7 is refused.
 - Sizes that are worked out are shown in sixty-fourths: a bump to the nearest, spare foam rounded down, and a shortage rounded up. A position is never rounded.
+- A straightedge is never laid across a marked row, so a dent is measured only as far as the nearest mark on each side.
 - A flat spot or a kink at the edge of a reversal is reported only as that reversal.
 - A section's `0, 0` is what the rest is measured from, so a dent there is blamed on another row if there's an unmarked one.
 - A section that disagrees with the outline about the width isn't a fault. It's stretched to the outline, and also has to fit as it was measured.

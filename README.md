@@ -39,7 +39,7 @@ Lengths are in inches, or feet and inches: `7 3/16`, `7-3/16"`, `-1/8`, `7.25`, 
 | `bottom` | distance from the tail, height above a straight baseline | from 0 to the nose |
 | `section DISTANCE`, one or more | distance out from the stringer, height above the bottom curve | from `0, 0` along the bottom, round the rail, and back along the deck to `0, THICKNESS` |
 
-- End a row with `, corner`, `, hollow` or `, flat` to mark it as deliberate. One mark covers a whole hollow. A wing has two corners, and a vee is a corner at `0, 0`.
+- End a row with `, corner`, `, hollow` or `, flat` to mark it as deliberate. One mark inside a hollow covers all of it. A wing has two corners, and a vee is a corner at `0, 0`.
 - `tolerance 1/16` ignores bumps up to that size. Set it to the finest mark that you measured to. It's 1/32 otherwise.
 - Give sections at the tail and the nose if you can. Past the end sections, the board is taken to get no thinner.
 
@@ -50,14 +50,23 @@ Lengths are in inches, or feet and inches: `7 3/16`, `7-3/16"`, `-1/8`, `7.25`, 
 - A **flat spot** is a run that's straight, or nearly, between two curves. A straight run into the tail, into a mark or across the stringer isn't one.
 - A **kink** is a point that turns over three times as sharply as both of its neighbors, so it takes two more rows on each side to see one. The apex of a rail isn't one.
 
+A flat spot or a kink is reported only if it bends less than half, or more than twice, as sharply as both sides even after allowing for rounding to the tolerance. To see a slighter one, measure more finely and lower the tolerance.
+
 The line to check is the measurement without which the curve is fairest. With few rows, as in most sections, the wrong one may be its neighbor.
 
 For the fit, smooth curves through the measurements are sampled every 1/4" at 34 points round each half of the board, and at every measurement. The board is slid, lifted and tilted, with its stringer on the blank's.
 
 ## How sure it is
-**Proved:**
-- No marked point lies inside a bump that's found, or is blamed for one. Reading the marks, carrying them onto the curves and spreading one over its hollow are only tested.
-- Turning a numerator and a denominator into a length rounds nothing, and accepts every sixty-fourth up to 100 feet. Picking them out of the text, and adding up feet, inches and fraction, are only tested.
-- The verdict is "fits" exactly when the one position that comes with it leaves the required foam at every sampled point. Reading the blank, sampling the board, moving its points to that position and printing the position are only tested.
+**Proved,** for any run that finishes:
+- **Marks.** Each row of the board is what its line says, mark and all, and is carried onto its curve. No marked row lies inside a reported bump, or is blamed for one. Splitting the file into lines and cells, filing a row under the right heading, and wording the report are only tested.
+- **Hollows.** A `hollow` mark inside a hollow covers all of it. No other unmarked row is covered, except in a hollow that's marked on a rim which it shares with no other, or on the stringer. Finding where the hollows are, and that a mark on a rim does cover one, are only tested.
+- **Dents.** Where the straightedge, rolled from one mark to the next, shows a gap deeper than the tolerance, that's found as a reversal, and the board has a fault. Plotting the rows, finding where the straightedge rests and measuring the depth are only tested, against a model that tries every pair of rows on drawn outlines, bottoms and sections with marks.
+- **Lengths.** A length that's accepted is exactly what was written: sign, feet, inches, and fraction or decimals. That a length which is written properly is accepted, and that one is printed exactly, are only tested.
+- **The fit.** The verdict is "fits" exactly when the one position that comes with it leaves the required foam at every sampled point. Reading the blank, sampling the board, moving its points to that position and printing the position are only tested.
 
-**Only tested:** that a dent deeper than the tolerance is found, that rounding an arc makes no bumps, the flat spots and kinks, the fitted curves, and which distance and line a fault names. So is the search, which could miss a very tight fit.
+**Only tested:**
+- That rounding a fair curve to the tolerance makes no bumps. It's tried on arcs, on curves whose curvature jumps about, and on rockers, outlines and sections from formulas. It has two limits, which are open questions in [NOTES.md](NOTES.md). A curve that already bends less than half, or more than twice, as sharply as on both sides may be reported only once it's rounded. And rounding both numbers of the rows on a slope can leave a dent of up to 1.42 tolerances, which is reported.
+- Finding flat spots and kinks, the fitted curves, which distance and line a fault names, and the exit codes 0, 1 and 2.
+- The search, which could miss a very tight fit.
+
+**Checked as it runs:** that the command reads no file but those that it's given.
