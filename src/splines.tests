@@ -33,7 +33,8 @@ test "a marked corner stays sharp" {
 type Steps = List<(u8, u8)> where 2 <= it.size <= 8
 
 test "points that only turn one way give a curve that does too" (steps: Steps) {
-  var rows: List<Text> = ["0,0"], x = 0, y = 0, slope = -300
+  // The rows can fall 600" or climb 1,695", so from here they stay within a length's 100 feet.
+  var rows: List<Text> = ["0,-550"], x = 0, y = -550 * 1024, slope = -300
   for (step, steepening) in steps {
     slope += Int(steepening)
     x += Int(step) + 1
