@@ -56,6 +56,10 @@ test "a mark doesn't hide a dent elsewhere" {
   expect found(outline("0,4; 6,4.5,{mark}; 12,7; 24,8; 36,9.5; 48,9")) == "reversal 12 24 36"
 }
 
+test "a `flat` mark doesn't hide a dent at its own row" {
+  expect found(outline("0,4; 12,7; 24,9; 36,8,flat; 48,9; 60,6; 72,0")) == "reversal 24 36 48"
+}
+
 test "a mark on a hollow's rim doesn't hide the dent on its other side" {
   text = shortboard
     .replace("12, 7 11/32", "12, 6 3/4, hollow")
