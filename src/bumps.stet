@@ -35,10 +35,10 @@ spec fn is_deep(points: [Point], gap: Span, tolerance: Length) -> Bool {
   }
 }
 
-// A dent is a deep gap under a straightedge that's rolled from one mark to the next.
+// A dent is a deep gap under a straightedge that's rolled from one corner or hollow to the next.
 pub spec fn is_dent(points: [Point], gap: Span, tolerance: Length) -> Bool {
   is_deep(points, gap, tolerance) and any stretch: Span {
-    curves.is_stretch(points.map(point => point.is_deliberate()), stretch)
+    curves.is_stretch(points.map(point => point.source.mark is some(:corner | :hollow)), stretch)
       and curves.gaps(points, stretch).has(gap)
   }
 }

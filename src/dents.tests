@@ -50,12 +50,12 @@ fn deepest(rows: [Row], at: Int, is_stop: [Bool]) -> F64 {
   most
 }
 
-// Whether each row is marked, or is in a marked hollow. A hollow is a run of sunken rows.
+// Whether each row is a marked corner, or part of a marked hollow, which is a run of sunken rows.
 fn deliberate(rows: [Row], stringer: Int) -> List<Bool> {
   no_stops = List.filled(rows.size, false)
   is_sunk = List.filled_by(rows.size, at => deepest(rows, at, no_stops) > 0.0)
   List.filled_by(rows.size, at => {
-    if rows[at].mark is not none { return true }
+    if rows[at].mark is some(:corner | :hollow) { return true }
     is_sunk[at] and [-1, 1].any(step => {
       var next = at
       while is_sunk[next] and rows[next].mark != :hollow { next += step }
@@ -93,8 +93,9 @@ test "each unmarked dent is reported, and nothing deliberate is" (draws: Draws, 
   for fault in faults {
     bump = fault.bump
     expect not is_deliberate[origin + fault.culprit.x / (6 * lengths.ticks_per_inch)]
+    expect bump.kind == :reversal or fault.culprit.mark is none
     for row in row_of[bump.span.first + 1..bump.span.last] {
-      expect not is_deliberate[row]
+      expect not is_deliberate[row] and (bump.kind == :reversal or rows[row].mark is none)
       if bump.kind == :reversal { is_reported[(row - origin).abs()] = true }
     }
 
