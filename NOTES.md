@@ -13,13 +13,13 @@
 2. My fractions of an inch are read exactly. A length that can't be is refused, and never rounded.
 3. My board is said to fit only when the one position in the report leaves the required foam at every sampled point.
 4. A fair curve isn't called bumpy just because I rounded my measurements to the tolerance.
-5. A dent that I didn't mark is reported if it's deeper than the tolerance.
+5. A dent that I didn't mark as a corner or a hollow is reported if it's deeper than the tolerance.
 6. Every fault tells me how far from the tail it is, and which line of my file to check.
 
 ## Other rules
 - A length may have halves down to 1/1024, thirds, or nine decimal places, and be up to 100 feet. One such as 1/7 is refused.
 - Sizes that are worked out are shown in sixty-fourths: a bump to the nearest, spare foam rounded down, and a shortage rounded up. A position is never rounded.
-- A straightedge is never laid across a marked row, so a dent is measured only as far as the nearest mark on each side.
+- A straightedge is never laid across a marked corner or hollow, so a dent is measured only as far as the nearest one on each side.
 - A flat spot or a kink at the edge of a reversal is reported only as that reversal.
 - A section's `0, 0` is what the rest is measured from, so a dent there is blamed on another row if there's an unmarked one.
 - A section that disagrees with the outline about the width isn't a fault. It's stretched to the outline, and also has to fit as it was measured.

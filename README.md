@@ -39,7 +39,7 @@ Lengths are in inches, or feet and inches: `7 3/16`, `7-3/16"`, `-1/8`, `7.25`, 
 | `bottom` | distance from the tail, height above a straight baseline | from 0 to the nose |
 | `section DISTANCE`, one or more | distance out from the stringer, height above the bottom curve | from `0, 0` along the bottom, round the rail, and back along the deck to `0, THICKNESS` |
 
-- End a row with `, corner`, `, hollow` or `, flat` to mark it as deliberate. One mark inside a hollow covers all of it. A wing has two corners, and a vee is a corner at `0, 0`.
+- End a row with `, corner`, `, hollow` or `, flat` to mark it as deliberate. One mark inside a hollow covers all of it. A wing has two corners, and a vee is a corner at `0, 0`. `flat` excuses a straight run, but not a dent in it.
 - `tolerance 1/16` ignores bumps up to that size. Set it to the finest mark that you measured to. It's 1/32 otherwise.
 - Give sections at the tail and the nose if you can. Past the end sections, the board is taken to get no thinner.
 
@@ -58,9 +58,9 @@ For the fit, smooth curves through the measurements are sampled every 1/4" at 34
 
 ## How sure it is
 **Proved,** for any run that finishes:
-- **Marks.** Each row of the board is what its line says, mark and all, and is carried onto its curve. No marked row lies inside a reported bump, or is blamed for one. Splitting the file into lines and cells, filing a row under the right heading, and wording the report are only tested.
+- **Marks.** Each row of the board is what its line says, mark and all, and is carried onto its curve. No row marked `corner` or `hollow` lies inside a reported bump, or is blamed for one. Nor does one marked `flat`, unless the bump is a reversal. Splitting the file into lines and cells, filing a row under the right heading, and wording the report are only tested.
 - **Hollows.** A `hollow` mark inside a hollow covers all of it. No other unmarked row is covered, except in a hollow that's marked on a rim which it shares with no other, or on the stringer. Finding where the hollows are, and that a mark on a rim does cover one, are only tested.
-- **Dents.** Where the straightedge, rolled from one mark to the next, shows a gap deeper than the tolerance, that's found as a reversal, and the board has a fault. Plotting the rows, finding where the straightedge rests and measuring the depth are only tested, against a model that tries every pair of rows on drawn outlines, bottoms and sections with marks.
+- **Dents.** Where the straightedge, rolled from one marked corner or hollow to the next, shows a gap deeper than the tolerance, that's found as a reversal, and the board has a fault. Plotting the rows, finding where the straightedge rests and measuring the depth are only tested, against a model that tries every pair of rows on drawn outlines, bottoms and sections with marks.
 - **Lengths.** A length that's accepted is exactly what was written: sign, feet, inches, and fraction or decimals. That a length which is written properly is accepted, and that one is printed exactly, are only tested.
 - **The fit.** The verdict is "fits" exactly when the one position that comes with it leaves the required foam at every sampled point. Reading the blank, sampling the board, moving its points to that position and printing the position are only tested.
 

@@ -15,9 +15,9 @@ const context = 4
 pub data Fault { bump: Bump, culprit: Measurement, excess: F64? }
 
 pub fn faults(points: [Point], tolerance: Length) -> List<Fault> {
-  // What's marked as deliberate is never in a bump, and never blamed for one.
-  claim every fault in result { bumps.is_clear_of_marks(points, fault.bump.span) }
-  claim every fault in result { fault.culprit.mark is none }
+  // A row is never in a bump that its mark excuses, and never blamed for one.
+  claim every fault in result { fault.bump.respects_marks(points) }
+  claim every fault in result { fault.bump.kind.may_name(fault.culprit) }
   claim every fault in result {
     any point in points { point.source == fault.culprit }
   }
@@ -33,11 +33,11 @@ pub fn faults(points: [Point], tolerance: Length) -> List<Fault> {
 
 // Returns the index of the point to check.
 fn culprit(points: [Point], bump: Bump, tolerance: Length) -> Size {
-  claim result == bump.worst or (result < points.size and points[result].source.mark is none)
+  claim result == bump.worst or (result < points.size and bump.kind.may_name(points[result].source))
 
   nearby = points[max(bump.span.first - context, 0)..min(bump.span.last + context + 1, points.size)]
   suspects = [bump.worst, bump.worst - 1, bump.worst + 1, bump.span.first, bump.span.last]
-    .filter(at => not points[at].is_deliberate())
+    .filter(at => not bump.kind.is_excused_at(points[at]))
     .filter(at => bump.kind == :kink or not is_datum(points, at))
   suspects.min_by(at => unfairness_without(nearby, points[at], tolerance)) else bump.worst
 }
@@ -51,7 +51,11 @@ fn is_datum(points: [Point], at: Size) -> Bool {
 fn unfairness_without(points: [Point], suspect: Point, tolerance: Length) -> (F64, F64) {
   // Going by the line also leaves out the suspect's mirror image.
   rest = points.filter(point => point.source.line != suspect.source.line)
-  (bumps.find(rest, tolerance).sum(bump => bump.size), unevenness(rest))
+
+  // A `flat` mark leaves with its row, and the straight run that it excused doesn't count against
+  // it.
+  remaining = bumps.find(rest, tolerance).filter(bump => not bump.kind.is_excused_at(suspect))
+  (remaining.sum(bump => bump.size), unevenness(rest))
 }
 
 // Adds up the changes in curvature from point to point. Each is relative to the curvature there, or

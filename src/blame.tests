@@ -24,9 +24,14 @@ test "a nose that droops is blamed, though the reversal shows behind it" {
   expect excess(points, 7) is none
 }
 
-test "a marked point isn't blamed even if leaving it out would cure the bump" {
-  mark = each("corner", "flat")
-  expect blamed(outline("0,5; 12,7.5; 24,9; 36,11,{mark}; 48,9; 60,7.5; 72,5")) == [24.0, 48.0]
+test "a corner isn't blamed even if leaving it out would cure the bump, but a `flat` row is" {
+  expect blamed(outline("0,5; 12,7.5; 24,9; 36,11,corner; 48,9; 60,7.5; 72,5")) == [24.0, 48.0]
+  expect blamed(outline("0,5; 12,7.5; 24,9; 36,11,flat; 48,9; 60,7.5; 72,5")) == [36.0, 36.0]
+}
+
+test "a shallow dent in a long flat is blamed on its own row, though that has the run's mark" {
+  points = outline("0,4; 12,7; 24,9; 30,9; 36,8 15/16,flat; 42,9; 48,9; 60,6; 72,0")
+  expect blamed(points) == [36.0]
 }
 
 test "a dent in a deck is blamed on the deck, and not on the rail beside it" {

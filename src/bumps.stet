@@ -1,4 +1,5 @@
 // Finds the places where a curve isn't fair, much as a shaper does with a straightedge.
+import ./boards { Measurement }
 import ./curves { Bend, Point, Span, bulge }
 import ./lengths { Length, exceeds }
 
@@ -23,9 +24,14 @@ pub type Kind =
 pub data Bump { kind: Kind, span: Span, worst: Size, size: F64 }
   where span.first < worst < span.last
 
-pub spec fn is_clear_of_marks(points: [Point], span: Span) -> Bool {
-  span.last < points.size
-    and every at in span.first + 1..span.last { points[at].source.mark is none }
+// A corner or a hollow is never a bump. A row that's marked `flat` can still be a dent.
+pub spec fn Kind.may_name(self, row: Measurement) -> Bool {
+  row.mark is none or (row.mark == :flat and self == :reversal)
+}
+
+pub spec fn Bump.respects_marks(self, points: [Point]) -> Bool {
+  @span.last < points.size
+    and every at in @span.first + 1..@span.last { @kind.may_name(points[at].source) }
 }
 
 // Whether a straightedge across the gap passes more than the tolerance above a measured point.
@@ -53,39 +59,54 @@ spec fn has_each_dent(found: [Bump], points: [Point], stretch: Span, tolerance: 
   }
 }
 
-// Only looks between the marks, so that nothing deliberate can be part of a bump.
+// Whether the point's mark keeps it out of bumps of this kind.
+pub fn Kind.is_excused_at(self, point: Point) -> Bool {
+  if self == :reversal { point.is_deliberate() } else { point.source.mark is not none }
+}
+
+// Looks for each kind only between the marks that excuse it.
 pub fn find(points: [Point], tolerance: Length) -> List<Bump> {
-  claim every bump in result { is_clear_of_marks(points, bump.span) }
+  claim every bump in result { bump.respects_marks(points) }
 
   // No dent is dropped, whatever else is found beside it.
   claim every gap: Span {
     if is_dent(points, gap, tolerance) { has_reversal(result, gap) }
   }
 
-  stretches = curves.split_at(points.map(point => point.is_deliberate()))
+  dents = find_dents(points, tolerance)
+
+  // The edge of a dent is sharp and its floor may be flat, but they are all the one fault.
+  others = find_uneven_bends(points, tolerance)
+    .filter(bump => not dents.any(dent => dent.span.overlaps(bump.span)))
+  in_measured_half(points, others + dents)
+}
+
+fn find_dents(points: [Point], tolerance: Length) -> List<Bump> {
+  claim every bump in result { bump.respects_marks(points) }
+  claim every gap: Span {
+    if is_dent(points, gap, tolerance) { has_reversal(result, gap) }
+  }
+
+  stretches = curves.split_at(points.map(point => Kind.reversal.is_excused_at(point)))
   var found = List<Bump>()
   for at, stretch in stretches {
     invariant every done in 0..at { has_each_dent(found, points, stretches[done], tolerance) }
 
-    found.append(find_in(points, stretch, tolerance))
+    found.append(reversals(points, stretch, tolerance))
   }
 
-  prove every gap: Span {
-    if is_dent(points, gap, tolerance) { has_reversal(found, gap) }
-  }
-
-  in_measured_half(points, found)
+  found
 }
 
-fn find_in(points: [Point], stretch: Span, tolerance: Length) -> List<Bump> {
-  claim every bump in result { stretch.holds(bump.span) }
-  claim has_each_dent(result, points, stretch, tolerance)
+fn find_uneven_bends(points: [Point], tolerance: Length) -> List<Bump> {
+  claim every bump in result { bump.respects_marks(points) }
 
-  dents = reversals(points, stretch, tolerance)
-  others = flat_spots(points, stretch, tolerance) + kinks(points, stretch, tolerance)
+  var found = List<Bump>()
+  for stretch in curves.split_at(points.map(point => point.source.mark is not none)) {
+    found.append(flat_spots(points, stretch, tolerance) + kinks(points, stretch, tolerance))
+  }
 
-  // The edge of a dent is sharp and its floor may be flat, but they are all the one fault.
-  others.filter(bump => not dents.any(dent => dent.span.overlaps(bump.span))) + dents
+  found
 }
 
 // Puts the bumps in order. What's wholly in a section's mirrored half is left out, since it's also
@@ -105,7 +126,7 @@ fn in_measured_half(points: [Point], found: [Bump]) -> List<Bump> {
 }
 
 fn reversals(points: [Point], stretch: Span, tolerance: Length) -> List<Bump> {
-  claim every bump in result { stretch.holds(bump.span) }
+  claim every bump in result { bump.kind == :reversal and stretch.holds(bump.span) }
   claim has_each_dent(result, points, stretch, tolerance)
 
   gaps = curves.gaps(points, stretch)

@@ -53,11 +53,16 @@ test "a wing is a reversal until its corners are marked" {
 
 test "a mark doesn't hide a dent elsewhere" {
   mark = each("corner", "hollow", "flat")
-  expect found(outline("0,4; 6,4.5,{mark}; 12,7; 24,8; 36,9.5; 48,9")) == "reversal 12 24 36"
+  own = if mark == "flat" { "reversal 0 6 12, " } else { "" }
+  expect found(outline("0,4; 6,4.5,{mark}; 12,7; 24,8; 36,9.5; 48,9")) == "{own}reversal 12 24 36"
 }
 
 test "a `flat` mark doesn't hide a dent at its own row" {
   expect found(outline("0,4; 12,7; 24,9; 36,8,flat; 48,9; 60,6; 72,0")) == "reversal 24 36 48"
+}
+
+test "a marked hollow may have a marked flat for its floor" {
+  expect found(outline("0,9; 6,8,hollow; 12,7,flat; 18,7,flat; 24,9")) == ""
 }
 
 test "a mark on a hollow's rim doesn't hide the dent on its other side" {

@@ -26,7 +26,8 @@ pub fn plot(measurements: [Measurement]) -> List<Point> {
 
 // Whether the point stands for this row. It has the row's mark, or that of the hollow that it's in.
 spec fn Point.stands_for(self, row: Measurement) -> Bool {
-  @source == row or (row.mark is none and @source == Measurement { ..row, mark: :hollow })
+  @source == row
+    or (row.mark is none | some(:flat) and @source == Measurement { ..row, mark: :hollow })
 }
 
 // A section's rows as they come on the way round, from the far rail and back to it.
@@ -44,9 +45,9 @@ pub fn of_board(board: Board) -> List<Curve> {
     result[at].part == curve.part and identical(result[at].points, mark_whole_hollows(curve.points))
   }
 
-  // So a point that has no mark is a row that has none.
+  // So a point that isn't in a hollow is just as its row was written.
   claim every curve in result {
-    every point in curve.points { point.source.mark is not none or board.has_row(point.source) }
+    every point in curve.points { point.source.mark == :hollow or board.has_row(point.source) }
   }
 
   lay_out(board).map(curve => Curve { ..curve, points: mark_whole_hollows(curve.points) })
@@ -108,7 +109,8 @@ proof fn filter_keeps_sources(points: [Point]) {
   if points.size > 0 { filter_keeps_sources(points[..points.size - 1]) }
 }
 
-pub fn Point.is_deliberate(self) -> Bool { @source.mark is not none }
+// Whether it's a corner or in a hollow. A `flat` mark says less: only that a run is straight.
+pub fn Point.is_deliberate(self) -> Bool { @source.mark is some(:corner | :hollow) }
 
 pub fn Point.is_mirrored(self) -> Bool { @at.x < 0.0 }
 
@@ -124,7 +126,7 @@ fn mark_whole_hollows(points: [Point]) -> List<Point> {
   // A mark that's inside a hollow covers all of it.
   claim every gap in all {
     if any at in gap.first + 1..gap.last { points[at].source.mark == :hollow } {
-      every at in gap.first + 1..gap.last { result[at].source.mark is not none }
+      every at in gap.first + 1..gap.last { result[at].source.mark is some(:corner | :hollow) }
     }
   }
 

@@ -24,17 +24,19 @@ fn list(entries: [Entry]) -> Text {
   text
 }
 
-spec fn is_unmarked_row(board: Board, row: Measurement) -> Bool {
-  board.has_row(row) and row.mark is none
+spec fn is_unexcused_row(board: Board, row: Measurement, fault: Fault) -> Bool {
+  board.has_row(row) and fault.bump.kind.may_name(row)
 }
 
 pub fn on_bumps(board: Board) -> Report {
-  // Only rows that the shaper left unmarked are in a bump that's reported, or are blamed for it.
+  // No row is in a bump that's reported, or is blamed for it, if the shaper's mark excuses it.
   claim before bump_entry(curve, fault) {
     span = fault.bump.span
-    is_unmarked_row(board, fault.culprit)
+    is_unexcused_row(board, fault.culprit, fault)
       and span.last < curve.points.size
-      and every at in span.first + 1..span.last { is_unmarked_row(board, curve.points[at].source) }
+      and every at in span.first + 1..span.last {
+        is_unexcused_row(board, curve.points[at].source, fault)
+      }
   }
 
   // A board that has a dent is never said to have no bumps.
