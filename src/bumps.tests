@@ -128,6 +128,11 @@ test "a point that has lost nearly all of its curve is a flat spot" {
   expect found(outline("0,3; 12,7; 24,9; 36,9 1/16; 48,9; 60,6; 72,0")) == "flat_spot 24 36 48"
 }
 
+test "a marked channel doesn't make a flat spot of the level bottom beside it" {
+  rest = "4,0; 6,0; 8,0; 9,1/2; 9.5,1; 9,1.6; 7,2.1; 4,2.4; 0,2.5"
+  expect found(section("0,0; 2,0; {each("3,0", "3,1/4,hollow", "3,1/4,corner")}; {rest}")) == ""
+}
+
 test "a straight run into the tail isn't a flat spot" {
   expect found(bottom("0,3; 12,2; 24,1; 36,1/2; 48,3/4; 60,2; 72,5")) == ""
 }
