@@ -172,3 +172,25 @@ test "rounding an arc to the tolerance makes no bumps, however it's spaced" (
 
   expect found(bottom(rows.join(";")), lengths.parse("1/{marks_per_inch}")) == ""
 }
+
+// The curve is straight for some rows at each end, and a parabola between.
+test "cutting a marked hollow anywhere in a fair curve makes no bumps" (
+  straight: (u8, u8),
+  place: u8,
+  width: u8,
+  depth: u8,
+) {
+  from = Int(straight.0) % 12
+  to = 30 - Int(straight.1) % 12
+  first = 1 + Int(place) % 29
+  last = min(first + Int(width) % 4, 29)
+  marked = each(first..=last)
+  cut = each(0, Int(depth) + 64)
+  rows = List.filled_by(31, at => {
+    bent = at.clamp(from, to)
+    height = 4 * (bent - 15) * (2 * at - bent - 15) + if first <= at <= last { cut } else { 0 }
+    "{at * 3},{height}/128{if at == marked and cut > 0 { ",hollow" } else { "" }}"
+  })
+
+  expect found(bottom(rows.join(";"))) == ""
+}
