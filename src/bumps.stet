@@ -101,9 +101,17 @@ fn find_dents(points: [Point], tolerance: Length) -> List<Bump> {
 fn find_uneven_bends(points: [Point], tolerance: Length) -> List<Bump> {
   claim every bump in result { bump.respects_marks(points) }
 
-  var found = List<Bump>()
+  hollows = curves.gaps(points, Span { first: 0, last: max(points.size - 1, 0) })
+  rim_behind = Map.of(hollows, hollow => (hollow.last - 1, hollow.first))
+  rim_ahead = Map.of(hollows, hollow => (hollow.first + 1, hollow.last))
+
+  var found = List<Bump>(), bridged = copy points
   for stretch in curves.split_at(points.map(point => point.source.mark is not none)) {
-    found.append(flat_spots(points, stretch, tolerance) + kinks(points, stretch, tolerance))
+    // The turn into a marked hollow isn't a curve for a flat spot to lie beside. So an end of the
+    // stretch that's just over a rim gives way to the far rim, as if the hollow weren't there.
+    bridged[stretch.first] = points[rim_behind.get(stretch.first) else stretch.first]
+    bridged[stretch.last] = points[rim_ahead.get(stretch.last) else stretch.last]
+    found.append(flat_spots(bridged, stretch, tolerance) + kinks(points, stretch, tolerance))
   }
 
   found

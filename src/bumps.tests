@@ -133,6 +133,11 @@ test "a marked channel doesn't make a flat spot of the level bottom beside it" {
   expect found(section("0,0; 2,0; {each("3,0", "3,1/4,hollow", "3,1/4,corner")}; {rest}")) == ""
 }
 
+test "a flat spot beside a marked hollow is found if it's there without the hollow" {
+  hollow = each("", "6,5,hollow; 12,5.5;")
+  expect found(outline("0,5; {hollow} 18,8; 30,9; 42,10; 54,9; 66,5")) == "flat_spot 18 30 42"
+}
+
 test "a straight run into the tail isn't a flat spot" {
   expect found(bottom("0,3; 12,2; 24,1; 36,1/2; 48,3/4; 60,2; 72,5")) == ""
 }
