@@ -24,6 +24,15 @@ test "a board that's too thick blames its section" {
   expect summary(fit_with("0, 2 1/2", "0, 3")) == [bottom, bottom, bottom, `deck thickness 0" 3"`]
 }
 
+test "the tip of the nose isn't blamed for a row behind it that's too wide" {
+  expect summary(fit_with("68, 3 7/16", "68, 13 7/16")) == [`rails width 68" 13 7/16"`]
+}
+
+test "the tip of the nose isn't blamed for a width that it doesn't have" {
+  pointed = "foam 0\n0, 24, 0, 8\n66, 24, 0, 8\n73, 1/2, 0, 8\n74, 1/2, 0, 8"
+  expect summary(fit_with("#", "#", pointed)) == [`rails width 68" 3 7/16"`]
+}
+
 test "a board with too much nose rocker blames its bottom curve" {
   expect summary(fit_with("74, 5", "74, 9")).has(`deck rocker 74" 9"`)
 }
