@@ -46,6 +46,32 @@ test "a board that's too long blames its length" {
   expect summary(fit_with("#", "#", block)) == [`tail length 74" 5"`, `nose length 74" 5"`]
 }
 
+// Where a blank tapers, the worst place can be nearer to another row than to the wrong one.
+test "the only row that's outside the blank is the one that's called too wide or too thick" {
+  cause = each(Cause.thickness, :width)
+  wrong = each(6, 12, 18)
+  var outline = "", sections = ""
+  for x in 0..=24 by 6 {
+    size = if x == wrong { "3" } else { "1" }
+    outline.add("{x},{if cause == :width { size } else { "1" }};")
+    sections.add("section {x}; 0,0; 0,{if cause == :thickness { size } else { "1" }};")
+  }
+
+  // The blank has room for the other rows, and is pinched somewhere beside the wrong one.
+  pinched = wrong + each(-1, 1) * each(1..=5)
+  stations = [0, 6, 12, 18, 24, pinched].sorted().map(x => {
+    size = if x == pinched { 0.25 } else { 2.5 }
+    if cause == :width { "{x},{2.0 * size},0,9" } else { "{x},9,0,{size}" }
+  })
+
+  blank = blanks.parse("foam 0\n{stations.join("\n")}")
+  board = shapes.board("outline; {outline} bottom; 0,0; 24,0; {sections}")
+
+  :short(all) = fit(blank, surface.sample(board)).verdict else panic("that row is outside")
+  blamed = all.filter(shortage => shortage.cause == cause).map(shortage => shortage.culprit.y)
+  expect blamed.min() == 3 * lengths.ticks_per_inch
+}
+
 fn box() -> List<Slice> {
   section = "section 4; 0,0; 5,0,corner; 5,2,corner; 0,2"
   surface.sample(shapes.board("outline; 0,5; 9,5; bottom; 0,0; 9,0; {section}"))
