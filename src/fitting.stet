@@ -61,8 +61,10 @@ fn shortages(blank: Blank, slices: [Slice], position: Position) -> List<Shortage
 
 fn blame(face: Face, slices: [Slice], spares: [ByFace], worst: Size) -> (Cause, Measurement) {
   match face {
-    :tail | :nose => (:length, slices[slices.size - 1].rocker_source)
-    :rails => (:width, slices[worst].width_source)
+    :tail | :nose => {
+      (:length, slices[slices.size - 1].bottom_row else panic("the bottom has a row at the nose"))
+    }
+    :rails => (:width, too_wide(slices, spares, worst))
     :bottom | :deck => {
       // A place that's too thick pushes the whole board toward each face by half of its excess.
       // It's blamed if that makes up at least half of the shortage, even from elsewhere on the
@@ -70,11 +72,49 @@ fn blame(face: Face, slices: [Slice], spares: [ByFace], worst: Size) -> (Cause, 
       room = spares.map(spare => spare.bottom + spare.deck)
       thickest = room.find_min_by(left => left) else panic("a board has slices")
       match [worst, thickest].first_where(at => room[at] <= spares[worst].at(face)) {
-        some(at) => (:thickness, slices[at].thickness_source)
-        none => (:rocker, slices[worst].rocker_source)
+        some(place) => (:thickness, row_for(slices, place, thickest_row, at => room[at]))
+        none =>
+          (:rocker, row_for(slices, worst, slice => slice.bottom_row, at => spares[at].at(face)))
       }
     }
   }
+}
+
+fn too_wide(slices: [Slice], spares: [ByFace], place: Size) -> Measurement {
+  slice = slices[place]
+  if slice.section is some(section) and section.rail().x > slice.half_width {
+    return section.rail()
+  }
+
+  // A row on the stringer can't be made narrower, so it's named only where there's no width at all.
+  row_for(
+    slices,
+    place,
+    each => if each.half_width > 0 or slice.half_width == 0 { each.outline_row } else { none },
+    at => spares[at].rails,
+  )
+}
+
+fn thickest_row(slice: Slice) -> Measurement? {
+  section = try slice.section
+  section.points.max_by(point => point.y.abs())
+}
+
+// Chooses between the rows on either side of a place that lacks foam. It's the one that lacks more
+// where it was measured, or the nearer if neither lacks any.
+fn row_for(
+  slices: [Slice],
+  place: Size,
+  row_of: fn(Slice) -> Measurement?,
+  spare_at: fn(Int) -> Int,
+) -> Measurement {
+  behind = slices[..=place].find_last_where(slice => row_of(slice) is not none)
+  ahead = slices[place..].find_where(slice => row_of(slice) is not none).map(at => place + at)
+  chosen = [ahead, behind].filter_map(at => at).min_by(at => {
+    (min(spare_at(at), 0), (slices[at].from_tail - slices[place].from_tail).abs(), at)
+  }) else panic("every curve has a row")
+
+  row_of(slices[chosen]) else panic("it was chosen for its row")
 }
 
 fn runs(is_short: [Bool]) -> List<Span> {

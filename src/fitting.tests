@@ -18,6 +18,18 @@ test "a board that's too wide blames its outline" {
   expect summary(fit_with("36, 9 5/8", "36, 11")) == [`rails width 36" 11"`]
 }
 
+test "a section that's wider than the outline answers for the width, but only at its own place" {
+  board = shapes.board("outline; 0,4; 9,5; bottom; 0,0; 9,0; section 6; 0,0; 6,1; 0,2")
+  found = fit(blanks.parse("foam 0\n0, 9 3/4, 0, 3\n9, 9 3/4, 0, 3"), surface.sample(board))
+  expect summary(found) == [`rails width 6" 1"`, `rails width 9" 5"`]
+}
+
+test "a board with no width still has a row to blame at the rails" {
+  board = shapes.board("outline; 0,0; 9,0; bottom; 0,0; 9,0; section 6; 0,0; 0,2")
+  found = fit(blanks.parse("foam 1\n0, 1, 0, 4\n11, 1, 0, 4"), surface.sample(board))
+  expect summary(found) == [`rails width 0" 0"`]
+}
+
 test "a board that's too thick blames its section" {
   // It's pushed down onto the blank's bottom in two other places too.
   bottom = `bottom thickness 0" 3"`
@@ -61,7 +73,7 @@ test "the only row that's outside the blank is the one that's called too wide or
   pinched = wrong + each(-1, 1) * each(1..=5)
   stations = [0, 6, 12, 18, 24, pinched].sorted().map(x => {
     size = if x == pinched { 0.25 } else { 2.5 }
-    if cause == :width { "{x},{2.0 * size},0,9" } else { "{x},9,0,{size}" }
+    if cause == :width { "{x},{2.0 * size},0,2" } else { "{x},9,0,{size}" }
   })
 
   blank = blanks.parse("foam 0\n{stations.join("\n")}")

@@ -9,13 +9,14 @@ import ./splines { Spline }
 const slice_spacing = ticks_per_inch / 4
 const steps_across = 16
 
-// The sampled points at one distance from the tail, and the measurements that shape them most.
+// The sampled points at one distance from the tail, and any rows that were measured just there.
 pub data Slice {
   from_tail: Length,
   spots: List<Spot>,
-  width_source: Measurement,
-  rocker_source: Measurement,
-  thickness_source: Measurement,
+  half_width: Int,  // This is the outline's.
+  outline_row: Measurement?,
+  bottom_row: Measurement?,
+  section: Section?,
 } where spots.size > 0
 
 // A line from the first section to the last, which keeps to one share of the way from the stringer
@@ -44,7 +45,7 @@ pub fn sample(board: Board) -> List<Slice> {
       up: rocker + from_inches(batten.heights.y_at(on_battens)),
     })
 
-    slices.push(slice_at(board, along, rocker, spots))
+    slices.push(slice_at(board, along, from_inches(half_width), rocker, spots))
   }
 
   slices
@@ -82,15 +83,18 @@ fn battens_through(sections: [Section]) -> List<Batten> {
   battens
 }
 
-fn slice_at(board: Board, along: Length, rocker: Int, take spots: List<Spot>) -> Slice {
-  section = board.sections.min_by(each => (each.from_tail - along).abs())
-    else panic("a board has a section")
-  var width_source = nearest(board.outline, along)
+fn slice_at(
+  board: Board,
+  along: Length,
+  half_width: Int,
+  rocker: Int,
+  take spots: List<Spot>,
+) -> Slice {
+  section = measured_at(board.sections, along, each => each.from_tail)
 
   // Battens are stretched to the outline, so a section is also sampled just as it was measured.
-  if section.from_tail == along {
-    if spots.all(spot => spot.out < section.rail().x) { width_source = section.rail() }
-    for point in section.points {
+  if section is some(measured) {
+    for point in measured.points {
       spots.push(Spot { along, out: point.x, up: rocker + point.y })
     }
   }
@@ -98,13 +102,15 @@ fn slice_at(board: Board, along: Length, rocker: Int, take spots: List<Spot>) ->
   Slice {
     from_tail: along,
     spots,
-    width_source,
-    rocker_source: nearest(board.bottom, along),
-    thickness_source: section.points.max_by(point => point.y.abs())
-      else panic("a section has points"),
+    half_width,
+    outline_row: measured_at(board.outline, along, row => row.x),
+    bottom_row: measured_at(board.bottom, along, row => row.x),
+    section,
   }
 }
 
-fn nearest(curve: [Measurement], along: Length) -> Measurement {
-  curve.min_by(point => (point.x - along).abs()) else panic("a curve has points")
+// `items` are in order from the tail.
+fn measured_at<T: Copy>(items: [T], along: Length, from_tail: fn(T) -> Length) -> T? {
+  item = try items.get(items.partition_point(each => from_tail(each) < along))
+  if from_tail(item) == along { item } else { none }
 }

@@ -46,10 +46,9 @@ test "a box is sampled out to its edges and no further" {
   }
 }
 
-test "a section that's wider than the outline counts, and answers for the width" {
+test "a section that's wider than the outline counts" {
   slices = sample(board("outline; 0,5; 9,5; bottom; 0,0; 9,0; section 0; 0,0; 6,1; 0,2"))
   expect slices[0].spots.any(spot => spot.out == 6 * inch)
-  expect slices[..2].map(slice => slice.width_source.line) == [9, 2]
 }
 
 test "a row or a section is sampled even where no other curve has one" {
