@@ -84,6 +84,12 @@ test "the only row that's outside the blank is the one that's called too wide or
   expect blamed.min() == 3 * lengths.ticks_per_inch
 }
 
+test "a section with few rows fits a slab that's just as thick" {
+  board = shapes.board("outline; 0,9; 9,9; bottom; 0,0; 9,0; section 4; 0,0; 9,1; 0,2.5")
+  slab = blanks.parse("foam 0\n0, 20, 0, 2.5\n9, 20, 0, 2.5")
+  expect summary(fit(slab, surface.sample(board))) == ["fits"]
+}
+
 fn box() -> List<Slice> {
   section = "section 4; 0,0; 5,0,corner; 5,2,corner; 0,2"
   surface.sample(shapes.board("outline; 0,5; 9,5; bottom; 0,0; 9,0; {section}"))
