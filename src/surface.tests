@@ -70,3 +70,16 @@ test "a tapered, sloping diamond is sampled at 34 points that are all on its ski
     }
   }
 }
+
+type Angles = List<i8> where 1 <= it.size <= 5
+
+// A curve that's smooth and symmetrical is level where it crosses the stringer.
+test "an oval section is thickest at the stringer, however few its rows" (angles: Angles) {
+  rows = Set.of(angles).keys().sorted().map(step => {
+    angle = F64(step) / 100.0
+    "{(9.0 * angle.cos()).to_fixed(9)},{(1.0 + angle.sin()).to_fixed(9)}"
+  })
+
+  design = board("outline; 0,9; 1/4,9; bottom; 0,0; 1/4,0; section 0; 0,0; {rows.join(";")}; 0,2")
+  for slice in sample(design) { expect slice.spots.all(spot => 0 <= spot.up <= 2 * inch) }
+}
