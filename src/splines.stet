@@ -27,6 +27,12 @@ pub fn through(points: [Point]) -> Spline {
   Spline { knots: points.map(point => point.at), pieces }
 }
 
+// For points that end where they began. It runs on past each end, so that the curve bends there as
+// it does anywhere else. Otherwise a section's two halves would differ, and tilt at the stringer.
+pub fn around(points: [Point]) -> Spline {
+  through([points[points.size - 2]] + points + [points[1]])
+}
+
 fn is_smooth_at(points: [Point], at: Int) -> Bool {
   0 < at < points.size - 1 and points[at].source.mark != :corner
 }

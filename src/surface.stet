@@ -61,7 +61,7 @@ fn distances(board: Board) -> List<Length> {
 }
 
 fn battens_through(sections: [Section]) -> List<Batten> {
-  fitted = sections.map(section => splines.through(curves.of_section(section)))
+  fitted = sections.map(section => splines.around(curves.of_section(section)))
   var battens = List<Batten>()
   for step in 0..=steps_across {
     // They lie closer together toward the rail, where the surface turns fastest.
