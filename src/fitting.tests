@@ -90,6 +90,14 @@ test "a section with few rows fits a slab that's just as thick" {
   expect summary(fit(slab, surface.sample(board))) == ["fits"]
 }
 
+test "a keel needs foam all along the board, and not only where it was measured" {
+  keel = "0,0; 1.25,0,corner; 1.8,-1/2,corner; 2.3,0,corner; 10,0,corner; 10,2,corner; 0,2"
+  board =
+    shapes.board("outline; 0,10; 9,10; bottom; 0,0; 9,0; section 0; {keel}; section 9; {keel}")
+  blank = blanks.parse("foam 0\n0, 22, 0, 2.5\n4, 22, 0.4, 2.1\n9, 22, 0, 2.5")
+  expect fit(blank, surface.sample(board)).verdict is :short(_)
+}
+
 fn box() -> List<Slice> {
   section = "section 4; 0,0; 5,0,corner; 5,2,corner; 0,2"
   surface.sample(shapes.board("outline; 0,5; 9,5; bottom; 0,0; 9,0; {section}"))
