@@ -83,3 +83,19 @@ test "an oval section is thickest at the stringer, however few its rows" (angles
   design = board("outline; 0,9; 1/4,9; bottom; 0,0; 1/4,0; section 0; 0,0; {rows.join(";")}; 0,2")
   for slice in sample(design) { expect slice.spots.all(spot => 0 <= spot.up <= 2 * inch) }
 }
+
+// A box with a keel and a ridge on its deck, both 1" high, and `out` thirty-seconds from the
+// stringer.
+fn ridged(out: Int) -> Text {
+  keel = "{out - 1}/32,0,corner; {out}/32,-1,corner; {out + 1}/32,0,corner"
+  ridge = "{out + 1}/32,2,corner; {out}/32,3,corner; {out - 1}/32,2,corner"
+  "0,0; {keel}; 9,0,corner; 9,2,corner; {ridge}; 0,2"
+}
+
+test "a ridge is sampled in every slice, wherever it runs" (aft: u8, fore: u8) {
+  sections = "section 1/2; {ridged(Int(aft) + 2)}; section 1.5; {ridged(Int(fore) + 2)}"
+  for slice in sample(board("outline; 0,9; 2,9; bottom; 0,0; 2,0; {sections}")) {
+    heights = slice.spots.map(spot => spot.up)
+    expect heights.min() == -inch and heights.max() == 3 * inch
+  }
+}
