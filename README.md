@@ -54,7 +54,7 @@ A flat spot or a kink is reported only if it bends less than half, or more than 
 
 The line to check is the measurement without which the curve is fairest. With few rows, as in most sections, the wrong one may be its neighbor.
 
-For the fit, smooth curves through the measurements are sampled every 1/4" at 34 points round each half of the board, and at every measurement. The board is slid, lifted and tilted, with its stringer on the blank's.
+For the fit, smooth curves through the measurements are sampled every 1/4" at 34 points round each half of the board and along its lowest and highest ridges, and at every measurement. The board is slid, lifted and tilted, with its stringer on the blank's.
 
 ## How sure it is
 **Proved,** for any run that finishes:

@@ -66,21 +66,36 @@ fn battens_through(sections: [Section]) -> List<Batten> {
   for step in 0..=steps_across {
     // They lie closer together toward the rail, where the surface turns fastest.
     share = 1.0 - (F64(step) / F64(steps_across)).powi(2)
-    var bottom = List<Point>(), deck = List<Point>()
-    for at, section in sections {
-      (low, high) = fitted[at].extent_at(to_inches(section.rail().x) * share)
+    extents = List.filled_by(sections.size, at => {
+      fitted[at].extent_at(to_inches(sections[at].rail().x) * share)
+    })
 
-      // A corner across the board isn't one along it.
-      source = Measurement { ..section.rail(), mark: none }
-      bottom.push(Point { at: vec2(to_inches(section.from_tail), low), source })
-      deck.push(Point { at: vec2(to_inches(section.from_tail), high), source })
-    }
-
-    battens.push(Batten { share, heights: splines.through(bottom) })
-    battens.push(Batten { share, heights: splines.through(deck) })
+    battens.append(bottom_and_deck(share, sections, extents))
   }
 
-  battens
+  // A keel or a ridge can run between those, so two more follow each section's lowest and highest
+  // rows. A blank is level from side to side, so they can lie along the stringer.
+  extremes = sections.map(section => {
+    heights = section.points.map(point => point.y).sorted()
+    (to_inches(heights[0]), to_inches(heights[heights.size - 1]))
+  })
+
+  battens + bottom_and_deck(0.0, sections, extremes)
+}
+
+// `extents` has a low and a high point for each section.
+fn bottom_and_deck(share: F64, sections: [Section], extents: [(F64, F64)]) -> List<Batten> {
+  var bottom = List<Point>(), deck = List<Point>()
+  for at, section in sections {
+    (low, high) = extents[at]
+
+    // A corner across the board isn't one along it.
+    source = Measurement { ..section.rail(), mark: none }
+    bottom.push(Point { at: vec2(to_inches(section.from_tail), low), source })
+    deck.push(Point { at: vec2(to_inches(section.from_tail), high), source })
+  }
+
+  [bottom, deck].map(points => Batten { share, heights: splines.through(points) })
 }
 
 fn slice_at(

@@ -57,12 +57,13 @@ test "a row or a section is sampled even where no other curve has one" {
   expect slices.map(slice => slice.from_tail * 100 / inch) == [0, 25, 30, 50, 60, 75, 90, 100]
 }
 
-test "a tapered, sloping diamond is sampled at 34 points that are all on its skin" {
+test "a tapered, sloping diamond is sampled at 36 points that are all on its skin" {
   slices = sample(
     board("outline; 0,4; 8,8; bottom; 0,0; 8,2; section 0; 0,0,corner; 4,1,corner; 0,2,corner")
   )
   for slice in slices[1..] {
-    expect slice.spots.size == 34 and Set.of(slice.spots).size == 33  // Two meet at the rail.
+    // Two meet at the rail, and the lowest and the highest are on the stringer.
+    expect slice.spots.size == 36 and Set.of(slice.spots).size == 33
     for spot in slice.spots {
       along = to_inches(spot.along)
       from_middle = (to_inches(spot.up) - along / 4.0 - 1.0).abs()
