@@ -111,4 +111,10 @@ pub fn Spline.extent_at(self, x: F64) -> (F64, F64) {
 }
 
 // For a curve that runs from tail to nose, and so has one y at each x.
-pub fn Spline.y_at(self, x: F64) -> F64 { @extent_at(x).1 }
+pub fn Spline.y_at(self, x: F64) -> F64 {
+  next = @knots.partition_point(knot => knot.x < x)
+  if @knots[next].x == x { return @knots[next].y }
+  place = @pieces[next - 1].crossing(vec2(x, 0.0), vec2(1.0, 0.0))
+    else panic("x is between this piece's ends")
+  place.y
+}

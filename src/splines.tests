@@ -49,3 +49,16 @@ test "points that only turn one way give a curve that does too" (steps: Steps) {
     }
   }
 }
+
+test "looking up one piece gives the same height as trying them all" (steps: Steps) {
+  var rows: List<Text> = ["0,0"], x = 0
+  for (step, height) in steps {
+    x += Int(step) % 8 + 1
+    rows.push("{x},{height}/16")
+  }
+
+  spline = through(bottom(rows.join(";")))
+  for half in 0..=2 * x {
+    expect spline.y_at(F64(half) / 2.0) == spline.extent_at(F64(half) / 2.0).1
+  }
+}
