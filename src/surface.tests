@@ -100,3 +100,25 @@ test "a ridge is sampled in every slice, wherever it runs" (aft: u8, fore: u8) {
     expect heights.min() == -inch and heights.max() == 3 * inch
   }
 }
+
+type Stations = List<(u8, u8)> where 3 <= it.size <= 5
+
+test "between two measurements, the board is at least as big as the smaller" (stations: Stations) {
+  // Each is a distance in half inches, and a size in 64ths for the width, the keel and the deck.
+  rows = List.filled_by(stations.size, at => {
+    (stations[..at].sum(station => Int(station.0) % 8 + 1), Int(stations[at].1) + 1)
+  })
+
+  outline = rows.map(((x, size)) => "{x}/2,{size}/64").join(";")
+  sections =
+    rows.map(((x, size)) => "section {x}/2; 0,0; 1,-{size}/64,corner; 0,{size}/64").join(";")
+  slices = sample(board("outline; {outline}; bottom; 0,0; {rows[rows.size - 1].0}/2,0; {sections}"))
+  for at in 1..rows.size {
+    least = min(rows[at - 1].1, rows[at].1) * inch / 64
+    for quarter in 2 * rows[at - 1].0..2 * rows[at].0 {
+      spots = spots_at(slices, quarter * inch / 4)
+      expect spots.any(spot => spot.out >= least)
+      expect spots.any(spot => spot.up >= least) and spots.any(spot => spot.up <= -least)
+    }
+  }
+}
