@@ -23,6 +23,7 @@
 - A flat spot or a kink at the edge of a reversal is reported only as that reversal.
 - A section's `0, 0` is what the rest is measured from, so a dent there is blamed on another row if there's an unmarked one.
 - A section that disagrees with the outline about the width isn't a fault. It's stretched to the outline, and also has to fit as it was measured.
+- Between two measurements, the board is taken to be at least as wide as the narrower, and as thick as the thinner, however the fitted curve sags.
 - The board is tilted by at most 30 degrees, and is never turned end for end, rolled or moved sideways.
 - If no position fits, the one that lacks the least foam is reported, with each run of the board that's short there. Too much rocker usually shows at the tail, the middle and the nose at once.
 - A shortage between two rows names the one that lacks more foam itself, or the nearer if neither lacks any. A row with no width, such as the tip of the nose, isn't called too wide for a place that has some.

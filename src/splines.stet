@@ -118,3 +118,9 @@ pub fn Spline.y_at(self, x: F64) -> F64 {
     else panic("x is between this piece's ends")
   place.y
 }
+
+// The same, but never below both of the measurements that x is between.
+pub fn Spline.y_without_sag(self, x: F64) -> F64 {
+  next = @knots.partition_point(knot => knot.x < x)
+  max(@y_at(x), min(@knots[max(next - 1, 0)].y, @knots[next].y))
+}

@@ -20,8 +20,9 @@ pub data Slice {
 } where spots.size > 0
 
 // A line from the first section to the last, which keeps to one share of the way from the stringer
-// to the rail. `heights` gives its height above the bottom curve.
-data Batten { share: F64, heights: Spline }
+// to the rail. `reach` is how far it stands out from the bottom curve in the direction
+// `outward`, which is 1 for the deck and -1 for the bottom.
+data Batten { share: F64, outward: F64, reach: Spline }
 
 // Returns slices in order from the tail to the nose. Every measured point is in one of them.
 pub fn sample(board: Board) -> List<Slice> {
@@ -33,8 +34,8 @@ pub fn sample(board: Board) -> List<Slice> {
 
   var slices = List<Slice>()
   for along in distances(board) {
-    // A fitted outline that overshoots the stringer has no width there.
-    half_width = max(outline.y_at(to_inches(along)), 0.0)
+    // A fitted curve can sag far over a long gap, and a fit mustn't rest on a waist that's a guess.
+    half_width = outline.y_without_sag(to_inches(along))
     rocker = from_inches(bottom.y_at(to_inches(along)))
 
     // Past the end sections there's no telling how the board thins, so it's taken not to.
@@ -42,7 +43,7 @@ pub fn sample(board: Board) -> List<Slice> {
     spots = battens.map(batten => Spot {
       along,
       out: from_inches(half_width * batten.share),
-      up: rocker + from_inches(batten.heights.y_at(on_battens)),
+      up: rocker + from_inches(batten.outward * batten.reach.y_without_sag(on_battens)),
     })
 
     slices.push(slice_at(board, along, from_inches(half_width), rocker, spots))
@@ -91,11 +92,14 @@ fn bottom_and_deck(share: F64, sections: [Section], extents: [(F64, F64)]) -> Li
 
     // A corner across the board isn't one along it.
     source = Measurement { ..section.rail(), mark: none }
-    bottom.push(Point { at: vec2(to_inches(section.from_tail), low), source })
+    bottom.push(Point { at: vec2(to_inches(section.from_tail), -low), source })
     deck.push(Point { at: vec2(to_inches(section.from_tail), high), source })
   }
 
-  [bottom, deck].map(points => Batten { share, heights: splines.through(points) })
+  [
+    Batten { share, outward: -1.0, reach: splines.through(bottom) },
+    Batten { share, outward: 1.0, reach: splines.through(deck) },
+  ]
 }
 
 fn slice_at(
