@@ -109,3 +109,29 @@ test "each unmarked dent is reported, and nothing deliberate is" (draws: Draws, 
     if deepest(rows, origin + at, is_deliberate) > F64(tolerance) + 1e-6 { expect is_reported[at] }
   }
 }
+
+// Rows go round in order of their angle, so the rail may be scooped or undercut, but never crosses.
+test "a section has a reversal just if a row is sunk, wherever round the rail" (draws: Draws) {
+  roughness = each(0.0, 0.002, 0.02)
+  rows = List.filled_by(draws.size, at => {
+    angle = 3.0 * (F64(at) + F64(draws[at].0) / 300.0) / F64(draws.size) - 1.5
+    radius = 6.0 - roughness * F64(draws[at].1)
+    "{(radius * angle.cos()).to_fixed(6)},{(6.0 + radius * angle.sin()).to_fixed(6)}"
+  })
+
+  points = shapes.section("0,0; {rows.join(";")}; 0,12")
+  places = points[1..].map(point => point.at)
+
+  // A row's depth is its distance from the nearest straightedge that rests on the section.
+  var depths = List.filled(places.size, F64.infinity())
+  for a in places {
+    for b in places.filter(place => place != a) {
+      under = places.map(place => (b - a).cross(place - a) / (b - a).length())
+      if under.any(depth => depth < -1e-9) { continue }
+      for at in 0..places.size { depths[at] = min(depths[at], under[at]) }
+    }
+  }
+
+  faults = blame.faults(points, 2 * sixty_fourth)
+  expect faults.any(fault => fault.bump.kind == :reversal) == depths.any(each => each > 1.0 / 32.0)
+}

@@ -31,6 +31,10 @@ write_board '4 7/8'
 expect_exit 1 "$PROGRAM" board
 expect_text out '36" from the tail: reversal in the outline between 0" and 72", 1/8" deep'
 
+# A report that's lost isn't mistaken for a verdict.
+expect_exit 3 sh -c '"$PROGRAM" board > /dev/full'
+expect_text err 'the report is incomplete'
+
 expect_exit 2 "$PROGRAM" missing
 expect_text err 'no such file or folder'
 
