@@ -17,7 +17,7 @@ pub fn best_position(blank: Blank, spots: [Spot], length: Int) -> Position {
     expected = least_spare(blank, tight, position)
     spares = spots.map(spot => blank.spare(position.place(spot)))
     tighter = Face.all.filter_map(face => {
-      at = try spares.find_min_by(spare => spare.at(face))
+      at = spares.find_min_by(spare => spare.at(face)) else panic("a board has points")
       if spares[at].at(face) < expected.at(face) { spots[at] } else { none }
     })
 
