@@ -2,11 +2,14 @@
 
 ## Open questions about the spec
 - **What shape is a blank?** The spec calls it a rough slab. So it's taken to be square-edged and level from side to side, and straight between its measured stations. For a blank with a domed deck, give a thickness that holds across the board's width.
-- **How much foam is required, and in which direction?** The blank's file has to say, and there's no default. It's measured straight up, down, sideways and lengthwise in the blank, and not square to a sloping skin.
+- **How much foam is required, and in which direction?** The blank's file has to say, and there's no default. It's measured straight up, down and sideways in the blank, and lengthwise to its two ends. Measured square to a skin that slopes by 25 degrees, it would be 9% less.
 - **How small a bump matters?** Up to 1/32" is taken for rounding, unless the board's file gives another tolerance.
 - **What is a fair curve?** For rule 4, it's one that bends only one way, and nowhere more than twice or less than half as sharply as on both sides. What could be such a curve, rounded, is no flat spot or kink. So a dead straight run has to be missing about three tolerances of curve to be reported. A curve that's less even than that can pass when it's measured finely, and get a flat spot or a kink when it's rounded.
 - **Is a shallow dent on a slope a dent, or rounding?** Rules 4 and 5 disagree. Where both numbers of a row are rounded, as on a closely measured rail, a straight slope can show a dent of up to 1.42 tolerances. Rule 5 wins and it's reported, since a missed dent spoils a blank.
-- **How far does a mark reach?** One `hollow` covers the whole hollow that it's in, so a wrong measurement inside that hollow isn't reported either. A hollow is all that one straightedge bridges. A mark on its rim covers it too, unless there's another hollow, or another `hollow` row, just beyond that rim. One on the stringer covers both sides of a double concave.
+- **How far does a mark reach?** One `hollow` covers the whole hollow that it's in, so a wrong measurement inside that hollow isn't reported either. A hollow is all that one straightedge bridges. A mark on its rim covers it too, unless there's another hollow, or another `hollow` row, just beyond that rim. One on the stringer covers both sides of a double concave, if they start at the very next row. A mark on a row that's neither sunk nor a rim covers only that row, so the edge of a very shallow hollow can be a kink. The alternative is to mark where a hollow starts and ends.
+- **Should a corner be found among close rows?** The spec names only flat spots and reversals, and a kink is judged from the next rows alone. So an unmarked corner of 10 degrees is found with rows 3" apart, but not 2" or closer. Looking further would find it, but could also report a tight, fair tail or rail.
+- **Should a section that can't be built be refused?** One that crosses itself, doubles back or is wider than the outline is accepted, and may get "No bumps". An example is a marked concave that's mistyped so that it goes through the deck. Refusing them could also refuse a thin rail that only crosses by rounding.
+- **What shape is the board over a long gap between rows?** It's the smooth curve, which carries a short, steep slope a long way. Sections that are 1", 2" and 2" thick at 0", 2" and 72" make a board 10" thick, and a bottom curve can sag even between two rows marked `flat`. More rows cure it. The alternative is to refuse such uneven spacing.
 
 ## Rules that must always hold
 1. A corner or hollow that I marked as deliberate is never called a bump, or blamed for one.
@@ -27,4 +30,4 @@
 - The board is tilted by at most 30 degrees, and is never turned end for end, rolled or moved sideways.
 - If no position fits, the one that lacks the least foam is reported, with each run of the board that's short there. Too much rocker usually shows at the tail, the middle and the nose at once.
 - A shortage between two rows names the one that lacks more foam itself, or the nearer if neither lacks any. A row with no width, such as the tip of the nose, isn't called too wide for a place that has some.
-- A section that's too thick is blamed for the shortages that it causes elsewhere, by pushing the board toward a face.
+- A section that's too thick is blamed for the shortages that it causes elsewhere, by pushing the board toward a face, if it accounts for at least half. Otherwise the bottom curve is. The row that's named is the section's furthest from the bottom curve, though the wrong one may be on its other side.

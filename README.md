@@ -26,7 +26,7 @@ Leave out the blank to look only for bumps. Here one digit has been dropped:
     check line 12 (48", 8 9/32"): it leaves 39/64" less foam than the curve through its neighbors
 ```
 
-It exits with 0 if all is well, 1 for a bump or a board that doesn't fit, 2 for input that it can't use, and 3 if the report couldn't be written.
+It exits with 0 if all is well, 1 for a bump or a board that doesn't fit, 2 for input that it can't use, and 3 if the report couldn't be written, or 141 if its reader closed the pipe.
 
 ## The files
 Lengths are in inches, or feet and inches: `7 3/16`, `7-3/16"`, `-1/8`, `7.25`, `6'2 1/2"`. Commas separate the cells of a row, and `#` starts a comment.
@@ -48,7 +48,7 @@ Lengths are in inches, or feet and inches: `7 3/16`, `7-3/16"`, `-1/8`, `7.25`, 
 ## What it looks for
 - A **reversal** is a dent that a straightedge would bridge.
 - A **flat spot** is a run that's straight, or nearly, between two curves. A straight run into the tail or the nose, into a mark or across the stringer isn't one, and the turn into a marked hollow doesn't count as a curve.
-- A **kink** is a point that turns over three times as sharply as both of its neighbors, so it takes two more rows on each side to see one. The apex of a rail isn't one.
+- A **kink** is a point that turns over three times as sharply as both of its neighbors, so it takes two more rows on each side to see one. The apex of a rail isn't one. The closer the rows, the sharper a corner has to be to show.
 
 A flat spot or a kink is reported only if it bends less than half, or more than twice, as sharply as both sides even after allowing for rounding to the tolerance. To see a slighter one, measure more finely and lower the tolerance.
 
@@ -60,13 +60,13 @@ For the fit, smooth curves through the measurements are sampled every 1/4" at 34
 **Proved,** for any run that finishes:
 - **Marks.** Each row of the board is what its line says, mark and all, and is carried onto its curve. No row marked `corner` or `hollow` lies inside a reported bump, or is blamed for one. Nor does one marked `flat`, unless the bump is a reversal. Splitting the file into lines and cells, filing a row under the right heading, and wording the report are only tested.
 - **Hollows.** A `hollow` mark inside a hollow covers all of it. No other unmarked row is covered, except in a hollow that's marked on a rim which it shares with no other, or on the stringer. Finding where the hollows are, and that a mark on a rim does cover one, are only tested.
-- **Dents.** Where the straightedge, rolled from one marked corner or hollow to the next, shows a gap deeper than the tolerance, that's found as a reversal, and the board has a fault. Plotting the rows, finding where the straightedge rests and measuring the depth are only tested, against a model that tries every pair of rows on drawn outlines, bottoms and sections with marks.
+- **Dents.** Where the straightedge, rolled from one marked corner or hollow to the next, shows a gap deeper than the tolerance, that's found as a reversal, and the board has a fault. Plotting the rows, finding where the straightedge rests and measuring the depth are only tested, against a model that tries every pair of rows on drawn outlines, bottoms and sections with marks. A dent can be missed in a section that crosses itself.
 - **Lengths.** A length that's accepted is exactly what was written: sign, feet, inches, and fraction or decimals. That a length which is written properly is accepted, and that one is printed exactly, are only tested.
 - **The fit.** The verdict is "fits" exactly when the one position that comes with it leaves the required foam at every sampled point. Reading the blank, sampling the board, moving its points to that position and printing the position are only tested.
 
 **Only tested:**
 - That rounding a fair curve to the tolerance makes no bumps. It's tried on arcs, on curves whose curvature jumps about, and on rockers, outlines and sections from formulas. It has two limits, which are open questions in [NOTES.md](NOTES.md). A curve that already bends less than half, or more than twice, as sharply as on both sides may be reported only once it's rounded. And rounding both numbers of the rows on a slope can leave a dent of up to 1.42 tolerances, which is reported.
-- Finding flat spots and kinks, the fitted curves, which distance and line a fault names, and the exit codes 0, 1 and 2.
-- The search, which could miss a very tight fit.
+- Finding flat spots and kinks, the fitted curves, which distance and line a fault names, and the exit codes.
+- The search, which slides and tilts in steps of 1/64", and can miss a fit that has less than that to spare. Nothing proves that it finds a looser one.
 
 **Checked as it runs:** that the command reads no file but those that it's given.
