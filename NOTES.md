@@ -24,7 +24,7 @@
 - Sizes that are worked out are shown in sixty-fourths: a bump to the nearest, spare foam rounded down, and a shortage rounded up. A position is never rounded.
 - A straightedge is never laid across a marked corner or hollow, so a dent is measured only as far as the nearest one on each side.
 - A flat spot or a kink at the edge of a reversal is reported only as that reversal.
-- A section's `0, 0` is what the rest is measured from, so a dent there is blamed on another row if there's an unmarked one.
+- A section's `0, 0` is what the rest is measured from, so a dent there is blamed on another row if there's one that isn't a corner or a hollow.
 - A section that disagrees with the outline about the width isn't a fault. It's stretched to the outline, and also has to fit as it was measured.
 - Between two measurements, the board is taken to be at least as wide as the narrower, and as thick as the thinner, however the fitted curve sags.
 - The board is tilted by at most 30 degrees, and is never turned end for end, rolled or moved sideways.

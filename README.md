@@ -26,7 +26,7 @@ Leave out the blank to look only for bumps. Here one digit has been dropped:
     check line 12 (48", 8 9/32"): it leaves 39/64" less foam than the curve through its neighbors
 ```
 
-It exits with 0 if all is well, 1 for a bump or a board that doesn't fit, 2 for input that it can't use, and 3 if the report couldn't be written, or 141 if its reader closed the pipe.
+It exits with 0 if all is well, 1 for a bump or a board that doesn't fit, 2 for input that it can't use, 3 if the report couldn't be written, and 141 if its reader closed the pipe.
 
 ## The files
 Lengths are in inches, or feet and inches: `7 3/16`, `7-3/16"`, `-1/8`, `7.25`, `6'2 1/2"`. Commas separate the cells of a row, and `#` starts a comment.
