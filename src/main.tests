@@ -207,3 +207,38 @@ test "each fault has a distance on the board, and quotes the line that it names"
     expect ran.stdout.count(" from the tail: ") == ran.stdout.count("check line ")
   })
 }
+
+const plank_section = "section 36; 0,0; 9,0,corner; 9,2,corner; 0,2"
+
+fn fits_with(up: Str, rails: Str, skins: Str) -> Text {
+  """
+    It fits the blank, in this position:
+      the board's baseline starts 2" from the blank's tail, on its stringer
+      it's {up}" above the blank's baseline at the tail, and {up}" at the nose
+    Foam to spare, beyond what's required:
+      tail 1 7/8", nose 1 7/8", rails {rails}", bottom {skins}", deck {skins}"
+
+    """
+}
+
+test "a bottom that's marked flat is level when the fit is judged" with scenarios {
+  bottom = "bottom; 0,1; 6,1/4; 12,0,flat; 60,0,flat; 66,1/4; 72,1"
+  stations = each(
+    "0,20,0,3 3/8; 76,20,0,3 3/8",
+    "0,20,0,4; 20,20,0,3; 32,20,-1/2,2 7/8; 44,20,-1/2,2 7/8; 56,20,0,3; 76,20,0,4",
+  )
+
+  with_tool(() => {
+    expect run_on("outline; 0,9; 72,9; {bottom}; {plank_section}", "foam 1/8; {stations}")
+      == CommandResult { stdout: "No bumps over 1/32\".\n\n{fits_with("3/16", "7/8", "1/16")}" }
+  })
+}
+
+test "rails that are marked flat don't swell" with scenarios {
+  outline = "outline; 0,6; 6,8; 12,9,flat; 60,9,flat; 66,8; 72,6"
+  slab = "foam 1/8; 0,19,0,3; 76,19,0,3"
+  with_tool(() => {
+    expect run_on("{outline}; bottom; 0,0; 72,0; {plank_section}", slab)
+      == CommandResult { stdout: "No bumps over 1/32\".\n\n{fits_with("1/2", "3/8", "3/8")}" }
+  })
+}
