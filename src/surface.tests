@@ -122,3 +122,46 @@ test "between two measurements, the board is at least as big as the smaller" (st
     }
   }
 }
+
+// Each row has a step from the one before, a height, and a number that picks its mark.
+type Draws = List<(u8, u8, u8)> where 2 <= it.size <= 6
+type Skin = outline | bottom | section_bottom | deck
+
+const marks: List<Str> = [",flat", "", ",flat", ",corner", ",flat", ",hollow"]
+
+test "the samples between two neighboring `flat` rows are on a straight line" (draws: Draws) {
+  skin = each(Skin.all)
+  xs = List.filled_by(draws.size, at => draws[..at].sum(draw => Int(draw.0) % 4 + 1))
+  ys = List.filled_by(draws.size, at => {
+    if skin == :section_bottom and at == 0 { 0 } else { Int(draws[at].1) + 1 }
+  })
+
+  drawn_marks = draws.map(draw => marks[Int(draw.2) % marks.size])
+  rows = List.filled_by(draws.size, at => "{xs[at]},{ys[at]}/64{drawn_marks[at]}")
+  end = xs[xs.size - 1]
+  plank = "outline; 0,{end}; 1,{end}; bottom; 0,0; 1,0; section 0"
+  slices = sample(board(match skin {
+    :outline => "outline; {rows.join(";")}; bottom; 0,0; {end},0; section 0; 0,0; 0,1"
+    :bottom => "bottom; {rows.join(";")}; outline; 0,1; {end},1; section 0; 0,0; 0,1"
+    :section_bottom => "{plank}; {rows.join(";")}; {end},99,corner; 0,99"
+    :deck => "{plank}; 0,0,corner; 1/1024,-99,corner; {end},-99,corner; {rows.reversed().join(";")}"
+  }))
+
+  // The skin's samples, as the file would have them. A section's other side is far from its rows.
+  samples: List<(Int, Int)> = match skin {
+    :outline => slices.map(slice => (slice.from_tail, slice.spots[0].out))
+    :bottom => slices.map(slice => (slice.from_tail, slice.spots[0].up))
+    :section_bottom | :deck => {
+      slices[1].spots.filter(spot => spot.up.abs() < 50 * inch).map(spot => (spot.out, spot.up))
+    }
+  }
+
+  for at in 1..draws.size {
+    if drawn_marks[at - 1] != ",flat" or drawn_marks[at] != ",flat" { continue }
+    slope = F64(ys[at] - ys[at - 1]) / F64(xs[at] - xs[at - 1])
+    for (x, y) in samples.filter(((x, _)) => xs[at - 1] * inch < x < xs[at] * inch) {
+      on_line = (F64(ys[at - 1]) + slope * (to_inches(x) - F64(xs[at - 1]))) / 64.0
+      expect to_inches(y).is_near(on_line, 1e-8)
+    }
+  }
+}
