@@ -9,7 +9,7 @@
 - **How far does a mark reach?** One `hollow` covers the whole hollow that it's in, so a wrong measurement inside that hollow isn't reported either. A hollow is all that one straightedge bridges. A mark on its rim covers it too, unless there's another hollow, or another `hollow` row, just beyond that rim. One on the stringer covers both sides of a double concave, if they start at the very next row. A mark on a row that's neither sunk nor a rim covers only that row, so the edge of a very shallow hollow can be a kink. The alternative is to mark where a hollow starts and ends.
 - **Should a corner be found among close rows?** The spec names only flat spots and reversals, and a kink is judged from the next rows alone. So an unmarked corner of 10 degrees is found with rows 3" apart, but not 2" or closer. Looking further would find it, but could also report a tight, fair tail or rail.
 - **Should a section that can't be built be refused?** One that crosses itself, doubles back or is wider than the outline is accepted, and may get "No bumps". An example is a marked concave that's mistyped so that it goes through the deck. Refusing them could also refuse a thin rail that only crosses by rounding.
-- **What shape is the board over a long gap between rows?** It's the smooth curve, which carries a short, steep slope a long way. Sections that are 1", 2" and 2" thick at 0", 2" and 72" make a board 10" thick, and a bottom curve can sag even between two rows marked `flat`. More rows cure it. The alternative is to refuse such uneven spacing.
+- **What shape is the board over a long gap between rows?** It's the smooth curve, which carries a short, steep slope a long way. Sections that are 1", 2" and 2" thick at 0", 2" and 72" make a board 10" thick. More rows cure it. The alternative is to refuse such uneven spacing.
 
 ## Rules that must always hold
 1. A corner or hollow that I marked as deliberate is never called a bump, or blamed for one.
@@ -18,6 +18,7 @@
 4. A fair curve isn't called bumpy just because I rounded my measurements to the tolerance.
 5. A dent that I didn't mark as a corner or a hollow is reported if it's deeper than the tolerance.
 6. Every fault tells me how far from the tail it is, and which line of my file to check.
+7. A run between two neighboring rows that I marked flat is straight when the fit is judged.
 
 ## Other rules
 - A length may have halves down to 1/1024, thirds, or nine decimal places, and be up to 100 feet. One such as 1/7 is refused.
@@ -26,6 +27,7 @@
 - A flat spot or a kink at the edge of a reversal is reported only as that reversal.
 - A section's `0, 0` is what the rest is measured from, so a dent there is blamed on another row if there's one that isn't a corner or a hollow.
 - A section that disagrees with the outline about the width isn't a fault. It's stretched to the outline, and also has to fit as it was measured.
+- The fitted curve leaves a run that's marked `flat` smoothly, with no corner, unless the next run is straight too.
 - Between two measurements, the board is taken to be at least as wide as the narrower, and as thick as the thinner, however the fitted curve sags.
 - The board is tilted by at most 30 degrees, and is never turned end for end, rolled or moved sideways.
 - If no position fits, the one that lacks the least foam is reported, with each run of the board that's short there. Too much rocker usually shows at the tail, the middle and the nose at once.

@@ -39,7 +39,7 @@ Lengths are in inches, or feet and inches: `7 3/16`, `7-3/16"`, `-1/8`, `7.25`, 
 | `bottom` | distance from the tail, height above a straight baseline | from 0 to the nose |
 | `section DISTANCE`, one or more | distance out from the stringer, height above the bottom curve | from `0, 0` along the bottom, round the rail, and back along the deck to `0, THICKNESS` |
 
-- End a row with `, corner`, `, hollow` or `, flat` to mark it as deliberate. One mark inside a hollow covers all of it. A wing has two corners, and a vee is a corner at `0, 0`. `flat` excuses a straight run, but not a dent in it.
+- End a row with `, corner`, `, hollow` or `, flat` to mark it as deliberate. One mark inside a hollow covers all of it. A wing has two corners, and a vee is a corner at `0, 0`. `flat` excuses a straight run, but not a dent in it. Between two neighboring rows that are both marked `flat`, the board is taken to be straight.
 - `tolerance 1/16` ignores bumps up to that size. Set it to the finest mark that you measured to. It's 1/32 otherwise.
 - Give sections at the tail and the nose if you can. Past the end sections, the board is taken to get no thinner.
 

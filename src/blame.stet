@@ -75,7 +75,15 @@ fn unevenness(points: [Point]) -> F64 {
 // one that's inside, and none at the end of a curve, where there's nothing to go by.
 fn excess(points: [Point], at: Size) -> F64? {
   if at == 0 or at == points.size - 1 { return none }
-  neighbors = points[max(at - context, 0)..at] + points[at + 1..].first_items(context)
+  var neighbors = points[max(at - context, 0)..at] + points[at + 1..].first_items(context)
+
+  // Leaving out a row mustn't join two `flat` ones into a straight run that wasn't there.
+  if points[at].source.mark != :flat {
+    for edit point in neighbors {
+      if point.source.mark == :flat { point.source.mark = none }
+    }
+  }
+
   place = points[at].at
   direction = try (points[at + 1].at - points[at - 1].at).normalize()
   crossings = splines.through(neighbors).crossings(place, direction)

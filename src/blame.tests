@@ -34,6 +34,13 @@ test "a shallow dent in a long flat is blamed on its own row, though that has th
   expect blamed(points) == [36.0]
 }
 
+test "a row is measured from a straight run only if it's part of one" {
+  rows = "0,6; 6,8; 12,9,flat; 36,8 3/4,flat; 60,9,flat; 66,8; 72,6"
+  expect excess(outline(rows), 3) is some(inches) and inches.is_near(-0.25, 1e-9)
+  expect excess(outline(rows.replace("3/4,flat", "3/4")), 3)
+    == excess(outline(rows.replace(",flat", "")), 3)
+}
+
 test "a dent in a deck is blamed on the deck, and not on the rail beside it" {
   points = section("0,0; 8,0; 9,1/4; 9.5,1; 9,1.6; 7,1.7; 4,2.4; 0,2.5")
   expect blamed(points) == [7.0]

@@ -1,7 +1,8 @@
 // Fits a smooth curve through measured points.
 //
 // An ordinary cubic spline rings where a flat bottom meets a tight rail, and so would invent bumps.
-// This one bends only the way that the points do, and turns a corner only where one is marked.
+// This one bends only the way that the points do, and turns a corner only where one is marked. It's
+// straight between two points that are both marked `flat`, so two such runs meet at a corner too.
 import vectors { Vec2, vec2 }
 import ./curves { Bend, Point }
 
@@ -18,6 +19,11 @@ pub fn through(points: [Point]) -> Spline {
   turns = List.filled_by(points.size, at => turn_at(points, at))
   var pieces = List<Piece>()
   for at in 1..points.size {
+    if is_flat_run(points[at - 1], points[at]) {
+      pieces.push(piece_between(points[at - 1].at, points[at].at, 0.0, 0.0))
+      continue
+    }
+
     // An end or a corner takes the angle of the piece's other end, as an arc does.
     leaving = turns[at - 1]?.leaving else turns[at]?.arriving else 0.0
     arriving = turns[at]?.arriving else leaving
@@ -32,6 +38,8 @@ pub fn through(points: [Point]) -> Spline {
 pub fn around(points: [Point]) -> Spline {
   through([points[points.size - 2]] + points + [points[1]])
 }
+
+fn is_flat_run(a: Point, b: Point) -> Bool { a.source.mark == :flat and b.source.mark == :flat }
 
 fn is_smooth_at(points: [Point], at: Int) -> Bool {
   0 < at < points.size - 1 and points[at].source.mark != :corner
@@ -55,6 +63,7 @@ fn turn_at(points: [Point], at: Int) -> Turn? {
 // When curvature changes steadily along a piece, a third of the angle at one end is due to the
 // curvature at the other. Hence the cube root.
 fn sharpness(points: [Point], at: Int, neighbor: Int) -> F64 {
+  if is_flat_run(points[at], points[neighbor]) { return 0.0 }
   known = if is_smooth_at(points, neighbor) { neighbor } else { at }
   Bend(points[known - 1], points[known], points[known + 1]).curvature().abs().cbrt()
 }

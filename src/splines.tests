@@ -30,6 +30,11 @@ test "a marked corner stays sharp" {
   expect through(bottom("0,2; 10,0; 20,2")).y_at(5.0) < 0.6
 }
 
+test "the curve leaves a flat run smoothly" {
+  spline = through(bottom("0,2; 12,0,flat; 60,0,flat; 72,2"))
+  expect spline.y_at(each(11.9, 60.1)).is_near(0.0, 0.001)
+}
+
 type Steps = List<(u8, u8)> where 2 <= it.size <= 8
 
 test "points that only turn one way give a curve that does too" (steps: Steps) {
