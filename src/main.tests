@@ -242,3 +242,65 @@ test "rails that are marked flat don't swell" with scenarios {
       == CommandResult { stdout: "No bumps over 1/32\".\n\n{fits_with("1/2", "3/8", "3/8")}" }
   })
 }
+
+const lone_section = """
+  outline; 0,4; 36,9 5/8; 72,0; bottom; 0,2; 36,0; 72,5
+  section 36; 0,0,hollow; 4,-1/32; 8 1/2,-1/8; 9 3/8,3/16; 9 5/8,13/16
+  9 1/4,1 1/2; 7 1/2,2 1/16; 4,2 13/32; 0,2 1/2
+  """
+
+fn run_without_blank(board_rows: Str) -> CommandResult {
+  write_file("board", board_rows.replace(";", "\n"))
+  run_command("board")
+}
+
+test "a section that's wider than the outline is a fault" with scenarios {
+  stdout = """
+    No bumps over 1/32".
+
+    1 fault in the sections:
+      36" from the tail: the section is 1" wider than the outline
+        check line 14 (10 5/8", 13/16"): line 3 has the outline at 9 5/8"
+
+    """
+  with_tool(() => {
+    expect run_without_blank(lone_section.replace("9 5/8,13/16", "10 5/8,13/16"))
+      == CommandResult { exit_code: 1, stdout }
+  })
+}
+
+test "a marked concave that goes through the deck is a fault" with scenarios {
+  stdout = """
+    No bumps over 1/32".
+
+    1 fault in the sections:
+      36" from the tail: the section crosses itself
+        check line 11 (4", 3"): the edge that ends here crosses the one that ends at line 18
+
+    """
+  with_tool(() => {
+    expect run_without_blank(lone_section.replace("4,-1/32", "4,3"))
+      == CommandResult { exit_code: 1, stdout }
+  })
+}
+
+test "the sections' faults are listed from the tail forward, and before the fit" with scenarios {
+  sections = [(72, "9 1/4"), (0, "9 1/32"), (24, "9 3/64"), (36, "9 1/8"), (48, "8")].map(
+    ((x, width)) => "section {x}; 0,0; {width},0,corner; {width},2,corner; 0,2"
+  )
+  board = "outline; 0,9; 24,9; 48,9; 72,9; bottom; 0,0; 72,0; {sections.join(";")}"
+  faults = """
+    No bumps over 1/32".
+
+    2 faults in the sections:
+      24" from the tail: the section is 3/64" wider than the outline
+        check line 21 (9 3/64", 0"): line 3 has the outline at 9"
+      72" from the tail: the section is 1/4" wider than the outline
+        check line 11 (9 1/4", 0"): line 5 has the outline at 9"
+
+    """
+  with_tool(() => {
+    expect run_on(board, "foam 1/8; 0,20,0,3; 76,20,0,3")
+      == CommandResult { exit_code: 1, stdout: "{faults}\n{fits_with("1/2", "5/8", "3/8")}" }
+  })
+}
