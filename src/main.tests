@@ -304,3 +304,54 @@ test "the sections' faults are listed from the tail forward, and before the fit"
       == CommandResult { exit_code: 1, stdout: "{faults}\n{fits_with("1/2", "5/8", "3/8")}" }
   })
 }
+
+// The rows between a section's ends. They're on a small grid, so that many tie, touch or line up.
+type Grid = List<(u8, u8)> where it.size <= 7
+
+// Solves for where the two lines meet, as a share of each edge, which has to be inside both.
+fn meet_inside(a: (Int, Int), b: (Int, Int), c: (Int, Int), d: (Int, Int)) -> Bool {
+  whole = F64((b.0 - a.0) * (d.1 - c.1) - (b.1 - a.1) * (d.0 - c.0))
+  along_first = F64((c.0 - a.0) * (d.1 - c.1) - (c.1 - a.1) * (d.0 - c.0))
+  along_second = F64((c.0 - a.0) * (b.1 - a.1) - (c.1 - a.1) * (b.0 - a.0))
+  whole != 0.0 and 0.0 < along_first / whole < 1.0 and 0.0 < along_second / whole < 1.0
+}
+
+// What the report should say of a section at the tail whose first row is on line 9, if the outline
+// is 2" out there and the tolerance is 1".
+fn faults_by_hand(rows: [(Int, Int)]) -> List<Text> {
+  check = List.filled_by(rows.size, at => "check line {9 + at} ({rows[at].0}\", {rows[at].1}\")")
+  var found = List<Text>()
+  if rows.find_where(row => rows.all(other => other.0 <= row.0)) is some(at) and rows[at].0 > 3 {
+    found.push("is {rows[at].0 - 2}\" wider than the outline")
+    found.push("{check[at]}: line 3 has the outline at 2\"")
+  }
+
+  for a in 1..rows.size {
+    for b in 1..rows.size {
+      if not meet_inside(rows[a - 1], rows[a], rows[b - 1], rows[b]) { continue }
+      found.push("crosses itself")
+      found.push("{check[a]}: the edge that ends here crosses the one that ends at line {9 + b}")
+      return found
+    }
+  }
+
+  found
+}
+
+test "a drawn section gets just the faults that it has, whatever its marks" (grid: Grid)
+    with scenarios {
+  mark = each("", ",corner", ",hollow", ",flat")
+  inner = Set.of(grid.map(((x, y)) => (Int(x) % 5 + 1, Int(y) % 5 - 1))).keys()
+  rows = [(0, 0)] + inner + [(0, 2)]
+  section = rows.map(((x, y)) => "{x},{y}{mark}").join(";")
+  with_tool(() => {
+    ran = run_without_blank(
+      "tolerance 1; outline; 0,2; 9,2; bottom; 0,0; 9,0; section 0; {section}"
+    )
+    listed = ran.stdout.cut_text(" in the sections:\n").1 else ""
+    expect listed.lines()
+        .map(line => Text(line.trim().trim_prefix(`0" from the tail: the section `)))
+      == faults_by_hand(rows)
+    expect ran.exit_code == if ran.stdout.contains("check line") { 1 } else { 0 }
+  })
+}
