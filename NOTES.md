@@ -8,7 +8,7 @@
 - **Is a shallow dent on a slope a dent, or rounding?** Rules 4 and 5 disagree. Where both numbers of a row are rounded, as on a closely measured rail, a straight slope can show a dent of up to 1.42 tolerances. Rule 5 wins and it's reported, since a missed dent spoils a blank.
 - **How far does a mark reach?** One `hollow` covers the whole hollow that it's in, so a wrong measurement inside that hollow isn't reported either. A hollow is all that one straightedge bridges. A mark on its rim covers it too, unless there's another hollow, or another `hollow` row, just beyond that rim. One on the stringer covers both sides of a double concave, if they start at the very next row. A mark on a row that's neither sunk nor a rim covers only that row, so the edge of a very shallow hollow can be a kink. The alternative is to mark where a hollow starts and ends.
 - **Should a corner be found among close rows?** The spec names only flat spots and reversals, and a kink is judged from the next rows alone. So an unmarked corner of 10 degrees is found with rows 3" apart, but not 2" or closer. Looking further would find it, but could also report a tight, fair tail or rail.
-- **Should a section that can't be built be refused?** One that crosses itself, doubles back or is wider than the outline is accepted, and may get "No bumps". An example is a marked concave that's mistyped so that it goes through the deck. Refusing them could also refuse a thin rail that only crosses by rounding.
+- **Does a section cross itself if it passes through one of its own edges exactly at a row?** The two edges that end there only touch that edge, so it's taken not to. A section that goes out and comes back that way, both times exactly at a row, gets no fault.
 - **What shape is the board over a long gap between rows?** It's the smooth curve, which carries a short, steep slope a long way. Sections that are 1", 2" and 2" thick at 0", 2" and 72" make a board 10" thick. More rows cure it. The alternative is to refuse such uneven spacing.
 
 ## Rules that must always hold
@@ -26,7 +26,7 @@
 - A straightedge is never laid across a marked corner or hollow, so a dent is measured only as far as the nearest one on each side.
 - A flat spot or a kink at the edge of a reversal is reported only as that reversal.
 - A section's `0, 0` is what the rest is measured from, so a dent there is blamed on another row if there's one that isn't a corner or a hollow.
-- A section that disagrees with the outline about the width isn't a fault. It's stretched to the outline, and also has to fit as it was measured.
+- A section is stretched to the outline's width, and also has to fit as it was measured. One that's narrower, or has no row of the outline at its distance, gets no fault for its width.
 - The fitted curve leaves a run that's marked `flat` smoothly, with no corner, unless the next run is straight too.
 - Between two measurements, the board is taken to be at least as wide as the narrower, and as thick as the thinner, however the fitted curve sags.
 - The board is tilted by at most 30 degrees, and is never turned end for end, rolled or moved sideways.

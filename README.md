@@ -26,7 +26,7 @@ Leave out the blank to look only for bumps. Here one digit has been dropped:
     check line 12 (48", 8 9/32"): it leaves 39/64" less foam than the curve through its neighbors
 ```
 
-It exits with 0 if all is well, 1 for a bump or a board that doesn't fit, 2 for input that it can't use, 3 if the report couldn't be written, and 141 if its reader closed the pipe.
+It exits with 0 if all is well, 1 for a bump, a section that can't be cut or a board that doesn't fit, 2 for input that it can't use, 3 if the report couldn't be written, and 141 if its reader closed the pipe.
 
 ## The files
 Lengths are in inches, or feet and inches: `7 3/16`, `7-3/16"`, `-1/8`, `7.25`, `6'2 1/2"`. Commas separate the cells of a row, and `#` starts a comment.
@@ -53,6 +53,10 @@ Lengths are in inches, or feet and inches: `7 3/16`, `7-3/16"`, `-1/8`, `7.25`, 
 A flat spot or a kink is reported only if it bends less than half, or more than twice, as sharply as both sides even after allowing for rounding to the tolerance. To see a slighter one, measure more finely and lower the tolerance.
 
 The line to check is the measurement without which the curve is fairest. With few rows, as in most sections, the wrong one may be its neighbor.
+
+Two faults in a section are listed after the bumps, and no mark excuses them:
+- It's **too wide** if its widest row is further out than the outline's row at the same distance, by more than the tolerance.
+- It **crosses itself** if two of the straight edges between its rows cross, and don't just touch. The first edge that's crossed is named, with the first that crosses it.
 
 For the fit, smooth curves through the measurements are sampled every 1/4" at 34 points round each half of the board and along its lowest and highest ridges, and at every measurement. The board is slid, lifted and tilted, with its stringer on the blank's.
 

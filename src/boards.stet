@@ -37,6 +37,12 @@ pub fn Section.rail_index(self) -> Size {
 
 pub fn Section.rail(self) -> Measurement { @points[@rail_index()] }
 
+// `items` are in order from the tail.
+pub fn measured_at<T: Copy>(items: [T], along: Length, from_tail: fn(T) -> Length) -> T? {
+  item = try items.get(items.partition_point(each => from_tail(each) < along))
+  if from_tail(item) == along { item } else { none }
+}
+
 // Whether the row is what the line says: two lengths, and a mark just if there's a third cell.
 pub spec fn is_read_from(row: Measurement, line: Line) -> Bool {
   cells = line.cells()

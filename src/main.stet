@@ -41,6 +41,7 @@ fn complain(outcome: Outcome, message: Str) -> Outcome {
 fn run(options: Options) -> Outcome {
   board = load(options.board, boards.parse)
   var reports: List<report.Report> = [report.on_bumps(board)]
+  if report.on_sections(board) is some(faults) { reports.push(faults) }
   if options.blank is some(file) {
     blank = load(file, blanks.parse)
     reports.push(report.on_fit(fitting.fit(blank, surface.sample(board))))

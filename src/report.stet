@@ -7,6 +7,7 @@ import ./fitting { Fit, Shortage }
 import ./lengths { from_inches, show, sixty_fourth }
 import ./positions { Position }
 import ./bumps
+import ./sections
 
 pub data Report { text: Text, has_faults: Bool }
 
@@ -97,6 +98,35 @@ fn explain(excess: F64?) -> Text {
 fn roughly(inches: F64) -> Text {
   nearest = lengths.nearest_sixty_fourth(from_inches(inches))
   if nearest == 0 { "under {show(sixty_fourth)}" } else { show(nearest) }
+}
+
+// There's no report if every section can be cut.
+pub fn on_sections(board: Board) -> Report? {
+  var entries = List<Entry>()
+  for section in board.sections {
+    if sections.overhung_row(board, section) is some(row) {
+      entries.push(Entry {
+        from_tail: section.from_tail,
+        what: "the section is {show(section.rail().x - row.y)} wider than the outline",
+        culprit: section.rail(),
+        why: "line {row.line} has the outline at {show(row.y)}",
+      })
+    }
+
+    if sections.first_crossing(section.points) is some((edge, other)) {
+      other_line = section.points[other].line
+      entries.push(Entry {
+        from_tail: section.from_tail,
+        what: "the section crosses itself",
+        culprit: section.points[edge],
+        why: "the edge that ends here crosses the one that ends at line {other_line}",
+      })
+    }
+  }
+
+  if entries.is_empty() { return none }
+  text = "{entries.size.with_noun("fault")} in the sections:\n{list(entries)}"
+  Report { text, has_faults: true }
 }
 
 pub fn on_fit(fit: Fit) -> Report {

@@ -38,6 +38,8 @@ test "any board that can be read gets a report, and a misfit names a line" (
   bumps = on_bumps(board)
   expect bumps.has_faults == bumps.text.contains("check line")
 
+  if on_sections(board) is some(faults) { expect faults.text.contains("check line") }
+
   fit = on_fit(fitting.fit(blanks.parse(shapes.blank), surface.sample(board)))
   expect fit.has_faults == fit.text.contains("check line")
 }

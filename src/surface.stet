@@ -109,7 +109,7 @@ fn slice_at(
   rocker: Int,
   take spots: List<Spot>,
 ) -> Slice {
-  section = measured_at(board.sections, along, each => each.from_tail)
+  section = boards.measured_at(board.sections, along, each => each.from_tail)
 
   // Battens are stretched to the outline, so a section is also sampled just as it was measured.
   if section is some(measured) {
@@ -122,14 +122,8 @@ fn slice_at(
     from_tail: along,
     spots,
     half_width,
-    outline_row: measured_at(board.outline, along, row => row.x),
-    bottom_row: measured_at(board.bottom, along, row => row.x),
+    outline_row: boards.measured_at(board.outline, along, row => row.x),
+    bottom_row: boards.measured_at(board.bottom, along, row => row.x),
     section,
   }
-}
-
-// `items` are in order from the tail.
-fn measured_at<T: Copy>(items: [T], along: Length, from_tail: fn(T) -> Length) -> T? {
-  item = try items.get(items.partition_point(each => from_tail(each) < along))
-  if from_tail(item) == along { item } else { none }
 }
