@@ -355,3 +355,25 @@ test "a drawn section gets just the faults that it has, whatever its marks" (gri
     expect ran.exit_code == if ran.stdout.contains("check line") { 1 } else { 0 }
   })
 }
+
+// It runs straight from `0, 6` to `18, 9`, and straight on to `72, 9`.
+fn hipped_board(spacing: Int, mark: Str) -> Text {
+  rows = List.filled_by(72 / spacing + 1, at => {
+    x = at * spacing
+    "{x},{36 + min(x, 18)}/6{if x == 18 { mark } else { "" }}"
+  })
+
+  "outline; {rows.join(";")}; bottom; 0,0; 72,0; {plank_section}"
+}
+
+test "a corner is one kink however closely it's measured, until it's marked" with scenarios {
+  spacing = each(3, 2, 1)
+  with_tool(() => {
+    ran = run_without_blank(hipped_board(spacing, ""))
+    expect ran.exit_code == 1
+    expect ran.stdout.starts_with("1 bump over 1/32\":\n  18\" from the tail: kink in the outline")
+    expect ran.stdout.contains("check line {2 + 18 / spacing} (18\", 9\")")
+    expect run_without_blank(hipped_board(spacing, ",corner"))
+      == CommandResult { stdout: "No bumps over 1/32\".\n" }
+  })
+}
