@@ -7,7 +7,6 @@
 - **What is a fair curve?** For rule 4, it's one that bends only one way, and nowhere more than twice or less than half as sharply as on both sides. What could be such a curve, rounded, is no flat spot or kink. So a dead straight run has to be missing about three tolerances of curve to be reported. A curve that's less even than that can pass when it's measured finely, and get a flat spot or a kink when it's rounded.
 - **Is a shallow dent on a slope a dent, or rounding?** Rules 4 and 5 disagree. Where both numbers of a row are rounded, as on a closely measured rail, a straight slope can show a dent of up to 1.42 tolerances. Rule 5 wins and it's reported, since a missed dent spoils a blank.
 - **How far does a mark reach?** One `hollow` covers the whole hollow that it's in, so a wrong measurement inside that hollow isn't reported either. A hollow is all that one straightedge bridges. A mark on its rim covers it too, unless there's another hollow, or another `hollow` row, just beyond that rim. One on the stringer covers both sides of a double concave, if they start at the very next row. A mark on a row that's neither sunk nor a rim covers only that row, so the edge of a very shallow hollow can be a kink. The alternative is to mark where a hollow starts and ends.
-- **Should a corner be found among close rows?** The spec names only flat spots and reversals, and a kink is judged from the next rows alone. So an unmarked corner of 10 degrees is found with rows 3" apart, but not 2" or closer. Looking further would find it, but could also report a tight, fair tail or rail.
 - **Does a section cross itself if it passes through one of its own edges exactly at a row?** The two edges that end there only touch that edge, so it's taken not to. A section that goes out and comes back that way, both times exactly at a row, gets no fault.
 - **What shape is the board over a long gap between rows?** It's the smooth curve, which carries a short, steep slope a long way. Sections that are 1", 2" and 2" thick at 0", 2" and 72" make a board 10" thick. More rows cure it. The alternative is to refuse such uneven spacing.
 
@@ -15,7 +14,7 @@
 1. A corner or hollow that I marked as deliberate is never called a bump, or blamed for one.
 2. My fractions of an inch are read exactly. A length that can't be is refused, and never rounded.
 3. My board is said to fit only when the one position in the report leaves the required foam at every sampled point.
-4. A fair curve isn't called bumpy just because I rounded my measurements to the tolerance.
+4. A fair curve isn't called bumpy just because I rounded my measurements to the tolerance, however close its rows are.
 5. A dent that I didn't mark as a corner or a hollow is reported if it's deeper than the tolerance.
 6. Every fault tells me how far from the tail it is, and which line of my file to check.
 7. A run between two neighboring rows that I marked flat is straight when the fit is judged.
@@ -25,6 +24,7 @@
 - Sizes that are worked out are shown in sixty-fourths: a bump to the nearest, spare foam rounded down, and a shortage rounded up. A position is never rounded.
 - A straightedge is never laid across a marked corner or hollow, so a dent is measured only as far as the nearest one on each side.
 - A flat spot or a kink at the edge of a reversal is reported only as that reversal.
+- In the outline and the bottom, a corner that shows with rows 3" apart is still one kink when true rows are added between them. It names the row that stands out furthest, and a mark there excuses the rows around it. A tight, smooth turn that looks like a corner with rows 3" apart is a kink too.
 - A section's `0, 0` is what the rest is measured from, so a dent there is blamed on another row if there's one that isn't a corner or a hollow.
 - A section is stretched to the outline's width, and also has to fit as it was measured. One that's narrower, or has no row of the outline at its distance, gets no fault for its width.
 - The fitted curve leaves a run that's marked `flat` smoothly, with no corner, unless the next run is straight too.

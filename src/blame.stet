@@ -36,6 +36,12 @@ fn culprit(points: [Point], bump: Bump, tolerance: Length) -> Size {
   claim result == bump.worst or (result < points.size and bump.kind.may_name(points[result].source))
 
   nearby = points[max(bump.span.first - context, 0)..min(bump.span.last + context + 1, points.size)]
+
+  // Leaving out one of many close rows doesn't take a corner away. It can only hide it.
+  if bump.kind == :kink and not curves.is_loop(points) and bumps.has_close_rows(nearby) {
+    return bump.worst
+  }
+
   suspects = [bump.worst, bump.worst - 1, bump.worst + 1, bump.span.first, bump.span.last]
     .filter(at => not bump.kind.is_excused_at(points[at]))
     .filter(at => bump.kind == :kink or not is_datum(points, at))
@@ -54,7 +60,8 @@ fn unfairness_without(points: [Point], suspect: Point, tolerance: Length) -> (F6
 
   // A `flat` mark leaves with its row, and the straight run that it excused doesn't count against
   // it.
-  remaining = bumps.find(rest, tolerance).filter(bump => not bump.kind.is_excused_at(suspect))
+  remaining =
+    bumps.find_close_up(rest, tolerance).filter(bump => not bump.kind.is_excused_at(suspect))
   (remaining.sum(bump => bump.size), unevenness(rest))
 }
 

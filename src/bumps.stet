@@ -1,7 +1,9 @@
 // Finds the places where a curve isn't fair, much as a shaper does with a straightedge.
+part broad
+
 import ./boards { Measurement }
 import ./curves { Bend, Point, Span, bulge }
-import ./lengths { Length, exceeds }
+import ./lengths { Length, exceeds, ticks_per_inch }
 
 // A point is a kink if it turns this many times as sharply as both of its neighbors.
 const kink_ratio = 3.0
@@ -19,6 +21,9 @@ pub type Kind =
   | reversal   // The curve bends the wrong way, so a straightedge bridges it.
   | flat_spot  // It stops bending, and then starts again.
   | kink       // It turns a corner at one point.
+
+// Some bumps don't show in the rows right beside them, but do from further away.
+type View = close_up | broad
 
 // The fault lies strictly between the ends of `span`. At the point `worst`, it's `size` inches.
 pub data Bump { kind: Kind, span: Span, worst: Size, size: F64 }
@@ -73,12 +78,44 @@ pub fn find(points: [Point], tolerance: Length) -> List<Bump> {
     if is_dent(points, gap, tolerance) { has_reversal(result, gap) }
   }
 
-  dents = find_dents(points, tolerance)
+  close = find_close_up(points, tolerance)
+  broad = find_uneven_bends(points, :broad, tolerance)
+    .filter(bump => not close.any(other => other.accounts_for(bump)))
+  (close + broad).sorted_by(bump => bump.worst)
+}
 
-  // The edge of a dent is sharp and its floor may be flat, but they are all the one fault.
-  others = find_uneven_bends(points, tolerance)
-    .filter(bump => not dents.any(dent => dent.span.overlaps(bump.span)))
+pub fn find_close_up(points: [Point], tolerance: Length) -> List<Bump> {
+  claim every bump in result { bump.respects_marks(points) }
+  claim every gap: Span {
+    if is_dent(points, gap, tolerance) { has_reversal(result, gap) }
+  }
+
+  dents = find_dents(points, tolerance)
+  others = find_uneven_bends(points, :close_up, tolerance)
+    .filter(bump => not dents.any(dent => dent.accounts_for(bump)))
   in_measured_half(points, others + dents)
+}
+
+// Whether the other is only this fault again.
+fn Bump.accounts_for(self, other: Bump) -> Bool {
+  match @kind {
+    // The edge of a dent is sharp and its floor may be flat, but they are all the one fault.
+    :reversal => @span.overlaps(other.span)
+    :flat_spot => other.kind == :flat_spot and @span.overlaps(other.span)
+    :kink => other.kind == :kink and other.span.first < @worst < other.span.last
+  }
+}
+
+// Keeps the worst of the candidates that are the same fault.
+fn worst_of_each(candidates: [Bump]) -> List<Bump> {
+  claim every bump in result { candidates.any(other => identical(other, bump)) }
+
+  var kept = List<Bump>()
+  for bump in candidates.sorted_by(candidate => -candidate.size) {
+    if not kept.any(worse => worse.accounts_for(bump)) { kept.push(bump) }
+  }
+
+  kept
 }
 
 fn find_dents(points: [Point], tolerance: Length) -> List<Bump> {
@@ -98,7 +135,7 @@ fn find_dents(points: [Point], tolerance: Length) -> List<Bump> {
   found
 }
 
-fn find_uneven_bends(points: [Point], tolerance: Length) -> List<Bump> {
+fn find_uneven_bends(points: [Point], view: View, tolerance: Length) -> List<Bump> {
   claim every bump in result { bump.respects_marks(points) }
 
   hollows = curves.gaps(points, Span { first: 0, last: max(points.size - 1, 0) })
@@ -111,7 +148,10 @@ fn find_uneven_bends(points: [Point], tolerance: Length) -> List<Bump> {
     // stretch that's just over a rim gives way to the far rim, as if the hollow weren't there.
     bridged[stretch.first] = points[rim_behind.get(stretch.first) else stretch.first]
     bridged[stretch.last] = points[rim_ahead.get(stretch.last) else stretch.last]
-    found.append(flat_spots(bridged, stretch, tolerance) + kinks(points, stretch, tolerance))
+    found.append(match view {
+      :close_up => flat_spots(bridged, stretch, tolerance) + kinks(points, stretch, tolerance)
+      :broad => if curves.is_loop(points) { [] } else { broad_kinks(points, stretch, tolerance) }
+    })
   }
 
   found
@@ -171,12 +211,7 @@ fn flat_spots(points: [Point], stretch: Span, tolerance: Length) -> List<Bump> {
     }
   }
 
-  var kept = List<Bump>()
-  for bump in candidates.sorted_by(candidate => -candidate.size) {
-    if not kept.any(worse => worse.span.overlaps(bump.span)) { kept.push(bump) }
-  }
-
-  kept
+  worst_of_each(candidates)
 }
 
 // A straight run is only a fault between two curves. Its size is how much further the middle would
@@ -210,7 +245,6 @@ fn is_straight(points: [Point], span: Span, tolerance: Length) -> Bool {
   )
 }
 
-// A kink's size is how much less it would stand out if it bent as its sharper neighbor does.
 fn kinks(points: [Point], stretch: Span, tolerance: Length) -> List<Bump> {
   claim every bump in result { stretch.holds(bump.span) }
 
@@ -222,19 +256,28 @@ fn kinks(points: [Point], stretch: Span, tolerance: Length) -> List<Bump> {
     before = bend_at(points, stretch, at - 1, 1)
     middle = bend_at(points, stretch, at, 1)
     after = bend_at(points, stretch, at + 1, 1)
-    if could_be_fair(middle, before, tolerance) or could_be_fair(middle, after, tolerance) {
-      continue
-    }
-
-    due = middle.bulge_for(max(before.curvature().abs(), after.curvature().abs()))
-    most_due = middle.bulge_for(max(before.sharpest(tolerance), after.sharpest(tolerance)))
-    if middle.bulge > due * kink_ratio and exceeds(middle.bulge - max(due, most_due), tolerance) {
-      span = Span { first: at - 1, last: at + 1 }
-      found.push(Bump { kind: :kink, span, worst: at, size: middle.bulge - due })
+    if kink_size(before, middle, after, tolerance) is some(size) {
+      found.push(Bump { kind: :kink, span: Span { first: at - 1, last: at + 1 }, worst: at, size })
     }
   }
 
   found
+}
+
+// If the middle bend is a kink, how much less it would stand out if it bent as its sharper neighbor
+// does.
+fn kink_size(before: Bend, middle: Bend, after: Bend, tolerance: Length) -> F64? {
+  if could_be_fair(middle, before, tolerance) or could_be_fair(middle, after, tolerance) {
+    return none
+  }
+
+  due = middle.bulge_for(max(before.curvature().abs(), after.curvature().abs()))
+  most_due = middle.bulge_for(max(before.sharpest(tolerance), after.sharpest(tolerance)))
+  if middle.bulge > due * kink_ratio and exceeds(middle.bulge - max(due, most_due), tolerance) {
+    return middle.bulge - due
+  }
+
+  none
 }
 
 // Whether two bends may have been within `fair_ratio` of each other before they were rounded.

@@ -34,6 +34,18 @@ fn named(faults: [Fault]) -> List<Int> {
     .map(fault => 8 * fault.culprit.x / ticks_per_inch)
 }
 
+test "a slight corner names its own row, though leaving out the next would hide it" {
+  shape = Shape {
+    is_outline: false,
+    slope: -0.06124,
+    curvature: 0.0,
+    corners: [120, 216],
+    turn: 0.14877,
+  }
+
+  expect named(shape.faults(List.filled_by(25, at => 12 * at), 32)) == [120, 216]
+}
+
 // One corner, or two that are at least 6" apart, from 3 degrees up.
 fn draw_shape(edit rng: Rng) -> Shape {
   first = three_inches * rng.between(2, 6)
@@ -70,12 +82,13 @@ test "a corner that shows with rows 3 inches apart is one kink among more rows" 
       expect named(shape.faults(places, exactly)) == shape.corners
     }
 
-    // Rounding can move a corner as far as its two sides stay within a tolerance of each other.
+    // Rounding can lift another row by a tolerance against the corner. Each side falls away from a
+    // straightedge there by half the turn, or a third if it's laid by rounded rows.
     if named(shape.faults(sparse, 32)) == shape.corners {
       found = named(shape.faults(places, 32))
       expect found.size == shape.corners.size
       for at, corner in shape.corners {
-        expect F64((found[at] - corner).abs()) / 8.0 * shape.turn / 2.0 <= 1.0 / 32.0
+        expect F64((found[at] - corner).abs()) / 8.0 * shape.turn / 3.0 <= 1.0 / 32.0
       }
     }
 

@@ -114,6 +114,9 @@ pub fn Point.is_deliberate(self) -> Bool { @source.mark is some(:corner | :hollo
 
 pub fn Point.is_mirrored(self) -> Bool { @at.x < 0.0 }
 
+// A section ends at the row where it began. The outline and the bottom don't.
+pub fn is_loop(points: [Point]) -> Bool { points[0].source == points[points.size - 1].source }
+
 // Spreads each `hollow` mark to all the points that are in the same hollow.
 fn mark_whole_hollows(points: [Point]) -> List<Point> {
   require points.size > 0
@@ -170,10 +173,7 @@ fn is_marked_from_rim(points: [Point], hollows: [Span], rim: Size, outward: Int)
   if points[rim].source.mark != :hollow { return false }
   if points[rim].source.x == 0 { return true }
 
-  // A section ends at the row where it began.
-  end = points.size - 1
-  is_loop = points[0].source == points[end].source
-  beyond = if is_loop { (rim + outward).floor_mod(end) } else { rim + outward }
+  beyond = if is_loop(points) { (rim + outward).floor_mod(points.size - 1) } else { rim + outward }
   points.get(beyond)?.source.mark != :hollow
     and not hollows.any(other => other.first < beyond < other.last)
 }
@@ -258,6 +258,11 @@ fn Bend.leverage(self) -> F64 { @arriving.length() * @leaving.length() / 2.0 }
 
 // One over the circle's radius.
 pub fn Bend.curvature(self) -> F64 { @bulge / @leverage() }
+
+// Points halfway between the two steps' directions, even if one step is much the longer.
+pub fn Bend.heading(self) -> Vec2<F64> {
+  @arriving.normalize_or_zero() + @leaving.normalize_or_zero()
+}
 
 // How far the middle point would stand out on a circle of another curvature.
 pub fn Bend.bulge_for(self, curvature: F64) -> F64 { curvature * @leverage() }

@@ -150,6 +150,34 @@ test "rounding makes no bumps where the curvature jumps about, by less than doub
   }
 }
 
+test "rounding a fair curve makes no bumps, however close its rows are" (seed: u64) {
+  marks = each(8, 16, 32)
+  var rng = random.stream(seed, marks)
+  longest_chord = draw(edit rng, 0.2, 3.0)
+  is_even = rng.chance(0.5)
+  gentlest = 1.0 / draw(edit rng, 120.0, 900.0)
+  var heading = draw(edit rng, -0.4, 0.0), curvature = gentlest
+  var places: List<Vec2<F64>> = [vec2(0.0, rng.float())]
+  while places.last() is some(place) and place.x < 48.0 {
+    chord = if is_even { longest_chord } else { draw(edit rng, 0.2, longest_chord) }
+
+    // About every 6", the curvature may jump by just under double, or back.
+    if rng.chance(chord / 6.0) {
+      curvature = gentlest * if rng.chance(0.5) { 1.0 } else { 1.95 }
+    }
+
+    direction = heading + chord * curvature / 2.0
+    places.push(place + vec2(direction.cos(), direction.sin()).scale(chord))
+    heading += chord * curvature
+  }
+
+  rail = places.map(place => vec2(place.x, 99.0 - place.y))
+  expect bumps_over(marks, outline(measured(rail, marks, rounds_x: false))) == []
+  expect bumps_over(marks, bottom(measured(places, marks, rounds_x: false))) == []
+  found = bumps_over(marks, bottom(measured(places, marks)))
+  expect found.all(bump => is_shallow_dent(bump, marks))
+}
+
 // Half of a section, whose bottom and deck are each a quarter of an ellipse or of something boxier.
 // It's measured at uneven steps.
 fn oval(edit rng: Rng, steps_per_side: Int) -> List<Vec2<F64>> {
