@@ -46,6 +46,18 @@ test "a slight corner names its own row, though leaving out the next would hide 
   expect named(shape.faults(List.filled_by(25, at => 12 * at), 32)) == [120, 216]
 }
 
+test "a straight run between marked corners is no flat spot, though rounding sinks the corners" {
+  shape = Shape {
+    is_outline: false,
+    slope: -0.24540046,
+    curvature: 0.0,
+    corners: [144, 240],
+    turn: 0.06050017,
+  }
+
+  expect shape.faults(List.filled_by(144, at => 2 * at) + [287], 32, marked: shape.corners) == []
+}
+
 // One corner, or two that are at least 6" apart, from 3 degrees up.
 fn draw_shape(edit rng: Rng) -> Shape {
   first = three_inches * rng.between(2, 6)
