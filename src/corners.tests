@@ -108,3 +108,14 @@ test "a corner that shows with rows 3 inches apart is one kink among more rows" 
     expect shape.faults(places, 32, marked: shape.corners) == []
   }
 }
+
+test "a straight run into a marked corner is no flat spot, however slight the corner" (seed: u64) {
+  var rng = random.new(seed)
+  for _ in 0..10 {
+    corners: List<Int> = [rng.between(72, 144), rng.between(240, 360)]
+    shape = Shape { ..draw_shape(edit rng), curvature: 0.0, corners, turn: 0.06 * rng.float() }
+    places = Set.of(draw_places(edit rng, 432) + corners).keys().sorted()
+    faults = shape.faults(places, 32, marked: [corners[rng.below(2)]])
+    expect faults.all(fault => fault.bump.kind != :flat_spot)
+  }
+}
