@@ -139,8 +139,11 @@ fn find_uneven_bends(points: [Point], view: View, tolerance: Length) -> List<Bum
   claim every bump in result { bump.respects_marks(points) }
 
   hollows = curves.gaps(points, Span { first: 0, last: max(points.size - 1, 0) })
-  rim_behind = Map.of(hollows, hollow => (hollow.last - 1, hollow.first))
-  rim_ahead = Map.of(hollows, hollow => (hollow.first + 1, hollow.last))
+  var rim_behind = Map<Int, Size>(), rim_ahead = Map<Int, Size>()
+  for gap in hollows {
+    if is_in_hollow(points, gap, gap.last - 1, tolerance) { rim_behind[gap.last - 1] = gap.first }
+    if is_in_hollow(points, gap, gap.first + 1, tolerance) { rim_ahead[gap.first + 1] = gap.last }
+  }
 
   var found = List<Bump>(), bridged = copy points
   for stretch in curves.split_at(points.map(point => point.source.mark is not none)) {
@@ -155,6 +158,11 @@ fn find_uneven_bends(points: [Point], view: View, tolerance: Length) -> List<Bum
   }
 
   found
+}
+
+// Rounding can sink a slight corner into a gap. Bridging that would make a curve of its turn.
+fn is_in_hollow(points: [Point], gap: Span, at: Size, tolerance: Length) -> Bool {
+  points[at].source.mark != :corner or exceeds(offset(points, gap, points[at]), tolerance)
 }
 
 // Puts the bumps in order. What's wholly in a section's mirrored half is left out, since it's also
