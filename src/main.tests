@@ -377,3 +377,16 @@ test "a corner is one kink however closely it's measured, until it's marked" wit
       == CommandResult { stdout: "No bumps over 1/32\".\n" }
   })
 }
+
+test "a flat spot that the curve eases into is reported, until it's marked" with scenarios {
+  heights = [71, 40, 18, 4, 0, 0, 0, 0, 4, 18, 40, 71, 111]
+  rows = List.filled_by(heights.size, at => "{6 * at},{heights[at]}/32").join(";")
+  board = "outline; 0,9; 72,9; bottom; {rows}; {plank_section}"
+  with_tool(() => {
+    ran = run_without_blank(board)
+    expect ran.exit_code == 1 and ran.stdout.starts_with("1 bump over")
+    expect ran.stdout.contains(`flat spot in the bottom curve between 24" and 42"`)
+    expect run_without_blank(board.replace("30,0/32", "30,0,flat"))
+      == CommandResult { stdout: "No bumps over 1/32\".\n" }
+  })
+}
