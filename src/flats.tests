@@ -1,0 +1,72 @@
+// A straight run between two curves is a flat spot, however smoothly they ease into it.
+import random { Rng }
+import ./bumps { Bump }
+import ./curves { Point }
+import ./lengths { sixty_fourth }
+import ./shapes
+
+type Skin = outline | bottom | section_bottom | deck
+
+// It's straight from `from` to `to`. Beyond each end, the curvature builds up steadily over that
+// end's ease, and then holds.
+data Shape { from: F64, to: F64, eases: (F64, F64), curvature: F64, slope: F64 }
+
+fn Shape.height(self, x: F64) -> F64 {
+  (beyond, ease) = if x < @from { (@from - x, @eases.0) } else { (max(x - @to, 0.0), @eases.1) }
+  @slope * x + @curvature * (beyond.powi(3) - max(beyond - ease, 0.0).powi(3)) / (6.0 * ease)
+}
+
+// The run is 18" to 24" long, and the curves are as tight as a shortboard's rocker, or twice that.
+fn draw_shape(edit rng: Rng) -> Shape {
+  Shape {
+    from: 24.0 + 3.0 * rng.float(),
+    to: 45.0 + 3.0 * rng.float(),
+    eases: (0.1 + 18.0 * rng.float(), 0.1 + 18.0 * rng.float()),
+    curvature: (1.0 + rng.float()) / 230.0,
+    slope: if rng.chance(0.5) { 0.0 } else { 0.05 * rng.float() },
+  }
+}
+
+// In half inches. The middle of the curve and its ends may be measured at different spacings.
+fn draw_places(edit rng: Rng) -> List<Int> {
+  steps = [1, 2, 6, 12]
+  in_middle = steps[rng.below(4)]
+  at_ends = steps[rng.below(4)]
+  List
+    .filled_by(145, x => x)
+    .filter(x => x % (if 48 <= x <= 96 { in_middle } else { at_ends }) == 0)
+}
+
+// The heights are rounded to the tolerance. The row at 36" gets the mark.
+fn points_of(skin: Skin, shape: Shape, places: [Int], mark: Str) -> List<Point> {
+  rows = places.map(x => {
+    up = (32.0 * shape.height(F64(x) / 2.0)).round() - (32.0 * shape.height(0.0)).round()
+    y = if skin is :outline | :deck { 999.0 - up } else { up }
+    "{x}/2,{y}/32{if x == 72 { mark } else if x is 0 | 144 { ",corner" } else { "" }}"
+  })
+
+  match skin {
+    :outline => shapes.outline(rows.join(";"))
+    :bottom => shapes.bottom(rows.join(";"))
+    :section_bottom => shapes.section("{rows.join(";")}; 72,99,corner; 0,99")
+    :deck => shapes.section("0,0; 72,0,corner; {rows.reversed().join(";")}")
+  }
+}
+
+fn covers(points: [Point], bump: Bump, x: F64) -> Bool {
+  ends = [points[bump.span.first].at.x, points[bump.span.last].at.x]
+  ends.any(end => end < x) and ends.any(end => end > x)
+}
+
+test "a run that the curve eases into is one flat spot, until it's marked" (seed: u64) {
+  skin = each(Skin.all)
+  var rng = random.new(seed)
+  shape = draw_shape(edit rng)
+  places = draw_places(edit rng)
+
+  points = points_of(skin, shape, places, "")
+  expect bumps.find(points, 2 * sixty_fourth) is [bump]
+    and bump.kind == :flat_spot
+    and covers(points, bump, 36.0)
+  expect bumps.find(points_of(skin, shape, places, ",flat"), 2 * sixty_fourth) == []
+}
