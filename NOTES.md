@@ -24,6 +24,7 @@
 - Sizes that are worked out are shown in sixty-fourths: a bump to the nearest, spare foam rounded down, and a shortage rounded up. A position is never rounded.
 - A straightedge is never laid across a marked corner or hollow, so a dent is measured only as far as the nearest one on each side.
 - A flat spot or a kink at the edge of a reversal is reported only as that reversal.
+- A straight run is a flat spot if the curve at each end, or over the run's own length beyond it, bends more than twice as sharply after allowing for rounding. Beside a dead straight run, that allowance is spread over twice the length. A dent's rim or a kink isn't a curve that a run can ease into.
 - In the outline and the bottom, a corner that shows with rows 3" apart is still one kink when true rows are added between them. It names the row that stands out furthest, and a mark there excuses the rows around it. A tight, smooth turn that looks like a corner with rows 3" apart is a kink too.
 - A section's `0, 0` is what the rest is measured from, so a dent there is blamed on another row if there's one that isn't a corner or a hollow.
 - A section is stretched to the outline's width, and also has to fit as it was measured. One that's narrower, or has no row of the outline at its distance, gets no fault for its width.

@@ -47,7 +47,7 @@ Lengths are in inches, or feet and inches: `7 3/16`, `7-3/16"`, `-1/8`, `7.25`, 
 
 ## What it looks for
 - A **reversal** is a dent that a straightedge would bridge.
-- A **flat spot** is a run that's straight, or nearly, between two curves. A straight run into the tail or the nose, into a mark or across the stringer isn't one, and the turn into a marked hollow doesn't count as a curve.
+- A **flat spot** is a run that's straight, or nearly, between two curves, even if they ease into it smoothly. A straight run into the tail or the nose, into a mark or across the stringer isn't one, and the turn into a marked hollow doesn't count as a curve.
 - A **kink** is a point that turns over three times as sharply as both of its neighbors, so it takes two more rows on each side to see one. The apex of a rail isn't one. In the outline and the bottom, close rows are also judged as if they were 3" apart, so measuring more closely doesn't hide a corner. In a section, the closer the rows, the sharper a corner has to be to show.
 
 A flat spot or a kink is reported only if it bends less than half, or more than twice, as sharply as both sides even after allowing for rounding to the tolerance. To see a slighter one, measure more finely and lower the tolerance.

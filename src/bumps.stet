@@ -25,6 +25,11 @@ pub type Kind =
 // Some bumps don't show in the rows right beside them, but do from further away.
 type View = close_up | broad
 
+// A broad view stops at the stringer, or it would take the far rail for the end of a level bottom.
+fn View.stops_at(self, point: Point) -> Bool {
+  point.source.mark is not none or (self == :broad and point.at.x <= 0.0)
+}
+
 // The fault lies strictly between the ends of `span`. At the point `worst`, it's `size` inches.
 pub data Bump { kind: Kind, span: Span, worst: Size, size: F64 }
   where span.first < worst < span.last
@@ -79,9 +84,16 @@ pub fn find(points: [Point], tolerance: Length) -> List<Bump> {
   }
 
   close = find_close_up(points, tolerance)
-  broad = find_uneven_bends(points, :broad, tolerance)
-    .filter(bump => not close.any(other => other.accounts_for(bump)))
-  (close + broad).sorted_by(bump => bump.worst)
+  broad = find_uneven_bends(with_dents_filled(points, close), :broad, tolerance)
+  known = close
+    + broad.filter(bump => bump.kind == :kink and not close.any(other => other.accounts_for(bump)))
+
+  // A run that seems to ease into a kink is no fault once that's marked or mended.
+  eased = broad.filter(bump => {
+    bump.kind == :flat_spot and not known.any(other => other.span.overlaps(bump.span))
+  })
+
+  (known + eased).sorted_by(bump => bump.worst)
 }
 
 pub fn find_close_up(points: [Point], tolerance: Length) -> List<Bump> {
@@ -146,14 +158,15 @@ fn find_uneven_bends(points: [Point], view: View, tolerance: Length) -> List<Bum
   }
 
   var found = List<Bump>(), bridged = copy points
-  for stretch in curves.split_at(points.map(point => point.source.mark is not none)) {
+  for stretch in curves.split_at(points.map(point => view.stops_at(point))) {
     // The turn into a marked hollow isn't a curve for a flat spot to lie beside. So an end of the
     // stretch that's just over a rim gives way to the far rim, as if the hollow weren't there.
     bridged[stretch.first] = points[rim_behind.get(stretch.first) else stretch.first]
     bridged[stretch.last] = points[rim_ahead.get(stretch.last) else stretch.last]
     found.append(match view {
       :close_up => flat_spots(bridged, stretch, tolerance) + kinks(points, stretch, tolerance)
-      :broad => if curves.is_loop(points) { [] } else { broad_kinks(points, stretch, tolerance) }
+      :broad => eased_flat_spots(bridged, stretch, tolerance)
+        + if curves.is_loop(points) { [] } else { broad_kinks(points, stretch, tolerance) }
     })
   }
 
@@ -235,16 +248,22 @@ fn flat_spot(points: [Point], stretch: Span, span: Span, tolerance: Length) -> B
   middle = Bend(points[span.first], points[worst], points[span.last])
   before = bend_at(points, stretch, span.first, stride)
   after = bend_at(points, stretch, span.last, stride)
-  least_due = middle.bulge_for(min(before.gentlest(tolerance), after.gentlest(tolerance)))
-  if least_due <= 0.0 or not exceeds(least_due - middle.bulge, tolerance) { return none }
-  if could_be_fair(before, middle, tolerance) or could_be_fair(after, middle, tolerance) {
-    return none
-  }
+  if not is_surely_sharper(before, middle, tolerance) { return none }
+  if not is_surely_sharper(after, middle, tolerance) { return none }
 
   due = middle.bulge_for(min(before.curvature(), after.curvature()))
   is_slack_point = span.last - span.first == 2 and middle.bulge * flat_ratio < due
   if not is_slack_point and not is_straight(points, span, tolerance) { return none }
   Bump { kind: :flat_spot, span, worst, size: due - middle.bulge }
+}
+
+// Whether, even allowing for rounding, the side bends too sharply for the run to be fair, and the
+// run is missing more than the tolerance of its curve.
+fn is_surely_sharper(side: Bend, run: Bend, tolerance: Length) -> Bool {
+  least_due = run.bulge_for(side.gentlest(tolerance))
+  least_due > 0.0
+    and exceeds(least_due - run.bulge, tolerance)
+    and not could_be_fair(side, run, tolerance)
 }
 
 fn is_straight(points: [Point], span: Span, tolerance: Length) -> Bool {

@@ -142,6 +142,23 @@ test "a straight run into the tail isn't a flat spot" {
   expect found(bottom("0,3; 12,2; 24,1; 36,1/2; 48,3/4; 60,2; 72,5")) == ""
 }
 
+test "an eased run is a flat spot only if there's a curve beyond both of its ends" {
+  eased = "18,0; 24,0; 30,1/8; 36,9/16; 42,1 1/4"
+  expect found(bottom("0,0; 6,0; 12,0; {eased}")) == ""
+  expect found(bottom("0,1/2; 6,0; 12,0; {eased}")) == "flat_spot 6 12 24"
+}
+
+test "neither a dent nor a kink is a curve for a run to ease into" {
+  eased = "18,0; 24,0; 30,0; 36,1/8; 42,9/16; 48,1 1/4"
+  expect found(bottom("0,0; 6,1/2; 12,0; {eased}")) == "reversal 0 6 12"
+  expect found(bottom("0,1; 6,1/2; 12,0; {eased}")) == "kink 6 12 18"
+}
+
+test "a level bottom that eases into the rails isn't a flat spot, however it's measured" {
+  level = each("8,0", "1,0; 4,0; 8,0", "1/4,0; 2,0; 4,0; 6,0; 8,0")
+  expect found(section("0,0; {level}; 8.5,1/32; 9,1/4; 9.5,1; 9,1.6; 7,2.1; 4,2.4; 0,2.5")) == ""
+}
+
 test "a flat spot is found among close measurements, as one fault" {
   rows = List.filled_by(73, x => {
     from_middle = max((x - 36).abs(), 8)

@@ -64,6 +64,16 @@ test "a flat spot or a kink is reported as soon as rounding can't explain it" {
   expect kinds_in([0.0, 0.0, 0.0, 6.4, 12.8]) == [:kink]
 }
 
+test "a flat spot that the curve eases into is reported as soon as rounding can't explain it" {
+  // These are parabolas that start at the run's ends.
+  expect kinds_in([35.2, 19.8, 8.8, 2.2, 0.0, 0.0, 0.0, 2.2, 8.8, 19.8, 35.2]) == []
+  expect kinds_in([38.4, 21.6, 9.6, 2.4, 0.0, 0.0, 0.0, 2.4, 9.6, 21.6, 38.4]) == [:flat_spot]
+
+  // With fewer rows beyond it, rounding explains more.
+  expect kinds_in([11.6, 2.9, 0.0, 0.0, 0.0, 2.9, 11.6]) == []
+  expect kinds_in([12.8, 3.2, 0.0, 0.0, 0.0, 3.2, 12.8]) == [:flat_spot]
+}
+
 test "rounding explains more on a slope, where both numbers count" {
   expect bumps_over(16, bottom("0,0; 102/16,97/16; 204/16,194/16; 301/16,296/16; 398/16,398/16"))
     == []
@@ -108,6 +118,23 @@ fn was_there(places: [Vec2<F64>], bump: Bump) -> Bool {
   })
 }
 
+// The same for a flat spot that only a broad view shows: beyond each end, and within twice the
+// run's length, some row bent more than twice as sharply as the run.
+fn was_eased_into(places: [Vec2<F64>], points: [Point], marks_per_inch: Int, bump: Bump) -> Bool {
+  close = bumps.find_close_up(points, ticks_per_inch / marks_per_inch)
+  if bump.kind != :flat_spot or close.has(bump) { return false }
+
+  inside = radius(places, bump.span.first, bump.worst, bump.span.last)
+  length = (places[bump.span.last] - places[bump.span.first]).length()
+  [(bump.span.first, -1), (bump.span.last, 1)].all(
+    ((end, outward)) => any at in 1..places.size - 1 {
+      (at - end) * outward >= 0
+        and ((at - end).abs() <= 1 or (places[at] - places[end]).length() <= 2.0 * length)
+        and inside > 2.0 * radius(places, at - 1, at, at + 1)
+    }
+  )
+}
+
 fn radius(places: [Vec2<F64>], before: Int, at: Int, after: Int) -> F64 {
   a = places[max(before, 0)] - places[at]
   b = places[min(after, places.size - 1)] - places[at]
@@ -125,7 +152,9 @@ test "rounding a rocker or an outline from a formula adds no bump" (seed: u64) {
     rail = rocker.map(place => vec2(place.x, widest - place.y))
     for points in [bottom(measured(rocker, marks)), outline(measured(rail, marks))] {
       found = bumps_over(marks, points)
-      expect found.all(bump => was_there(rocker, bump))
+      expect found.all(
+        bump => was_there(rocker, bump) or was_eased_into(rocker, points, marks, bump)
+      )
     }
   }
 }
