@@ -65,6 +65,7 @@ For the fit, smooth curves through the measurements are sampled every 1/4" at 34
 - **Marks.** Each row of the board is what its line says, mark and all, and is carried onto its curve. No row marked `corner` or `hollow` lies inside a reported bump, or is blamed for one. Nor does one marked `flat`, unless the bump is a reversal. Splitting the file into lines and cells, filing a row under the right heading, and wording the report are only tested.
 - **Hollows.** A `hollow` mark inside a hollow covers all of it. No other unmarked row is covered, except in a hollow that's marked on a rim which it shares with no other, or on the stringer. Finding where the hollows are, and that a mark on a rim does cover one, are only tested.
 - **Dents.** Where the straightedge, rolled from one marked corner or hollow to the next, shows a gap deeper than the tolerance, that's found as a reversal, and the board has a fault. Plotting the rows, finding where the straightedge rests and measuring the depth are only tested, against a model that tries every pair of rows on drawn outlines, bottoms and sections with marks. A dent can be missed in a section that crosses itself.
+- **Crossings.** A crossing is found in a section just when two of its edges cross, it's the first, and the board then has a fault. Wording it, with its lines, is only tested, and so is finding a section that's too wide.
 - **Lengths.** A length that's accepted is exactly what was written: sign, feet, inches, and fraction or decimals. That a length which is written properly is accepted, and that one is printed exactly, are only tested.
 - **The fit.** The verdict is "fits" exactly when the one position that comes with it leaves the required foam at every sampled point. Reading the blank, sampling the board, moving its points to that position and printing the position are only tested.
 

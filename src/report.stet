@@ -102,6 +102,10 @@ fn roughly(inches: F64) -> Text {
 
 // There's no report if every section can be cut.
 pub fn on_sections(board: Board) -> Report? {
+  claim every section in board.sections {
+    if sections.first_crossing(section.points) is not none { result?.has_faults == true }
+  }
+
   var entries = List<Entry>()
   for section in board.sections {
     if sections.overhung_row(board, section) is some(row) {

@@ -12,8 +12,18 @@ awk 'BEGIN {
 }' > board
 
 awk 'BEGIN {
+  print "outline\n0, 9\n72, 9\nbottom\n0, 0\n72, 0\nsection 0\n0, 0"
+  for (i = 1; i < 200000; i++) {
+    angle = i * 3.14159265 / 200000
+    printf "%.7f, %.7f\n", 9 * sin(angle), 1.5 - 1.5 * cos(angle)
+  }
+  print "0, 3"
+}' > one_section
+
+awk 'BEGIN {
   print "foam 1/8"
   for (x = 0; x <= 7600; x++) printf "%.2f, 22, %.4f, 3\n", x / 100, 3 * (x / 3800 - 1) ^ 2
 }' > blank
 
 timeout 60 "$PROGRAM" board blank
+timeout 60 "$PROGRAM" one_section
