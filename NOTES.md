@@ -1,14 +1,8 @@
 # Notes
 
 ## Open questions about the spec
-- **What shape is a blank?** The spec calls it a rough slab. So it's taken to be square-edged and level from side to side, and straight between its measured stations. For a blank with a domed deck, give a thickness that holds across the board's width.
-- **How much foam is required, and in which direction?** The blank's file has to say, and there's no default. It's measured straight up, down and sideways in the blank, and lengthwise to its two ends. Measured square to a skin that slopes by 25 degrees, it would be 9% less.
-- **How small a bump matters?** Up to 1/32" is taken for rounding, unless the board's file gives another tolerance.
-- **What is a fair curve?** For rule 4, it's one that bends only one way, and nowhere more than twice or less than half as sharply as on both sides. What could be such a curve, rounded, is no flat spot or kink. So a dead straight run has to be missing about three tolerances of curve to be reported. A curve that's less even than that can pass when it's measured finely, and get a flat spot or a kink when it's rounded.
-- **Is a shallow dent on a slope a dent, or rounding?** Rules 4 and 5 disagree. Where both numbers of a row are rounded, as on a closely measured rail, a straight slope can show a dent of up to 1.42 tolerances. Rule 5 wins and it's reported, since a missed dent spoils a blank.
-- **How far does a mark reach?** One `hollow` covers the whole hollow that it's in, so a wrong measurement inside that hollow isn't reported either. A hollow is all that one straightedge bridges. A mark on its rim covers it too, unless there's another hollow, or another `hollow` row, just beyond that rim. One on the stringer covers both sides of a double concave, if they start at the very next row. A mark on a row that's neither sunk nor a rim covers only that row, so the edge of a very shallow hollow can be a kink. The alternative is to mark where a hollow starts and ends.
 - **Does a section cross itself if it passes through one of its own edges exactly at a row?** The two edges that end there only touch that edge, so it's taken not to. A section that goes out and comes back that way, both times exactly at a row, gets no fault.
-- **What shape is the board over a long gap between rows?** It's the smooth curve, which carries a short, steep slope a long way. Sections that are 1", 2" and 2" thick at 0", 2" and 72" make a board 10" thick. More rows cure it. The alternative is to refuse such uneven spacing.
+- **Is a rocker that all but stops bending in the middle a flat spot?** It can't be told from a curve that eases into a short straight run, so it may be reported. That's often so for a pure cubic that's measured closely, and for a few in a hundred rockers that blend a parabola with a higher power. A `flat` mark excuses it. To keep the rest clear, the curve has to show within the run's own length of each end.
 
 ## Rules that must always hold
 1. A corner or hollow that I marked as deliberate is never called a bump, or blamed for one.
@@ -20,6 +14,13 @@
 7. A run between two neighboring rows that I marked flat is straight when the fit is judged.
 
 ## Other rules
+- A blank is square-edged, level from side to side, and straight between its measured stations.
+- The blank's file has to say how much foam is required. It's measured straight up, down and sideways in the blank, and lengthwise to its two ends, and not square to a sloping skin.
+- A bump of up to 1/32" is taken for rounding, unless the board's file gives another tolerance.
+- For rule 4, a fair curve bends only one way, and nowhere more than twice or less than half as sharply as on both sides. What could be such a curve, rounded, is no flat spot or kink. A curve that's less even than that can pass when it's measured finely, and get a flat spot or a kink when it's rounded.
+- Where both numbers of a row are rounded, a straight slope can show a dent of up to 1.42 tolerances. Rule 5 wins over rule 4 there, and it's reported.
+- One `hollow` covers the whole hollow that it's in, which is all that one straightedge bridges, so nothing inside it is checked for bumps. A mark on its rim covers it too, unless there's another hollow, or another `hollow` row, just beyond that rim. One on the stringer covers both sides of a double concave, if they start at the very next row. A mark on a row that's neither sunk nor a rim covers only that row, so the edge of a very shallow hollow can be a kink.
+- Except between two `flat` rows, the board follows the smooth curve over any gap, however uneven the spacing. Sections that are 1", 2" and 2" thick at 0", 2" and 72" make a board 10" thick.
 - A length may have halves down to 1/1024, thirds, or nine decimal places, and be up to 100 feet. One such as 1/7 is refused.
 - Sizes that are worked out are shown in sixty-fourths: a bump to the nearest, spare foam rounded down, and a shortage rounded up. A position is never rounded.
 - A straightedge is never laid across a marked corner or hollow, so a dent is measured only as far as the nearest one on each side.

@@ -39,8 +39,11 @@ Lengths are in inches, or feet and inches: `7 3/16`, `7-3/16"`, `-1/8`, `7.25`, 
 | `bottom` | distance from the tail, height above a straight baseline | from 0 to the nose |
 | `section DISTANCE`, one or more | distance out from the stringer, height above the bottom curve | from `0, 0` along the bottom, round the rail, and back along the deck to `0, THICKNESS` |
 
-- End a row with `, corner`, `, hollow` or `, flat` to mark it as deliberate. One mark inside a hollow covers all of it. A wing has two corners, and a vee is a corner at `0, 0`. `flat` excuses a straight run, but not a dent in it. Between two neighboring rows that are both marked `flat`, the board is taken to be straight.
+- End a row with `, corner`, `, hollow` or `, flat` to mark it as deliberate. A wing has two corners, and a vee is a corner at `0, 0`.
+- Mark a hollow on a row inside it. That one mark covers all of it, and nothing inside it is checked for bumps, so check those rows yourself.
+- `flat` excuses a straight run, but not a dent in it. Between two neighboring rows that are both marked `flat`, the board is taken to be straight.
 - `tolerance 1/16` ignores bumps up to that size. Set it to the finest mark that you measured to. It's 1/32 otherwise.
+- Space your rows and sections fairly evenly. A long gap beside a short one can swell the fitted board by inches, and more rows cure that.
 - Give sections at the tail and the nose if you can. Past the end sections, the board is taken to get no thinner.
 
 **The blank** ([example](examples/blank.txt)) has rows of distance from its tail, **full** width, height of its bottom, and thickness. It's taken to be a square-edged slab that's straight from row to row, so allow for a domed deck in the thickness. `foam 1/8` says how much has to be left all round, and `foam deck 1/4` sets one of `tail`, `nose`, `rails`, `bottom` and `deck`.
@@ -70,8 +73,9 @@ For the fit, smooth curves through the measurements are sampled every 1/4" at 34
 - **The fit.** The verdict is "fits" exactly when the one position that comes with it leaves the required foam at every sampled point. Reading the blank, sampling the board, moving its points to that position and printing the position are only tested.
 
 **Only tested:**
-- That rounding a fair curve to the tolerance makes no bumps. It's tried on arcs, on curves whose curvature jumps about, and on rockers, outlines and sections from formulas. It has two limits, which are open questions in [NOTES.md](NOTES.md). A curve that already bends less than half, or more than twice, as sharply as on both sides may be reported only once it's rounded. And rounding both numbers of the rows on a slope can leave a dent of up to 1.42 tolerances, which is reported.
-- Finding flat spots and kinks, the fitted curves, which distance and line a fault names, and the exit codes.
+- That rounding a fair curve to the tolerance makes no bumps. It's tried on arcs, on curves whose curvature jumps about, with rows as close as 0.2", and on rockers, outlines and sections from formulas. It has two limits. A curve that already bends less than half, or more than twice, as sharply as on both sides may be reported only once it's rounded. And rounding both numbers of the rows on a slope can leave a dent of up to 1.42 tolerances, which is reported.
+- That a run between two `flat` rows is sampled straight, that adding rows doesn't hide a corner, and that a flat spot is found however the curve eases into it. Each is tried on drawn curves.
+- Finding other flat spots and kinks, the fitted curves, which distance and line a fault names, and the exit codes.
 - The search, which slides and tilts in steps of 1/64", and can miss a fit that has less than that to spare. Nothing proves that it finds a looser one.
 
 **Checked as it runs:** that the command reads no file but those that it's given.

@@ -28,7 +28,7 @@ fn to_mark(inches: F64, marks_per_inch: Int) -> Text {
 }
 
 // Rounding both numbers of the rows on a slope can leave a dent of up to √2 tolerances. Rules 4 and
-// 5 disagree about that, and it's reported. See the open question in NOTES.md.
+// 5 disagree about that, and it's reported. See NOTES.md.
 fn is_shallow_dent(bump: Bump, marks_per_inch: Int) -> Bool {
   bump.kind == :reversal and 1.0 < bump.size * F64(marks_per_inch) < 1.415
 }
