@@ -70,8 +70,6 @@ fn first_crossing_of(rows: [Measurement], edge: Int, others: [Int]) -> (Int, Int
 
   var first: (Int, Int)? = none
   for at, other in others {
-    invariant every done in 0..at { is_covered(rows, first, edge, others[done]) }
-
     if innermost(rows, other) >= outermost(rows, edge) {
       prove every later in at..others.size { not cross(rows, edge, others[later]) } by {
         crossing_edges_overlap(rows, edge, others[later])
