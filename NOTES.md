@@ -1,17 +1,17 @@
 # Notes
 
 ## Open questions about the spec
-- **Does a section cross itself if it passes through one of its own edges exactly at a row?** The two edges that end there only touch that edge, so it's taken not to. A section that goes out and comes back that way, both times exactly at a row, gets no fault.
-- **Is a rocker that all but stops bending in the middle a flat spot?** It can't be told from a curve that eases into a short straight run, so it may be reported. That's often so for a pure cubic that's measured closely, and for a few in a hundred rockers that blend a parabola with a higher power. A `flat` mark excuses it. To keep the rest clear, the curve has to show within the run's own length of each end.
+None.
 
 ## Rules that must always hold
-1. A corner or hollow that I marked as deliberate is never called a bump, or blamed for one.
+1. A corner or hollow that I marked as deliberate, in the foil or any other curve, is never called a bump, or blamed for one.
 2. My fractions of an inch are read exactly. A length that can't be is refused, and never rounded.
 3. My board is said to fit only when the one position in the report leaves the required foam at every sampled point.
 4. A fair curve isn't called bumpy just because I rounded my measurements to the tolerance, however close its rows are.
 5. A dent that I didn't mark as a corner or a hollow is reported if it's deeper than the tolerance.
 6. Every fault tells me how far from the tail it is, and which line of my file to check.
 7. A run between two neighboring rows that I marked flat is straight when the fit is judged.
+8. When the fit is judged, my board is exactly as thick on the stringer as each row of my foil says, and between two rows is never thinner than the thinner.
 
 ## Other rules
 - A blank is square-edged, level from side to side, and straight between its measured stations.
@@ -20,18 +20,25 @@
 - For rule 4, a fair curve bends only one way, and nowhere more than twice or less than half as sharply as on both sides. What could be such a curve, rounded, is no flat spot or kink. A curve that's less even than that can pass when it's measured finely, and get a flat spot or a kink when it's rounded.
 - Where both numbers of a row are rounded, a straight slope can show a dent of up to 1.42 tolerances. Rule 5 wins over rule 4 there, and it's reported.
 - One `hollow` covers the whole hollow that it's in, which is all that one straightedge bridges, so nothing inside it is checked for bumps. A mark on its rim covers it too, unless there's another hollow, or another `hollow` row, just beyond that rim. One on the stringer covers both sides of a double concave, if they start at the very next row. A mark on a row that's neither sunk nor a rim covers only that row, so the edge of a very shallow hollow can be a kink.
-- Except between two `flat` rows, the board follows the smooth curve over any gap, however uneven the spacing. Sections that are 1", 2" and 2" thick at 0", 2" and 72" make a board 10" thick.
+- Except between two `flat` rows, the board follows the smooth curve over any gap, however uneven the spacing. With no foil, sections that are 1", 2" and 2" thick at 0", 2" and 72" make a board 10" thick.
 - A length may have halves down to 1/1024, thirds, or nine decimal places, and be up to 100 feet. One such as 1/7 is refused.
 - Sizes that are worked out are shown in sixty-fourths: a bump to the nearest, spare foam rounded down, and a shortage rounded up. A position is never rounded.
 - A straightedge is never laid across a marked corner or hollow, so a dent is measured only as far as the nearest one on each side.
 - A flat spot or a kink at the edge of a reversal is reported only as that reversal.
 - A straight run is a flat spot if the curve at each end, or over the run's own length beyond it, bends more than twice as sharply after allowing for rounding. Beside a dead straight run, that allowance is spread over twice the length. A dent's rim or a kink isn't a curve that a run can ease into.
-- In the outline and the bottom, a corner that shows with rows 3" apart is still one kink when true rows are added between them. It names the row that stands out furthest, and a mark there excuses the rows around it. A tight, smooth turn that looks like a corner with rows 3" apart is a kink too.
+- A rocker that all but stops bending in the middle may be a flat spot, since it can't be told from a curve that eases into a short straight run. That's often so for a pure cubic that's measured closely, and for a few in a hundred rockers that blend a parabola with a higher power. A `flat` mark excuses it.
+- The foil is checked for bumps just as the outline is. At one distance, bumps are listed for the outline, the bottom, the foil and then the section.
+- In the outline, the bottom and the foil, a corner that shows with rows 3" apart is still one kink when true rows are added between them. It names the row that stands out furthest, and a mark there excuses the rows around it. A tight, smooth turn that looks like a corner with rows 3" apart is a kink too.
 - A section's `0, 0` is what the rest is measured from, so a dent there is blamed on another row if there's one that isn't a corner or a hollow.
 - A section is stretched to the outline's width, and also has to fit as it was measured. One that's narrower, or has no row of the outline at its distance, gets no fault for its width.
+- A section's thickness is the height of its last row. It's a fault if that differs by more than the tolerance from the foil's row at the same distance, whatever the marks. With no such row, there's no fault. A section's faults are listed as width, thickness and then crossing.
+- A section that passes through one of its own edges exactly at a row only touches that edge, and doesn't cross itself. So one that goes out and comes back that way, both times exactly at a row, gets no fault.
+- A board has at most one foil, with at least two rows, in order from 0 to the nose. A thickness may be 0, but not negative. A foil with too few rows is refused at its heading's line.
+- With a foil, the sections give only the shape. At each distance, even past the end sections, that's scaled in height about the bottom curve until it's as thick on the stringer as the foil, which is fitted as the outline is. Each section also has to fit as it was measured.
 - The fitted curve leaves a run that's marked `flat` smoothly, with no corner, unless the next run is straight too.
-- Between two measurements, the board is taken to be at least as wide as the narrower, and as thick as the thinner, however the fitted curve sags.
+- Between two measurements, the board is taken to be at least as wide as the narrower, and as thick as the thinner, however the fitted curve sags. With a foil, it's the foil's rows that count for thickness.
 - The board is tilted by at most 30 degrees, and is never turned end for end, rolled or moved sideways.
 - If no position fits, the one that lacks the least foam is reported, with each run of the board that's short there. Too much rocker usually shows at the tail, the middle and the nose at once.
 - A shortage between two rows names the one that lacks more foam itself, or the nearer if neither lacks any. A row with no width, such as the tip of the nose, isn't called too wide for a place that has some.
 - A section that's too thick is blamed for the shortages that it causes elsewhere, by pushing the board toward a face, if it accounts for at least half. Otherwise the bottom curve is. The row that's named is the section's furthest from the bottom curve, though the wrong one may be on its other side.
+- With a foil, a row of the foil is blamed in place of that section. Between two rows, it's the one that lacks more foam at bottom and deck together, else the nearer, else the one toward the tail. But if the place that's too thick is a measured section that's thicker than the foil's curve there, by however little, the section is named.
