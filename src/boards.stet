@@ -8,6 +8,7 @@ pub type Mark = corner | hollow | flat
 // One row of the file.
 //   outline: x is the distance from the tail, and y is how far the rail is from the stringer
 //   bottom:  x is the distance from the tail, and y is the height above a level baseline
+//   foil:    x is the distance from the tail, and y is the thickness on the stringer
 //   section: x is the distance from the stringer, and y is the height above the bottom curve
 pub data Measurement { line: Int, x: Length, y: Length, mark: Mark? = none }
 
@@ -17,15 +18,19 @@ pub data Section { line: Int, from_tail: Length, points: List<Measurement> }
 pub data Board {
   outline: List<Measurement> = [],
   bottom: List<Measurement> = [],
+  foil: List<Measurement> = [],  // It's empty if the board has no foil.
   sections: List<Section> = [],  // These are in order, from the tail.
   tolerance: Length = ticks_per_inch / 32,
 }
 
 // Names one of a board's curves.
-pub type Part = outline | bottom | section(from_tail: Length)
+pub type Part = outline | bottom | foil | section(from_tail: Length)
 
 pub spec fn Board.has_row(self, row: Measurement) -> Bool {
-  @outline.has(row) or @bottom.has(row) or any section in @sections { section.points.has(row) }
+  @outline.has(row)
+    or @bottom.has(row)
+    or @foil.has(row)
+    or any section in @sections { section.points.has(row) }
 }
 
 pub fn Board.nose(self) -> Measurement { @outline[@outline.size - 1] }
@@ -59,7 +64,7 @@ pub spec fn is_read_from(row: Measurement, line: Line) -> Bool {
 
 // Whether the line is a heading, a setting, or one of the board's rows.
 pub spec fn Board.accounts_for(self, line: Line) -> Bool {
-  line.keyword().0 is "tolerance" | "outline" | "bottom" | "section"
+  line.keyword().0 is "tolerance" | "outline" | "bottom" | "foil" | "section"
     or (parse_row(line) returns row and @has_row(row))
 }
 
@@ -78,6 +83,7 @@ pub fn parse(text: Str) -> Board {
   }
 
   var board = Board {}, has_tolerance = false, headings = List<Part>()
+  var foil_heading: Int? = none
   lines = sheet.lines(text)
   for at, line in lines {
     invariant every done in 0..at { board.accounts_for(lines[done]) }
@@ -89,6 +95,7 @@ pub fn parse(text: Str) -> Board {
     } else if parse_heading(line) is some(part) {
       if headings.has(part) { fail line.mistake("`{line.text}` is given twice") }
       headings.push(part)
+      if part == :foil { foil_heading = line.number }
       if part is :section(from_tail) {
         board.sections.push(Section { line: line.number, from_tail, points: [] })
       }
@@ -103,6 +110,7 @@ pub fn parse(text: Str) -> Board {
 
   board.sections.sort_by(section => section.from_tail)
   board.check_complete()
+  if foil_heading is some(line) { board.check_foil(line) }
   board
 }
 
@@ -110,6 +118,7 @@ fn parse_heading(line: Line) -> Part? {
   match line.keyword() {
     ("outline", "") => :outline
     ("bottom", "") => :bottom
+    ("foil", "") => :foil
     ("section", distance) => :section(line.size(distance))
     else => none
   }
@@ -149,6 +158,11 @@ fn Board.add_row(edit self, part: Part, line: Line) {
       line.check_order(@bottom.last()?.x, point.x)
       @bottom.push(point)
     }
+    :foil => {
+      if point.y < 0 { fail line.mistake("a thickness can't be negative") }
+      line.check_order(@foil.last()?.x, point.x)
+      @foil.push(point)
+    }
     :section(_) => @sections[@sections.size - 1].points.push(point)
   }
 }
@@ -164,14 +178,25 @@ fn Board.check_complete(self) {
 
   if @sections.is_empty() { fail missing("a `section`, to give it a thickness") }
 
-  length = @nose().x
-  end = @bottom[@bottom.size - 1]
-  if end.x != length {
-    message = "the bottom has to end where the outline does, at {show(length)}"
-    fail Mistake { line: end.line, message }
+  @check_ends_at_nose("bottom", @bottom)
+  for section in @sections { section.check_complete(@nose().x) }
+}
+
+fn Board.check_foil(self, heading_line: Int) {
+  if @foil.size < 2 {
+    message = "the foil needs a row for the tail and one for the nose"
+    fail Mistake { line: heading_line, message }
   }
 
-  for section in @sections { section.check_complete(length) }
+  @check_ends_at_nose("foil", @foil)
+}
+
+fn Board.check_ends_at_nose(self, name: Str, rows: [Measurement]) {
+  end = rows[rows.size - 1]
+  if end.x != @nose().x {
+    message = "the {name} has to end where the outline does, at {show(@nose().x)}"
+    fail Mistake { line: end.line, message }
+  }
 }
 
 fn missing(what: Str) -> Mistake { Mistake { line: none, message: "the board needs {what}" } }

@@ -67,3 +67,29 @@ test "a board needs an outline and a section" {
   expect parse("") fails Mistake { line: none, .. }
   expect parse(plank.cut_text("section").0) fails Mistake { line: none, .. }
 }
+
+test "a foil may come anywhere among the headings, and be no thickness at all" {
+  foil = "foil\n0, 1/2\n3', 2 1/2, flat\n72, 0\n"
+  next = each("outline", "bottom", "section", "tolerance")
+  board = parse("{plank}\ntolerance 1/16".replace(next, foil + next))
+  expect board.foil.map(row => (row.x, row.y))
+    == [(0, inch / 2), (36 * inch, 5 * inch / 2), (72 * inch, 0)]
+  expect board.foil.map(row => row.mark) == [none, :flat, none]
+  expect parse(plank).foil == []
+}
+
+// The foil's heading is on line 1, so it's read before the nose is known.
+fn foil_complaint(rows: Str) -> Text { complaint("outline", "foil\n{rows}\noutline") }
+
+test foil_complaint {
+  "0, 1\n72, 1"               => "accepted"
+  "0, 1\n72, 1\nfoil"         => "4: `foil` is given twice"
+  ""                          => "1: the foil needs a row for the tail and one for the nose"
+  "0, 1"                      => "1: the foil needs a row for the tail and one for the nose"
+  "1, 1\n72, 1"               => "2: the first row has to be at the tail, which is 0"
+  "0, 1\n36, 2\n36, 2\n72, 1" => "4: each row has to be further from the tail than the one before"
+  "0, 1\n36, 2\n12, 2\n72, 1" => "4: each row has to be further from the tail than the one before"
+  "0, 1\n71, 1"               => "3: the foil has to end where the outline does, at 72\""
+  "0, 1\n72, 1\n73, 1"        => "4: the foil has to end where the outline does, at 72\""
+  "0, 1\n72, -1/64"           => "3: a thickness can't be negative"
+}

@@ -10,7 +10,7 @@ import ./surface
 
 // Checks a surfboard's measurements for bumps, and that the board fits inside a blank.
 data Options {
-  board: cli.File,   // the board's outline, bottom curve and cross sections
+  board: cli.File,   // the board's outline, bottom curve, foil and cross sections
   blank: cli.File?,  // the blank's dimensions, and how much foam to leave
 }
 

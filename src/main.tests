@@ -390,3 +390,18 @@ test "a flat spot that the curve eases into is reported, until it's marked" with
       == CommandResult { stdout: "No bumps over 1/32\".\n" }
   })
 }
+
+const plank = "outline; 0,9; 72,9; bottom; 0,0; 72,0"
+
+// A section with square rails.
+fn box_section(from_tail: Int, thickness: Str, width: Str = "9") -> Text {
+  "section {from_tail}; 0,0; {width},0,corner; {width},{thickness},corner; 0,{thickness}"
+}
+
+test "a foil that stops short of the nose is refused" with scenarios {
+  stderr = "bumps: board:10: the foil has to end where the outline does, at 72\"\n"
+  with_tool(() => {
+    expect run_without_blank("{plank}; foil; 0,5/8; 36,2 1/2; 60,1 1/2; {box_section(36, "2 1/2")}")
+      == CommandResult { exit_code: 2, stderr }
+  })
+}

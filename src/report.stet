@@ -72,6 +72,7 @@ fn bump_entry(curve: Curve, fault: Fault) -> Entry {
   place = match curve.part {
     :outline => "the outline {between}"
     :bottom => "the bottom curve {between}"
+    :foil => "the foil {between}"
     :section(_) => {
       side = if last.at.x < first.at.x { "deck" } else { "bottom" }
       across = if x == 0 { "at" } else { "{show(x)} out from" }
