@@ -59,28 +59,37 @@ spec fn Curve.is_of(self, part: Part, rows: [Measurement]) -> Bool {
 
 fn lay_out(board: Board) -> List<Curve> {
   // Every row is carried onto its curve, in order and with its mark.
-  claim result.size == 2 + board.sections.size
+  spec first_section = if board.foil.is_empty() { 2 } else { 3 }
+  claim result.size == first_section + board.sections.size
   claim result[0].is_of(:outline, board.outline) and result[1].is_of(:bottom, board.bottom)
+  claim board.foil.is_empty() or result[2].is_of(:foil, board.foil)
   claim every at, section in board.sections {
-    result[2 + at].is_of(:section(section.from_tail), all_round(section))
+    result[first_section + at].is_of(:section(section.from_tail), all_round(section))
   }
 
   claim every curve in result {
     every point in curve.points { board.has_row(point.source) }
   }
 
-  // From tail to nose, it's the right-hand rail that has the foam on its left.
-  rail = plot(board.outline).map(point => Point { ..point, at: vec2(point.at.x, -point.at.y) })
   var all: List<Curve> = [
-    Curve { part: :outline, points: rail },
+    Curve { part: :outline, points: plot_sizes(board.outline) },
     Curve { part: :bottom, points: plot(board.bottom) },
   ]
+
+  if not board.foil.is_empty() {
+    all.push(Curve { part: :foil, points: plot_sizes(board.foil) })
+  }
 
   for section in board.sections {
     all.push(Curve { part: :section(section.from_tail), points: of_section(section) })
   }
 
   all
+}
+
+// For half-widths or thicknesses. They're plotted downward, to have the foam on their left.
+fn plot_sizes(rows: [Measurement]) -> List<Point> {
+  plot(rows).map(point => Point { ..point, at: vec2(point.at.x, -point.at.y) })
 }
 
 // Goes all the way round, from the far rail and back to it. A hollow or a ridge at the stringer
@@ -114,7 +123,7 @@ pub fn Point.is_deliberate(self) -> Bool { @source.mark is some(:corner | :hollo
 
 pub fn Point.is_mirrored(self) -> Bool { @at.x < 0.0 }
 
-// A section ends at the row where it began. The outline and the bottom don't.
+// A section ends at the row where it began. The other curves don't.
 pub fn is_loop(points: [Point]) -> Bool { points[0].source == points[points.size - 1].source }
 
 // Spreads each `hollow` mark to all the points that are in the same hollow.

@@ -405,3 +405,50 @@ test "a foil that stops short of the nose is refused" with scenarios {
       == CommandResult { exit_code: 2, stderr }
   })
 }
+
+test "a dip in the foil is a reversal" with scenarios {
+  foil = "foil; 0,5/8; 12,3/4; 24,2 1/4; 36,2 1/2; 48,2 1/4; 60,1 5/8; 72,3/8"
+  stdout = """
+    1 bump over 1/32":
+      12" from the tail: reversal in the foil between 0" and 24", 11/16" deep
+        check line 9 (12", 3/4"): it leaves 7/8" less foam than the curve through its neighbors
+
+    """
+  with_tool(() => {
+    expect run_without_blank("{plank}; {foil}; {box_section(36, "2 1/2")}")
+      == CommandResult { exit_code: 1, stdout }
+  })
+}
+
+test "a foil's hollow, flat and corner are bumps only without their marks" with scenarios {
+  board = """
+    foil; 0,1/2; 6,5/8; 12,1 1/8,hollow; 18,1 3/4; 24,2 1/4; 30,2 1/2; 36,2 1/2,flat; 42,2 1/2
+    48,2 1/2; 54,2 5/16; 60,1 15/16; 63,1 3/4; 66,1 1/2,corner; 68,1; 70,1/2; 72,0
+    {plank}; {box_section(36, "2 1/2")}
+    """
+  (row, bump) = each(
+    ("12,1 1/8,hollow", "reversal"),
+    ("36,2 1/2,flat", "flat spot"),
+    ("66,1 1/2,corner", "kink"),
+  )
+
+  with_tool(() => {
+    expect run_without_blank(board) == CommandResult { stdout: "No bumps over 1/32\".\n" }
+    unmarked = board.replace(row, row.cut_last(',').0)
+    expect run_without_blank(unmarked).stdout.contains("{bump} in the foil")
+  })
+}
+
+test "bumps at one distance are listed for outline, bottom, foil and section" with scenarios {
+  board = """
+    section 36; 0,0; 9,0,corner; 9,2,corner; 0,1; foil; 0,2; 36,1; 72,2
+    bottom; 0,0; 36,1; 72,0; outline; 0,10; 36,9; 72,10
+    """
+  with_tool(() => {
+    parts = run_without_blank(board).stdout.lines().filter_map(line => {
+      Text((try line.cut_text(`36" from the tail: reversal in the `).1).cut(' ').0)
+    })
+
+    expect parts == ["outline", "bottom", "foil", "section's"]
+  })
+}

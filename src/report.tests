@@ -51,3 +51,25 @@ test "rows that are a billionth of an inch apart don't overflow" {
   // Rows so close can't show that the tail is straight, so the turn at 99" isn't a kink.
   expect on_bumps(board).text == "No bumps over 1/32\".\n"
 }
+
+// Each row has a step from the one before, a size, and a number that picks its mark.
+type Draws = List<(u8, u8, u8)> where 2 <= it.size <= 16
+
+const marks: List<Str> = [",corner", ",hollow", ",flat", "", "", "", "", ""]
+
+test "rows get the same bumps in the foil as in the outline" (draws: Draws, tolerance: Step?) {
+  // An arch with a few rough rows gets flat spots and kinks, and not only reversals.
+  roughness = each(1, 32, 256)
+  xs = List.filled_by(draws.size, at => draws[..at].sum(draw => Int(draw.0) % 6 + 1))
+  nose = xs[xs.size - 1]
+  rows = List.filled_by(draws.size, at => {
+    size = min(xs[at], nose / 3) * (nose - xs[at]) + Int(draws[at].1) / roughness
+    "{xs[at]},{size}/64{marks[Int(draws[at].2) % marks.size]}"
+  })
+
+  level = "0,1; {nose},1"
+  rest = "bottom; {level}; section 0; 0,0; 0,1; tolerance {tolerance?.inches else "1/32"}"
+  as_outline = on_bumps(shapes.board("outline; {rows.join(";")}; {rest}"))
+  as_foil = on_bumps(shapes.board("foil; {rows.join(";")}; outline; {level}; {rest}"))
+  expect as_foil == Report { ..as_outline, text: as_outline.text.replace("outline", "foil") }
+}
