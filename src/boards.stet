@@ -42,6 +42,9 @@ pub fn Section.rail_index(self) -> Size {
 
 pub fn Section.rail(self) -> Measurement { @points[@rail_index()] }
 
+// It's measured on the stringer, so this row's height is the section's thickness.
+pub fn Section.deck_row(self) -> Measurement { @points[@points.size - 1] }
+
 // `items` are in order from the tail.
 pub fn measured_at<T: Copy>(items: [T], along: Length, from_tail: fn(T) -> Length) -> T? {
   item = try items.get(items.partition_point(each => from_tail(each) < along))

@@ -452,3 +452,46 @@ test "bumps at one distance are listed for outline, bottom, foil and section" wi
     expect parts == ["outline", "bottom", "foil", "section's"]
   })
 }
+
+test "a section that's off the foil's row by more than the tolerance is a fault" with scenarios {
+  sections = [
+    box_section(60, "1 29/64"),
+    box_section(36, "2 3/4", width: "9 1/4"),
+    box_section(12, "1 21/32"),
+    box_section(24, "1"),
+  ]
+
+  foil = "foil; 0,5/8; 12,1 5/8; 36,2 1/2; 60,1 1/2; 72,3/8"
+  stdout = """
+    No bumps over 1/32".
+
+    3 faults in the sections:
+      36" from the tail: the section is 1/4" wider than the outline
+        check line 15 (9 1/4", 0"): line 3 has the outline at 9"
+      36" from the tail: the section is 1/4" thicker than the foil
+        check line 17 (0", 2 3/4"): line 31 has the foil at 2 1/2"
+      60" from the tail: the section is 3/64" thinner than the foil
+        check line 12 (0", 1 29/64"): line 32 has the foil at 1 1/2"
+
+    """
+  with_tool(() => {
+    board = "outline; 0,9; 36,9; 72,9; bottom; 0,0; 72,0; {sections.join(";")}; {foil}"
+    expect run_without_blank(board) == CommandResult { exit_code: 1, stdout }
+  })
+}
+
+test "a section's last row gives its thickness, which is listed before its crossing"
+    with scenarios {
+  mark = each("", ",corner", ",hollow", ",flat")
+  board = "{plank}; foil; 0,3{mark}; 72,3; section 0; 0,0; 4,3; 9,0; 0,2 2/3{mark}"
+  faults = """
+    2 faults in the sections:
+      0" from the tail: the section is 1/3" thinner than the foil
+        check line 14 (0", 2 2/3"): line 8 has the foil at 3"
+      0" from the tail: the section crosses itself
+    """
+  with_tool(() => {
+    expect run_without_blank(board).stdout.contains(faults)
+    expect not run_without_blank("{board}; tolerance 1/3").stdout.contains("than the foil")
+  })
+}

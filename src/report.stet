@@ -118,6 +118,17 @@ pub fn on_sections(board: Board) -> Report? {
       })
     }
 
+    if sections.disagreeing_row(board, section) is some(row) {
+      excess = section.deck_row().y - row.y
+      comparison = if excess > 0 { "thicker" } else { "thinner" }
+      entries.push(Entry {
+        from_tail: section.from_tail,
+        what: "the section is {show(excess.abs())} {comparison} than the foil",
+        culprit: section.deck_row(),
+        why: "line {row.line} has the foil at {show(row.y)}",
+      })
+    }
+
     if sections.first_crossing(section.points) is some((edge, other)) {
       other_line = section.points[other].line
       entries.push(Entry {

@@ -9,6 +9,12 @@ pub fn overhung_row(board: Board, section: Section) -> Measurement? {
   if section.rail().x - row.y > board.tolerance { row } else { none }
 }
 
+// Returns the foil's row at the section, if their thicknesses differ by more than the tolerance.
+pub fn disagreeing_row(board: Board, section: Section) -> Measurement? {
+  row = try boards.measured_at(board.foil, section.from_tail, each => each.x)
+  if (section.deck_row().y - row.y).abs() > board.tolerance { row } else { none }
+}
+
 // Whether the two edges meet at one point that's inside both. An edge is straight, and goes by the
 // index of the row where it ends.
 spec fn cross(rows: [Measurement], edge: Int, other: Int) -> Bool {
