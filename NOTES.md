@@ -35,6 +35,7 @@ None.
 - A section that passes through one of its own edges exactly at a row only touches that edge, and doesn't cross itself. So one that goes out and comes back that way, both times exactly at a row, gets no fault.
 - A board has at most one foil, with at least two rows, in order from 0 to the nose. A thickness may be 0, but not negative. A foil with too few rows is refused at its heading's line.
 - With a foil, the sections give only the shape. At each distance, even past the end sections, that's scaled in height about the bottom curve until it's as thick on the stringer as the foil, which is fitted as the outline is. Each section also has to fit as it was measured.
+- A height that would be scaled to more than ten million inches counts as that much, so the shortage that's reported is less than the true one. Only a section that's a hair thick on the stringer gets there.
 - The fitted curve leaves a run that's marked `flat` smoothly, with no corner, unless the next run is straight too.
 - Between two measurements, the board is taken to be at least as wide as the narrower, and as thick as the thinner, however the fitted curve sags. With a foil, it's the foil's rows that count for thickness.
 - The board is tilted by at most 30 degrees, and is never turned end for end, rolled or moved sideways.

@@ -495,3 +495,25 @@ test "a section's last row gives its thickness, which is listed before its cross
     expect not run_without_blank("{board}; tolerance 1/3").stdout.contains("than the foil")
   })
 }
+
+test "a foil thins the board past its only section, so that it fits a tapered blank"
+    with scenarios {
+  board = "{plank}; {box_section(36, "2 1/2")}"
+  foil = "foil; 0,1,flat; 24,2 1/2,flat; 48,2 1/2,flat; 72,1,flat"
+  tapered = "foam 1/8; 0,20,0,1 3/8; 26,20,0,3; 50,20,0,3; 76,20,0,1 3/8"
+  with_tool(() => {
+    expect run_on("{board}; {foil}", tapered)
+      == CommandResult { stdout: "No bumps over 1/32\".\n\n{fits_with("1/4", "7/8", "1/8")}" }
+    expect run_on(board, tapered).stdout.contains("It doesn't fit")
+  })
+}
+
+const three_inch_slab = "foam 1/8; 0,20,0,3; 76,20,0,3"
+
+test "a concave deepens as its section is scaled to the foil" with scenarios {
+  section = "section 36; 0,0,hollow; 9,-1/4,corner; 9,1,corner; 0,1"
+  with_tool(() => {
+    expect run_on("{plank}; foil; 0,2; 72,2; {section}", three_inch_slab)
+      == CommandResult { stdout: "No bumps over 1/32\".\n\n{fits_with("3/4", "7/8", "1/8")}" }
+  })
+}

@@ -14,8 +14,8 @@ table Step | inches: Str {
 data Row { run: Step, height: Step, is_below: Bool, mark: Mark? }
 type Rows = List<Row> where 1 <= it.size <= 8
 
-// Uses the same rows for the outline, the bottom and a section.
-fn wild_board(rows: Rows, tolerance: Step?) -> Board {
+// Uses the same rows for the outline, the bottom, any foil and a section.
+fn wild_board(rows: Rows, tolerance: Step?, foil_at_tail: Step?) -> Board {
   var outline = "", others = "", x = 0
   for row in rows {
     x += lengths.parse(row.run.inches)
@@ -24,17 +24,19 @@ fn wild_board(rows: Rows, tolerance: Step?) -> Board {
     others.add("{show(x)},{if row.is_below { "-" } else { "" }}{rest}")
   }
 
+  foil = foil_at_tail.map(step => "foil; 0,{step.inches}; {outline}") else ""
   shapes.board("""
     tolerance {tolerance?.inches else "0"}; outline; 0,1; {outline} bottom; 0,0; {others}
-    section 0; 0,0; {others} 0,1; section {show(x)}; 0,0; 0,1
+    section 0; 0,0; {others} 0,1; section {show(x)}; 0,0; 0,1; {foil}
     """)
 }
 
 test "any board that can be read gets a report, and a misfit names a line" (
   rows: Rows,
   tolerance: Step?,
+  foil_at_tail: Step?,
 ) {
-  board = wild_board(rows, tolerance)
+  board = wild_board(rows, tolerance, foil_at_tail)
   bumps = on_bumps(board)
   expect bumps.has_faults == bumps.text.contains("check line")
 
@@ -50,6 +52,16 @@ test "rows that are a billionth of an inch apart don't overflow" {
 
   // Rows so close can't show that the tail is straight, so the turn at 99" isn't a kink.
   expect on_bumps(board).text == "No bumps over 1/32\".\n"
+}
+
+test "a section that's a billionth thick, scaled to the thickest foil, doesn't overflow or fit" {
+  rails = each("9,1200", "9,-1200", "9,-1200; 9,1200")
+  board = shapes.board("""
+    outline; 0,9; 9,9; bottom; 0,0; 9,0; foil; 0,{each("1", "1200")}; 9,1
+    section 4; 0,0; {rails}; 0,0.000000001
+    """)
+  largest = blanks.parse("foam 0\n0, 1200, -1200, 1200\n1200, 1200, 1200, 1200")
+  expect on_fit(fitting.fit(largest, surface.sample(board))).has_faults
 }
 
 // Each row has a step from the one before, a size, and a number that picks its mark.

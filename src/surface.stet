@@ -9,6 +9,9 @@ import ./splines { Spline }
 const slice_spacing = ticks_per_inch / 4
 const steps_across = 16
 
+// In inches. No blank comes near it, and sums of such heights are still far from overflow.
+const beyond_any_blank = 1e7
+
 // The sampled points at one distance from the tail, and any rows that were measured just there.
 pub data Slice {
   from_tail: Length,
@@ -24,11 +27,24 @@ pub data Slice {
 // `outward`, which is 1 for the deck and -1 for the bottom.
 data Batten { share: F64, outward: F64, reach: Spline }
 
+// In inches above the bottom curve.
+fn Batten.height_at(self, inches_along: F64) -> F64 {
+  @outward * @reach.y_without_sag(inches_along)
+}
+
 // Returns slices in order from the tail to the nose. Every measured point is in one of them.
 pub fn sample(board: Board) -> List<Slice> {
   outline = splines.through(curves.plot(board.outline))
   bottom = splines.through(curves.plot(board.bottom))
+  foil: Spline? = if board.foil.is_empty() {
+    none
+  } else {
+    splines.through(curves.plot(board.foil))
+  }
+
   battens = battens_through(board.sections)
+  deck_stringer = battens.first_where(batten => batten.share == 0.0 and batten.outward > 0.0)
+    else panic("the deck's battens go all the way to the stringer")
   first_section = board.sections[0].from_tail
   last_section = board.sections[board.sections.size - 1].from_tail
 
@@ -37,13 +53,15 @@ pub fn sample(board: Board) -> List<Slice> {
     // A fitted curve can sag far over a long gap, and a fit mustn't rest on a waist that's a guess.
     half_width = outline.y_without_sag(to_inches(along))
     rocker = from_inches(bottom.y_at(to_inches(along)))
+    thickness = foil.map(curve => from_inches(curve.y_without_sag(to_inches(along))))
 
-    // Past the end sections there's no telling how the board thins, so it's taken not to.
+    // Past the end sections, the board keeps their shape. Only a foil can tell how it thins there.
     on_battens = to_inches(along.clamp(first_section, last_section))
+    on_stringer = deck_stringer.height_at(on_battens)
     spots = battens.map(batten => Spot {
       along,
       out: from_inches(half_width * batten.share),
-      up: rocker + from_inches(batten.outward * batten.reach.y_without_sag(on_battens)),
+      up: rocker + scale_to(thickness, batten.height_at(on_battens), on_stringer),
     })
 
     slices.push(slice_at(board, along, from_inches(half_width), rocker, spots))
@@ -52,8 +70,18 @@ pub fn sample(board: Board) -> List<Slice> {
   slices
 }
 
+// Takes a height in a shape that's `on_stringer` inches thick, and returns it in ticks, once the
+// shape has the foil's thickness. With no foil, it isn't scaled.
+fn scale_to(thickness: Int?, height: F64, on_stringer: F64) -> Int {
+  wanted = thickness else return from_inches(height)
+
+  // A section that's a hair thick on the stringer can scale its rails to more than an Int holds.
+  inches = to_inches(wanted) * (height / on_stringer)
+  from_inches(inches.clamp(-beyond_any_blank, beyond_any_blank))
+}
+
 fn distances(board: Board) -> List<Length> {
-  var all = (board.outline + board.bottom).map(point => point.x)
+  var all = (board.outline + board.bottom + board.foil).map(point => point.x)
   for section in board.sections { all.push(section.from_tail) }
   for along in 0..board.nose().x by slice_spacing { all.push(along) }
   all.sort()

@@ -125,7 +125,7 @@ test "between two measurements, the board is at least as big as the smaller" (st
 
 // Each row has a step from the one before, a height, and a number that picks its mark.
 type Draws = List<(u8, u8, u8)> where 2 <= it.size <= 6
-type Skin = outline | bottom | section_bottom | deck
+type Skin = outline | bottom | foil | section_bottom | deck
 
 const marks: List<Str> = [",flat", "", ",flat", ",corner", ",flat", ",hollow"]
 
@@ -143,6 +143,8 @@ test "the samples between two neighboring `flat` rows are on a straight line" (d
   slices = sample(board(match skin {
     :outline => "outline; {rows.join(";")}; bottom; 0,0; {end},0; section 0; 0,0; 0,1"
     :bottom => "bottom; {rows.join(";")}; outline; 0,1; {end},1; section 0; 0,0; 0,1"
+    :foil =>
+      "foil; {rows.join(";")}; outline; 0,1; {end},1; bottom; 0,0; {end},0; section 0; 0,0; 0,1"
     :section_bottom => "{plank}; {rows.join(";")}; {end},99,corner; 0,99"
     :deck => "{plank}; 0,0,corner; 1/1024,-99,corner; {end},-99,corner; {rows.reversed().join(";")}"
   }))
@@ -151,6 +153,7 @@ test "the samples between two neighboring `flat` rows are on a straight line" (d
   samples: List<(Int, Int)> = match skin {
     :outline => slices.map(slice => (slice.from_tail, slice.spots[0].out))
     :bottom => slices.map(slice => (slice.from_tail, slice.spots[0].up))
+    :foil => slices.map(slice => (slice.from_tail, slice.spots[1].up))
     :section_bottom | :deck => {
       slices[1].spots.filter(spot => spot.up.abs() < 50 * inch).map(spot => (spot.out, spot.up))
     }
@@ -164,4 +167,74 @@ test "the samples between two neighboring `flat` rows are on a straight line" (d
       expect to_inches(y).is_near(on_line, 1e-8)
     }
   }
+}
+
+// The sections have their highest and lowest rows on the stringer, so no ridge is sampled there.
+test "on the stringer, the board is as thick as the foil, which is fitted as an outline" (
+  draws: Draws,
+) {
+  // In thirds of an inch, so that most rows are off the slices' own spacing. Many are 0" thick.
+  xs = List.filled_by(draws.size, at => draws[..at].sum(draw => Int(draw.0) % 24 + 1))
+  ys = draws.map(draw => max(Int(draw.1) - 32, 0) * inch / 48)
+  rows = List
+    .filled_by(draws.size, at => {
+      "{xs[at]}/3,{lengths.show(ys[at])}{marks[Int(draws[at].2) % marks.size]}"
+    })
+    .join(";")
+
+  nose = xs[xs.size - 1]
+  rest = """
+    bottom; 0,1; {nose}/6,0; {nose}/3,2; section {nose}/12; 0,0; 4,1/3; 0,0.7
+    section {nose}/6; 0,0; 4,1; 0,2.3; section {nose}/4; 0,0; 0,1/3
+    """
+  slices = sample(board("foil; {rows}; outline; 0,4; {nose}/3,4; {rest}"))
+  as_outline = sample(board("outline; {rows}; {rest}"))
+
+  var thicknesses = Map<Int, Int>()
+  for at, slice in slices {
+    // A section's own rows come last, and are left as they were measured.
+    fitted = slice.spots[..slice.spots.size - (slice.section?.points.size else 0)]
+    heights = fitted.filter(spot => spot.out == 0).map(spot => spot.up).sorted()
+    thicknesses[slice.from_tail] = heights[heights.size - 1] - heights[0]
+    expect thicknesses.get(as_outline[at].from_tail) == as_outline[at].half_width
+  }
+
+  for at, x in xs { expect thicknesses.get(x * inch / 3) == ys[at] }
+  for at in 1..xs.size {
+    for along, thickness in thicknesses {
+      if xs[at - 1] * inch < 3 * along < xs[at] * inch {
+        expect thickness >= min(ys[at - 1], ys[at])
+      }
+    }
+  }
+}
+
+test "a foil scales every height about the bottom curve, and no width or measured row" {
+  rows = """
+    outline; 0,5; 6,9; 12,4; bottom; 0,2; 6,0; 12,3; section 3; {ridged(99)}
+    section 9; 0,0,hollow; 6,-1/4; 7,1/2; 5,1 3/4; 0,2
+    """
+
+  // Both sections are 2" thick, and the foil runs straight from nothing to 6".
+  unscaled = sample(board(rows))
+  scaled = sample(board("{rows}; foil; 0,0; 12,6"))
+  expect scaled.map(slice => slice.spots.size) == unscaled.map(slice => slice.spots.size)
+  for at, slice in unscaled {
+    rocker = slice.spots[2 * steps_across].up
+    expect scaled[at].spots[36..] == slice.spots[36..]
+    for index, spot in slice.spots[..36] {
+      moved = scaled[at].spots[index]
+      expect moved.along == spot.along and moved.out == spot.out
+      expect to_inches(moved.up - rocker)
+        .is_near(to_inches(spot.up - rocker) * to_inches(spot.along) / 4.0, 1e-9)
+    }
+  }
+}
+
+test "sections of one shape, at any size, scale to just the same depth of concave" {
+  slices = sample(board("""
+    outline; 0,9; 7,9; bottom; 0,0; 7,0; foil; 0,2; 7,2
+    section 0; 0,0; 9,-1/8,corner; 0,1; section 7; 0,0; 9,-1/4,corner; 0,2
+    """))
+  for slice in slices { expect slice.spots.map(spot => spot.up).min() == -inch / 4 }
 }
