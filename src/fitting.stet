@@ -9,7 +9,8 @@ import ./surface { Slice }
 pub type Verdict = fits(spare: ByFace) | short(List<Shortage>)
 pub data Fit { position: Position, verdict: Verdict }
 
-pub type Cause = length | width | thickness | rocker
+// Too much thickness is put down to `foil` or, for a section's own, to `thickness`.
+pub type Cause = length | width | thickness | foil | rocker
 
 // A run of the board that lacks foam toward one face. Distances are from the board's tail.
 pub data Shortage {
@@ -72,7 +73,7 @@ fn blame(face: Face, slices: [Slice], spares: [ByFace], worst: Size) -> (Cause, 
       room = spares.map(spare => spare.bottom + spare.deck)
       thickest = room.find_min_by(left => left) else panic("a board has slices")
       match [worst, thickest].first_where(at => room[at] <= spares[worst].at(face)) {
-        some(place) => (:thickness, row_for(slices, place, thickest_row, at => room[at]))
+        some(place) => too_thick(slices, room, place)
         none =>
           (:rocker, row_for(slices, worst, slice => slice.bottom_row, at => spares[at].at(face)))
       }
@@ -93,6 +94,18 @@ fn too_wide(slices: [Slice], spares: [ByFace], place: Size) -> Measurement {
     each => if each.half_width > 0 or slice.half_width == 0 { each.outline_row } else { none },
     at => spares[at].rails,
   )
+}
+
+// `room` is the foam that each slice has to spare at its bottom and its deck together.
+fn too_thick(slices: [Slice], room: [Int], place: Size) -> (Cause, Measurement) {
+  slice = slices[place]
+  is_foil = slice.thickness is some(foil)
+    and not (slice.section is some(section) and section.deck_row().y > foil)
+  if is_foil {
+    return (:foil, row_for(slices, place, each => each.foil_row, at => room[at]))
+  }
+
+  (:thickness, row_for(slices, place, thickest_row, at => room[at]))
 }
 
 fn thickest_row(slice: Slice) -> Measurement? {

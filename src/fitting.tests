@@ -84,6 +84,51 @@ test "the only row that's outside the blank is the one that's called too wide or
   expect blamed.min() == 3 * lengths.ticks_per_inch
 }
 
+// Who's blamed at the deck, for a level board 24" long in a blank that's just as long. The blank is
+// 3" thick, except at `pinched`, where it's 1".
+fn blamed_at_pinch(rows: Str, pinched: Int) -> List<Text> {
+  board = shapes.board("outline; 0,1; 24,1; bottom; 0,0; 24,0; {rows}")
+  stations = "0,9,0,3; {pinched - 1},9,0,3; {pinched},9,1,1; {pinched + 1},9,0,3; 24,9,0,3"
+  blank = blanks.parse("foam 0; {stations}".replace(";", "\n"))
+  level = Position { along: 0, up: lengths.from_inches(0.5), rise: 0, length: board.nose().x }
+  found = shortages(blank, surface.sample(board), level)
+  summary(Fit { position: level, verdict: :short(found) }).filter(line => line.starts_with("deck"))
+}
+
+test "between two rows of the foil, the one that lacks more is blamed, though it's further" {
+  expect blamed_at_pinch("foil; 0,3 1/4; 24,3 1/2; section 0; 0,0; 0,1", 4)
+    == [`deck foil 24" 3 1/2"`]
+  expect blamed_at_pinch("foil; 0,3 1/2; 24,2 3/4; section 0; 0,0; 0,1", 20)
+    == [`deck foil 0" 3 1/2"`]
+}
+
+test "if neither row of the foil lacks any, it's the nearer, or else the one toward the tail" {
+  (pinched, row) = each((11, `0" 2"`), (12, `0" 2"`), (13, `24" 2 1/4"`))
+  expect blamed_at_pinch("foil; 0,2; 24,2 1/4; section 0; 0,0; 0,1", pinched) == ["deck foil {row}"]
+}
+
+test "a section is blamed only if it's the place, and is thicker than the foil's curve there" {
+  // The foil has no row at 12", where it's 2" thick.
+  (section, blamed) = each(
+    ("12; 0,0; 0,2.000000001", `thickness 0" 2.000000001"`),
+    ("12; 0,0; 0,2", `foil 0" 1 3/4"`),
+    ("12; 0,0; 0,1", `foil 0" 1 3/4"`),
+    ("12; 0,0; 1,2 1/8; 0,2", `foil 0" 1 3/4"`),
+    ("6; 0,0; 0,2 1/2", `foil 0" 1 3/4"`),
+  )
+
+  expect blamed_at_pinch("foil; 0,1 3/4; 24,2 1/4; section {section}", 12) == ["deck {blamed}"]
+}
+
+test "too much rocker still blames the bottom curve when there's a foil" {
+  foil = "foil\n0, 5/8\n12, 1 5/8\n36, 2 1/2\n62, 1 1/2\n74, 3/8\nbottom  #"
+  design = shapes.shortboard.replace("bottom  #", foil)
+  expect summary(fit(blanks.parse(shapes.blank), surface.sample(boards.parse(design)))) == ["fits"]
+
+  bent = boards.parse(design.replace("74, 5", "74, 9"))
+  expect summary(fit(blanks.parse(shapes.blank), surface.sample(bent))).has(`deck rocker 74" 9"`)
+}
+
 test "a section with few rows fits a slab that's just as thick" {
   board = shapes.board("outline; 0,9; 9,9; bottom; 0,0; 9,0; section 4; 0,0; 9,1; 0,2.5")
   slab = blanks.parse("foam 0\n0, 20, 0, 2.5\n9, 20, 0, 2.5")

@@ -517,3 +517,47 @@ test "a concave deepens as its section is scaled to the foil" with scenarios {
       == CommandResult { stdout: "No bumps over 1/32\".\n\n{fits_with("3/4", "7/8", "1/8")}" }
   })
 }
+
+// The report on a fair board that's 1/4" too thick for a three-inch slab.
+fn too_thick_report(shortages: Str) -> CommandResult {
+  stdout = """
+    No bumps over 1/32".
+
+    It doesn't fit the blank in any position that was tried. The closest was:
+      the board's baseline starts 2" from the blank's tail, on its stringer
+      it's 0" above the blank's baseline at the tail, and 0" at the nose
+    That leaves too little foam in 2 places:
+    {shortages}
+
+    """
+  CommandResult { exit_code: 1, stdout }
+}
+
+test "a foil that's too thick is blamed, at a row between the quarter inches" with scenarios {
+  board = """
+    outline; 0,9; 72 1/4,9; bottom; 0,0; 72 1/4,0
+    foil; 0,2; 36 1/8,3,corner; 72 1/4,2; {box_section(12, "2")}
+    """
+  shortages = """
+      0" from the tail: 1/8" short at the bottom, in a run from 0" to 72 1/4"
+        check line 9 (36 1/8", 3"): the foil is too thick there
+      36 1/8" from the tail: 1/8" short at the deck, in a run from 31 3/4" to 40 1/2"
+        check line 9 (36 1/8", 3"): the foil is too thick there
+    """
+  with_tool(() => {
+    expect run_on(board, "foam 1/8; 0,20,0,3; 76 1/4,20,0,3") == too_thick_report(shortages)
+  })
+}
+
+test "a section that's thicker than the foil still has to fit, and is blamed" with scenarios {
+  board = "{plank}; foil; 0,2; 72,2; section 36; 0,0; 9,0,corner; 9,1 1/2,corner; 0,3"
+  shortages = """
+      0" from the tail: 1/8" short at the bottom, in a run from 0" to 72"
+        check line 14 (0", 3"): that section is too thick
+      36" from the tail: 1/8" short at the deck
+        check line 14 (0", 3"): that section is too thick
+    """
+  with_tool(() => {
+    expect run_on(board, three_inch_slab) == too_thick_report(shortages)
+  })
+}

@@ -190,6 +190,7 @@ fn shortage_entry(shortage: Shortage) -> Entry {
     :length => "the board is too long for the blank"
     :width => "the board is too wide there"
     :thickness => "that section is too thick"
+    :foil => "the foil is too thick there"
     :rocker => "the bottom curve strays from the blank's there"
   }
 

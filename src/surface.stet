@@ -17,8 +17,10 @@ pub data Slice {
   from_tail: Length,
   spots: List<Spot>,
   half_width: Int,  // This is the outline's.
+  thickness: Int?,  // This is the foil's, if the board has one.
   outline_row: Measurement?,
   bottom_row: Measurement?,
+  foil_row: Measurement?,
   section: Section?,
 } where spots.size > 0
 
@@ -64,7 +66,7 @@ pub fn sample(board: Board) -> List<Slice> {
       up: rocker + scale_to(thickness, batten.height_at(on_battens), on_stringer),
     })
 
-    slices.push(slice_at(board, along, from_inches(half_width), rocker, spots))
+    slices.push(slice_at(board, along, from_inches(half_width), thickness, rocker, spots))
   }
 
   slices
@@ -134,6 +136,7 @@ fn slice_at(
   board: Board,
   along: Length,
   half_width: Int,
+  thickness: Int?,
   rocker: Int,
   take spots: List<Spot>,
 ) -> Slice {
@@ -150,8 +153,10 @@ fn slice_at(
     from_tail: along,
     spots,
     half_width,
+    thickness,
     outline_row: boards.measured_at(board.outline, along, row => row.x),
     bottom_row: boards.measured_at(board.bottom, along, row => row.x),
+    foil_row: boards.measured_at(board.foil, along, row => row.x),
     section,
   }
 }
