@@ -51,6 +51,12 @@ pub fn measured_at<T: Copy>(items: [T], along: Length, from_tail: fn(T) -> Lengt
   if from_tail(item) == along { item } else { none }
 }
 
+pub spec fn is_in_order(rows: [Measurement]) -> Bool {
+  every at in 0..rows.size {
+    every later in at + 1..rows.size { rows[at].x < rows[later].x }
+  }
+}
+
 // Whether the row is what the line says: two lengths, and a mark just if there's a third cell.
 pub spec fn is_read_from(row: Measurement, line: Line) -> Bool {
   cells = line.cells()
@@ -84,6 +90,8 @@ pub fn parse(text: Str) -> Board {
   claim if succeeds {
     every line in sheet.lines(text) { result.accounts_for(line) }
   }
+
+  claim if succeeds { is_in_order(result.foil) }
 
   var board = Board {}, has_tolerance = false, headings = List<Part>()
   var foil_heading: Int? = none
@@ -149,6 +157,8 @@ fn Board.add_row(edit self, part: Part, line: Line) {
   claim every row: Measurement {
     if (old self).has_row(row) { @has_row(row) }
   }
+
+  claim if is_in_order(old @foil) { is_in_order(@foil) }
 
   point = parse_row(line)
   match part {

@@ -107,6 +107,10 @@ pub fn on_sections(board: Board) -> Report? {
     if sections.first_crossing(section.points) is not none { result?.has_faults == true }
   }
 
+  claim every section in board.sections {
+    if sections.disagreeing_row(board, section) is not none { result?.has_faults == true }
+  }
+
   var entries = List<Entry>()
   for section in board.sections {
     if sections.overhung_row(board, section) is some(row) {

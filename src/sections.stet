@@ -9,8 +9,24 @@ pub fn overhung_row(board: Board, section: Section) -> Measurement? {
   if section.rail().x - row.y > board.tolerance { row } else { none }
 }
 
+pub spec fn disagree(section: Section, row: Measurement, tolerance: Length) -> Bool {
+  row.x == section.from_tail
+    and section.points.last() is some(deck)
+    and not (row.y - tolerance <= deck.y <= row.y + tolerance)
+}
+
 // Returns the foil's row at the section, if their thicknesses differ by more than the tolerance.
 pub fn disagreeing_row(board: Board, section: Section) -> Measurement? {
+  claim if result is some(row) {
+    board.foil.has(row) and disagree(section, row, board.tolerance)
+  }
+
+  claim if boards.is_in_order(board.foil) {
+    every row in board.foil {
+      if disagree(section, row, board.tolerance) { result == row }
+    }
+  }
+
   row = try boards.measured_at(board.foil, section.from_tail, each => each.x)
   if (section.deck_row().y - row.y).abs() > board.tolerance { row } else { none }
 }

@@ -17,6 +17,7 @@ pub data Slice {
   from_tail: Length,
   spots: List<Spot>,
   half_width: Int,  // This is the outline's.
+  rocker: Int,      // This is the height of the bottom curve.
   thickness: Int?,  // This is the foil's, if the board has one.
   outline_row: Measurement?,
   bottom_row: Measurement?,
@@ -29,42 +30,86 @@ pub data Slice {
 // `outward`, which is 1 for the deck and -1 for the bottom.
 data Batten { share: F64, outward: F64, reach: Spline }
 
+// In ticks from the stringer, where the outline is `half_width` inches out.
+fn Batten.out(self, half_width: F64) -> Int {
+  claim if @share == 0.0 { result == 0 }
+
+  from_inches(half_width * @share)
+}
+
 // In inches above the bottom curve.
 fn Batten.height_at(self, inches_along: F64) -> F64 {
   @outward * @reach.y_without_sag(inches_along)
 }
 
+// Whether the thickness is just what a row at that distance says, and between two rows is no less
+// than the thinner.
+spec fn follows_foil(rows: [Measurement], along: Int, thickness: Int?) -> Bool {
+  (every row in rows {
+    if row.x == along { thickness == row.y }
+  })
+    and every at in 1..rows.size {
+      if rows[at - 1].x < along < rows[at].x {
+        thickness is some(ticks) and ticks >= min(rows[at - 1].y, rows[at].y)
+      }
+    }
+}
+
+spec fn is_length(ticks: Int) -> Bool { Length.of(ticks) is not none }
+
+// Whether the deck is sampled on the stringer, just the foil's thickness above the bottom curve.
+spec fn Slice.has_foil_deck(self) -> Bool {
+  if @thickness is some(ticks) and is_length(ticks) {
+    any spot in @spots {
+      spot.along == @from_tail and spot.out == 0 and spot.up == @rocker + ticks
+    }
+  }
+}
+
 // Returns slices in order from the tail to the nose. Every measured point is in one of them.
 pub fn sample(board: Board) -> List<Slice> {
-  outline = splines.through(curves.plot(board.outline))
-  bottom = splines.through(curves.plot(board.bottom))
-  foil: Spline? = if board.foil.is_empty() {
-    none
-  } else {
-    splines.through(curves.plot(board.foil))
+  claim every row in board.foil {
+    any slice in result { slice.from_tail == row.x }
   }
 
+  claim if boards.is_in_order(board.foil) {
+    every slice in result { follows_foil(board.foil, slice.from_tail, slice.thickness) }
+  }
+
+  claim every slice in result { slice.has_foil_deck() }
+
+  outline = splines.through(curves.plot(board.outline))
+  bottom = splines.through(curves.plot(board.bottom))
+  foil = splines.through(curves.plot(board.foil))
   battens = battens_through(board.sections)
-  deck_stringer = battens.first_where(batten => batten.share == 0.0 and batten.outward > 0.0)
+  deck_stringer = battens.find_where(batten => batten.share == 0.0 and batten.outward > 0.0)
     else panic("the deck's battens go all the way to the stringer")
   first_section = board.sections[0].from_tail
   last_section = board.sections[board.sections.size - 1].from_tail
 
   var slices = List<Slice>()
-  for along in distances(board) {
+  places = distances(board)
+  for at, along in places {
+    invariant slices.size == at and every done in 0..at { slices[done].from_tail == places[done] }
+
     // A fitted curve can sag far over a long gap, and a fit mustn't rest on a waist that's a guess.
     half_width = outline.y_without_sag(to_inches(along))
     rocker = from_inches(bottom.y_at(to_inches(along)))
-    thickness = foil.map(curve => from_inches(curve.y_without_sag(to_inches(along))))
+    thickness = thickness_at(board.foil, foil, along)
 
     // Past the end sections, the board keeps their shape. Only a foil can tell how it thins there.
     on_battens = to_inches(along.clamp(first_section, last_section))
-    on_stringer = deck_stringer.height_at(on_battens)
+    on_stringer = battens[deck_stringer].height_at(on_battens)
     spots = battens.map(batten => Spot {
       along,
-      out: from_inches(half_width * batten.share),
+      out: batten.out(half_width),
       up: rocker + scale_to(thickness, batten.height_at(on_battens), on_stringer),
     })
+
+    prove spots[deck_stringer].out == 0
+    prove if thickness is some(ticks) and is_length(ticks) {
+      spots[deck_stringer].up == rocker + ticks
+    }
 
     slices.push(slice_at(board, along, from_inches(half_width), thickness, rocker, spots))
   }
@@ -72,17 +117,45 @@ pub fn sample(board: Board) -> List<Slice> {
   slices
 }
 
+// `curve` goes through the foil's rows. It's kept from sagging as the outline is, but in exact
+// ticks.
+fn thickness_at(rows: [Measurement], curve: Spline, along: Length) -> Int? {
+  claim if boards.is_in_order(rows) { follows_foil(rows, along, result) }
+
+  if rows.is_empty() { return none }
+  next = rows.partition_point(row => row.x < along)
+  if rows[next].x == along { return rows[next].y }
+  max(from_inches(curve.y_at(to_inches(along))), min(rows[next - 1].y, rows[next].y))
+}
+
 // Takes a height in a shape that's `on_stringer` inches thick, and returns it in ticks, once the
 // shape has the foil's thickness. With no foil, it isn't scaled.
 fn scale_to(thickness: Int?, height: F64, on_stringer: F64) -> Int {
+  claim if thickness is some(ticks) and is_length(ticks) and identical(height, on_stringer) {
+    result == ticks
+  }
+
   wanted = thickness else return from_inches(height)
+  share_of(wanted, ratio(height, on_stringer))
+}
+
+fn ratio(a: F64, b: F64) -> F64 {
+  claim if identical(a, b) { result == 1.0 or result.is_nan() }
+
+  a / b
+}
+
+fn share_of(ticks: Int, share: F64) -> Int {
+  claim not share.is_nan()
+  claim if share == 1.0 and is_length(ticks) { result == ticks }
 
   // A section that's a hair thick on the stringer can scale its rails to more than an Int holds.
-  inches = to_inches(wanted) * (height / on_stringer)
-  from_inches(inches.clamp(-beyond_any_blank, beyond_any_blank))
+  from_inches((to_inches(ticks) * share).clamp(-beyond_any_blank, beyond_any_blank))
 }
 
 fn distances(board: Board) -> List<Length> {
+  claim every row in board.foil { result.has(row.x) }
+
   var all = (board.outline + board.bottom + board.foil).map(point => point.x)
   for section in board.sections { all.push(section.from_tail) }
   for along in 0..board.nose().x by slice_spacing { all.push(along) }
@@ -140,6 +213,9 @@ fn slice_at(
   rocker: Int,
   take spots: List<Spot>,
 ) -> Slice {
+  claim result.from_tail == along and result.thickness == thickness and result.rocker == rocker
+  claim every spot in old spots { result.spots.has(spot) }
+
   section = boards.measured_at(board.sections, along, each => each.from_tail)
 
   // Battens are stretched to the outline, so a section is also sampled just as it was measured.
@@ -153,6 +229,7 @@ fn slice_at(
     from_tail: along,
     spots,
     half_width,
+    rocker,
     thickness,
     outline_row: boards.measured_at(board.outline, along, row => row.x),
     bottom_row: boards.measured_at(board.bottom, along, row => row.x),
