@@ -93,6 +93,7 @@ fn first_crossing_of(rows: [Measurement], edge: Int, others: [Int]) -> (Int, Int
   var first: (Int, Int)? = none
   for at, other in others {
     if innermost(rows, other) >= outermost(rows, edge) {
+      // The rest start further out still, and edges can only cross where they overlap.
       prove every later in at..others.size { not cross(rows, edge, others[later]) } by {
         crossing_edges_overlap(rows, edge, others[later])
       }

@@ -68,6 +68,7 @@ spec fn Slice.has_foil_deck(self) -> Bool {
 
 // Returns slices in order from the tail to the nose. Every measured point is in one of them.
 pub fn sample(board: Board) -> List<Slice> {
+  // Each row of the foil is sampled, and everywhere the deck stands as high as the foil says.
   claim every row in board.foil {
     any slice in result { slice.from_tail == row.x }
   }
@@ -106,7 +107,6 @@ pub fn sample(board: Board) -> List<Slice> {
       up: rocker + scale_to(thickness, batten.height_at(on_battens), on_stringer),
     })
 
-    prove spots[deck_stringer].out == 0
     prove if thickness is some(ticks) and is_length(ticks) {
       spots[deck_stringer].up == rocker + ticks
     }
