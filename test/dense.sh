@@ -20,10 +20,17 @@ awk 'BEGIN {
   print "0, 3"
 }' > one_section
 
+# The same board with a foil, which agrees with its sections.
+awk '{ print } END {
+  print "foil"
+  for (x = 0; x <= 72000; x++) printf "%.3f, %.4f\n", x / 1000, 2.02 - 0.04 * (x / 36000 - 1) ^ 2
+}' board > with_foil
+
 awk 'BEGIN {
   print "foam 1/8"
   for (x = 0; x <= 7600; x++) printf "%.2f, 22, %.4f, 3\n", x / 100, 3 * (x / 3800 - 1) ^ 2
 }' > blank
 
 timeout 60 "$PROGRAM" board blank
+timeout 60 "$PROGRAM" with_foil blank
 timeout 60 "$PROGRAM" one_section

@@ -31,3 +31,20 @@ cat out
 test "$code" = 1
 test "$(grep -o 'check line [0-9]*' out | sort -u)" = 'check line 4002'
 grep -q '^It fits the blank' out
+
+# With a foil of 10,000 rows too, which thins toward the ends. Its middle row is 1/4" too thin.
+awk 'BEGIN {
+  print "foil"
+  for (i = 0; i <= 10000; i++) {
+    u = i / 5000 - 1
+    printf "%.3f, %d/32\n", i * 0.119, 32 * (3 - 2 * u * u) + 0.5 - (i == 5000 ? 8 : 0)
+  }
+}' >> board
+
+code=0
+"$PROGRAM" board blank > out || code=$?
+test "$code" = 1
+test "$(grep -c ' in the foil ' out)" = 1
+grep -A1 '595" from the tail: reversal in the foil' out | grep -qF '(595", 2 3/4")'
+grep -qF '0" from the tail: the section is 2" thicker than the foil' out
+grep -q '^It fits the blank' out
