@@ -1,7 +1,7 @@
 # Notes
 
 ## Open questions about the spec
-None.
+- **Should the foil be blamed when it's a section's scaled rail or keel that lacks foam?** It is, since only a section that's thicker than the foil is named. So if a section's last row is typed far too thin where the foil has no row, its rails are scaled far too high, and the report says that the foil is too thick.
 
 ## Rules that must always hold
 1. A corner or hollow that I marked as deliberate, in the foil or any other curve, is never called a bump, or blamed for one.

@@ -1,6 +1,6 @@
 # Bumps in a Surfboard
 
-Checks a surfboard's outline, bottom curve and cross sections for unintended bumps, and looks for a place where the board fits inside a foam blank.
+Checks a surfboard's outline, bottom curve, foil and cross sections for unintended bumps, and looks for a place where the board fits inside a foam blank.
 
     stet release -o out/bumps
     out/bumps examples/shortboard.txt examples/blank.txt
@@ -26,7 +26,7 @@ Leave out the blank to look only for bumps. Here one digit has been dropped:
     check line 12 (48", 8 9/32"): it leaves 39/64" less foam than the curve through its neighbors
 ```
 
-It exits with 0 if all is well, 1 for a bump, a section that can't be cut or a board that doesn't fit, 2 for input that it can't use, 3 if the report couldn't be written, and 141 if its reader closed the pipe.
+It exits with 0 if all is well, 1 for a bump, a fault in a section or a board that doesn't fit, 2 for input that it can't use, 3 if the report couldn't be written, and 141 if its reader closed the pipe.
 
 ## The files
 Lengths are in inches, or feet and inches: `7 3/16`, `7-3/16"`, `-1/8`, `7.25`, `6'2 1/2"`. Commas separate the cells of a row, and `#` starts a comment.
@@ -37,6 +37,7 @@ Lengths are in inches, or feet and inches: `7 3/16`, `7-3/16"`, `-1/8`, `7.25`, 
 |-|-|-|
 | `outline` | distance from the tail, **half**-width | from 0 to the nose |
 | `bottom` | distance from the tail, height above a straight baseline | from 0 to the nose |
+| `foil`, if you like | distance from the tail, thickness on the stringer | from 0 to the nose |
 | `section DISTANCE`, one or more | distance out from the stringer, height above the bottom curve | from `0, 0` along the bottom, round the rail, and back along the deck to `0, THICKNESS` |
 
 - End a row with `, corner`, `, hollow` or `, flat` to mark it as deliberate. A wing has two corners, and a vee is a corner at `0, 0`.
@@ -44,24 +45,28 @@ Lengths are in inches, or feet and inches: `7 3/16`, `7-3/16"`, `-1/8`, `7.25`, 
 - `flat` excuses a straight run, but not a dent in it. Between two neighboring rows that are both marked `flat`, the board is taken to be straight.
 - `tolerance 1/16` ignores bumps up to that size. Set it to the finest mark that you measured to. It's 1/32 otherwise.
 - Space your rows and sections fairly evenly. A long gap beside a short one can swell the fitted board by inches, and more rows cure that.
-- Give sections at the tail and the nose if you can. Past the end sections, the board is taken to get no thinner.
+- Give a foil, or else sections at the tail and the nose. With no foil, the board is taken to get no thinner past the end sections.
+- Give the foil a row at each section's distance. That's the only place where their thicknesses are compared.
 
 **The blank** ([example](examples/blank.txt)) has rows of distance from its tail, **full** width, height of its bottom, and thickness. It's taken to be a square-edged slab that's straight from row to row, so allow for a domed deck in the thickness. `foam 1/8` says how much has to be left all round, and `foam deck 1/4` sets one of `tail`, `nose`, `rails`, `bottom` and `deck`.
 
 ## What it looks for
 - A **reversal** is a dent that a straightedge would bridge.
 - A **flat spot** is a run that's straight, or nearly, between two curves, even if they ease into it smoothly. A straight run into the tail or the nose, into a mark or across the stringer isn't one, and the turn into a marked hollow doesn't count as a curve.
-- A **kink** is a point that turns over three times as sharply as both of its neighbors, so it takes two more rows on each side to see one. The apex of a rail isn't one. In the outline and the bottom, close rows are also judged as if they were 3" apart, so measuring more closely doesn't hide a corner. In a section, the closer the rows, the sharper a corner has to be to show.
+- A **kink** is a point that turns over three times as sharply as both of its neighbors, so it takes two more rows on each side to see one. The apex of a rail isn't one. In the outline, the bottom and the foil, close rows are also judged as if they were 3" apart, so measuring more closely doesn't hide a corner. In a section, the closer the rows, the sharper a corner has to be to show.
 
 A flat spot or a kink is reported only if it bends less than half, or more than twice, as sharply as both sides even after allowing for rounding to the tolerance. To see a slighter one, measure more finely and lower the tolerance.
 
 The line to check is the measurement without which the curve is fairest, or for a kink among close rows, the corner itself. With few rows, as in most sections, the wrong one may be its neighbor.
 
-Two faults in a section are listed after the bumps, and no mark excuses them:
+Three faults in a section are listed after the bumps, and no mark excuses them:
 - It's **too wide** if its widest row is further out than the outline's row at the same distance, by more than the tolerance.
+- It's **thicker or thinner than the foil** if the height of its last row differs from the foil's row at the same distance, by more than the tolerance.
 - It **crosses itself** if two of the straight edges between its rows cross, and don't just touch. The first edge that's crossed is named, with the first that crosses it.
 
 For the fit, smooth curves through the measurements are sampled every 1/4" at 34 points round each half of the board and along its lowest and highest ridges, and at every measurement. The board is slid, lifted and tilted, with its stringer on the blank's.
+
+With a foil, the sections give only the shape. At each distance, that's scaled in height about the bottom curve until it's as thick on the stringer as the foil. Rails, concaves and keels scale with it, and widths don't. Each section also has to fit as it was measured.
 
 ## How sure it is
 **Proved,** for any run that finishes:
@@ -69,12 +74,15 @@ For the fit, smooth curves through the measurements are sampled every 1/4" at 34
 - **Hollows.** A `hollow` mark inside a hollow covers all of it. No other unmarked row is covered, except in a hollow that's marked on a rim which it shares with no other, or on the stringer. Finding where the hollows are, and that a mark on a rim does cover one, are only tested.
 - **Dents.** Where the straightedge, rolled from one marked corner or hollow to the next, shows a gap deeper than the tolerance, that's found as a reversal, and the board has a fault. Plotting the rows, finding where the straightedge rests and measuring the depth are only tested, against a model that tries every pair of rows on drawn outlines, bottoms and sections with marks. A dent can be missed in a section that crosses itself.
 - **Crossings.** A crossing is found in a section just when two of its edges cross, it's the first, and the board then has a fault. Wording it, with its lines, is only tested, and so is finding a section that's too wide.
+- **Sections and the foil.** A section is found to disagree just when the foil has a row at its distance whose thickness differs by more than the tolerance, and the board then has a fault. Wording it is only tested.
+- **The foil in the fit.** Each row's distance is sampled. There the deck is sampled on the stringer exactly that row's thickness above the bottom curve, and between two rows at least as high as the thinner, unless the fitted foil swells to over 100 feet. That the bottom is sampled on the bottom curve, that the stringer is sampled no thicker, and how the rest of the shape is scaled are only tested.
 - **Lengths.** A length that's accepted is exactly what was written: sign, feet, inches, and fraction or decimals. That a length which is written properly is accepted, and that one is printed exactly, are only tested.
 - **The fit.** The verdict is "fits" exactly when the one position that comes with it leaves the required foam at every sampled point. Reading the blank, sampling the board, moving its points to that position and printing the position are only tested.
 
 **Only tested:**
 - That rounding a fair curve to the tolerance makes no bumps. It's tried on arcs, on curves whose curvature jumps about, with rows as close as 0.2", and on rockers, outlines and sections from formulas. It has two limits. A curve that already bends less than half, or more than twice, as sharply as on both sides may be reported only once it's rounded. And rounding both numbers of the rows on a slope can leave a dent of up to 1.42 tolerances, which is reported.
 - That a run between two `flat` rows is sampled straight, that adding rows doesn't hide a corner, and that a flat spot is found however the curve eases into it. Each is tried on drawn curves.
+- That rows get the same bumps in the foil as in the outline, and the same fitted curve. Both are tried on drawn rows with marks.
 - Finding other flat spots and kinks, the fitted curves, which distance and line a fault names, and the exit codes.
 - The search, which slides and tilts in steps of 1/64", and can miss a fit that has less than that to spare. Nothing proves that it finds a looser one.
 
