@@ -561,3 +561,69 @@ test "a section that's thicker than the foil still has to fit, and is blamed" wi
     expect run_on(board, three_inch_slab) == too_thick_report(shortages)
   })
 }
+
+const narrow_plank = "outline; 0,7 1/4; 72,7 1/4; bottom; 0,0; 72,0"
+const wide_plank = "outline; 0,10; 72,10; bottom; 0,0; 72,0"
+const vee_section = "section 36; 0,0,corner; 6 3/4,1/8; 7 1/4,5/8; 6 1/2,1 1/4; 0,1 7/8"
+
+fn slab(width: Int, thickness: Str) -> Text {
+  "foam 1/8; 0,{width},0,{thickness}; 76,{width},0,{thickness}"
+}
+
+fn fair_and_fits(up: Str, rails: Str, skins: Str) -> CommandResult {
+  CommandResult { stdout: "No bumps over 1/32\".\n\n{fits_with(up, rails, skins)}" }
+}
+
+test "a vee gets no belly" with scenarios {
+  with_tool(() => {
+    expect run_on("{narrow_plank}; foil; 0,1 7/8; 72,1 7/8; {vee_section}", slab(16, "2 3/8"))
+      == fair_and_fits("1/4", "5/8", "1/8")
+  })
+}
+
+test "a hard edge gets no belly" with scenarios {
+  section = "section 36; 0,0; 8 3/4,0,corner; 10,1/2; 9,1 3/4; 0,2 1/2"
+  with_tool(() => {
+    expect run_on("{wide_plank}; {section}", slab(21, "2 7/8"))
+      == fair_and_fits("3/16", "3/8", "1/16")
+  })
+}
+
+test "a ridge on the deck gets no crown" with scenarios {
+  section = "section 36; 0,0; 6 1/2,1/4; 7 1/4,1; 6 3/4,1 7/8; 0,2,corner"
+  with_tool(() => {
+    expect run_on("{narrow_plank}; {section}", slab(16, "2 1/2"))
+      == fair_and_fits("1/4", "5/8", "1/8")
+  })
+}
+
+test "a concave's hard edge is its lowest point once it's scaled to the foil" with scenarios {
+  section = "section 36; 0,0,hollow; 8 3/4,-1/8,corner; 10,3/8; 9,1 1/2; 0,2"
+  with_tool(() => {
+    expect run_on("{wide_plank}; foil; 0,3; 72,3; {section}", slab(21, "3 11/16"))
+      == fair_and_fits("7/16", "3/8", "1/8")
+  })
+}
+
+test "a section with a corner that's really too thick is short by the true amount" with scenarios {
+  concave = "section 36; 0,0,hollow; 6 3/4,-1/2,corner; 7 1/4,5/8; 6 1/2,1 1/4; 0,1 7/8"
+  (section, thickness, up, short) =
+    each((vee_section, "2", "1/16", "1/16"), (concave, "2 3/8", "1/2", "1/8"))
+  stdout = """
+    No bumps over 1/32".
+
+    It doesn't fit the blank in any position that was tried. The closest was:
+      the board's baseline starts 2" from the blank's tail, on its stringer
+      it's {up}" above the blank's baseline at the tail, and {up}" at the nose
+    That leaves too little foam in 2 places:
+      0" from the tail: {short}" short at the bottom, in a run from 0" to 72"
+        check line 12 (0", 1 7/8"): that section is too thick
+      0" from the tail: {short}" short at the deck, in a run from 0" to 72"
+        check line 12 (0", 1 7/8"): that section is too thick
+
+    """
+  with_tool(() => {
+    expect run_on("{narrow_plank}; {section}", slab(16, thickness))
+      == CommandResult { exit_code: 1, stdout }
+  })
+}
