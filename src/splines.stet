@@ -33,9 +33,26 @@ pub fn through(points: [Point]) -> Spline {
   Spline { knots: points.map(point => point.at), pieces }
 }
 
+// Whether the piece goes no lower than the lower of the two points, and no higher than the higher.
+spec fn Piece.stays_between(self, a: Point, b: Point) -> Bool {
+  every t: F64 {
+    if 0.0 <= t <= 1.0 {
+      not (@at(t).y < min(a.at.y, b.at.y) or @at(t).y > max(a.at.y, b.at.y))
+    }
+  }
+}
+
 // For points that end where they began. It runs on past each end, so that the curve bends there as
 // it does anywhere else. Otherwise a section's two halves would differ, and tilt at the stringer.
 pub fn around(points: [Point]) -> Spline {
+  // On either side of a corner, a section has no belly or crown that wasn't measured.
+  claim result.pieces.size == points.size + 1
+  claim every at in 1..points.size {
+    if points[at - 1].source.mark == :corner or points[at].source.mark == :corner {
+      result.pieces[at].stays_between(points[at - 1], points[at])
+    }
+  }
+
   through([points[points.size - 2]] + points + [points[1]])
 }
 

@@ -169,6 +169,85 @@ test "the samples between two neighboring `flat` rows are on a straight line" (d
   }
 }
 
+// Whether a row at either end of the edge is a corner. An edge goes by the row where it ends.
+fn has_corner(rows: [Measurement], edge: Int) -> Bool {
+  rows[edge - 1].mark == :corner or rows[edge].mark == :corner
+}
+
+// The heights of the edge's two rows, with the lower first.
+fn heights_of(rows: [Measurement], edge: Int) -> (Int, Int) {
+  (min(rows[edge - 1].y, rows[edge].y), max(rows[edge - 1].y, rows[edge].y))
+}
+
+fn spans(rows: [Measurement], edge: Int, out: Int) -> Bool {
+  min(rows[edge - 1].x, rows[edge].x) <= out <= max(rows[edge - 1].x, rows[edge].x)
+}
+
+// Samples a board that has just this section, and is as wide. It leaves out the two spots that
+// stand for the lowest and highest ridges, since they're put on the stringer wherever those run.
+fn skin_of(rows: [Text], foil: Str = "") -> (Section, List<Spot>) {
+  var design = board("outline; 0,0; 1/4,0; bottom; 0,0; 1/4,0; {foil}; section 0; {rows.join(";")}")
+  for edit row in design.outline { row.y = design.sections[0].rail().x }
+  (design.sections[0], copy sample(design)[1].spots[..2 * (steps_across + 1)])
+}
+
+const any_mark: List<Str> = ["", ",corner", "", ",flat", ",corner", ",hollow"]
+
+test "between a corner and the next row, a section is sampled between their heights" (
+  draws: Draws,
+) {
+  is_deck = each(false, true)
+  scale = each(1, 3)
+  xs = List.filled_by(draws.size, at => draws[..at].sum(draw => Int(draw.0) % 32 + 1))
+  drawn = List.filled_by(draws.size, at => {
+    height = if at == 0 { 0 } else { Int(draws[at].1) - 128 }
+    mark = any_mark[Int(draws[at].2) % any_mark.size]
+    "{xs[at]}/4,{if is_deck { height + 64 * 99 } else { height }}/64{mark}"
+  })
+
+  // The other skin is level, and far from the drawn one.
+  rail = "{xs[xs.size - 1]}/4"
+  (section, spots) = skin_of(
+    if is_deck {
+      ["0,0,corner", "{rail},0,corner"] + drawn.reversed()
+    } else {
+      drawn + ["{rail},99,corner", "0,99,corner"]
+    },
+    foil: if scale == 1 { "" } else { "foil; 0,{99 * scale}; 1/4,{99 * scale}" },
+  )
+
+  rows = if is_deck { section.points[2..] } else { section.points[..draws.size] }
+  for at, spot in spots {
+    // The spots go in pairs, a bottom and then a deck.
+    if (at % 2 == 1) != is_deck { continue }
+    for edge in 1..rows.size {
+      if not has_corner(rows, edge) or not spans(rows, edge, spot.out) { continue }
+      (low, high) = heights_of(rows, edge)
+      expect low * scale <= spot.up <= high * scale
+    }
+  }
+}
+
+// Such a section may double back, have level or upright edges, and even cross itself.
+test "with a corner at every other row, each sample is between the heights of an edge" (
+  draws: Draws,
+) {
+  parity = each(0, 1)
+  inner = Set.of(draws.map(draw => (Int(draw.0) % 9 + 1, Int(draw.1) % 9 - 2))).keys()
+  places = [(0, 0)] + inner + [(0, 4)]
+  (section, spots) = skin_of(List.filled_by(places.size, at => {
+    "{places[at].0},{places[at].1}/2{if at % 2 == parity { ",corner" } else { "" }}"
+  }))
+
+  rows = section.points
+  for spot in spots {
+    expect List.filled_by(rows.size - 1, at => at + 1).any(edge => {
+      (low, high) = heights_of(rows, edge)
+      spans(rows, edge, spot.out) and low <= spot.up <= high
+    })
+  }
+}
+
 // The sections have their highest and lowest rows on the stringer, so no ridge is sampled there.
 test "on the stringer, the board is as thick as the foil, which is fitted as an outline" (
   draws: Draws,
