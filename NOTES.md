@@ -12,6 +12,7 @@
 6. Every fault tells me how far from the tail it is, and which line of my file to check.
 7. A run between two neighboring rows that I marked flat is straight when the fit is judged.
 8. When the fit is judged, my board is exactly as thick on the stringer as each row of my foil says, and between two rows is never thinner than the thinner.
+9. Between a corner in my section and the row next to it, the fitted section stays between their two heights.
 
 ## Other rules
 - A blank is square-edged, level from side to side, and straight between its measured stations.
@@ -37,6 +38,7 @@
 - With a foil, the sections give only the shape. At each distance, even past the end sections, that's scaled in height about the bottom curve until it's as thick on the stringer as the foil, which is fitted as the outline is. Each section also has to fit as it was measured.
 - A height that would be scaled to more than ten million inches counts as that much, so the shortage that's reported is less than the true one. Only a section that's a hair thick on the stringer gets there.
 - The fitted curve leaves a run that's marked `flat` smoothly, with no corner, unless the next run is straight too.
+- Where the smooth curve would break rule 9, the section runs level at the height that it would have passed, and everywhere else it keeps that curve. So a vee isn't taken to be straight, and may count as level for most of its width. The rule is only for the fit: a bump's line is still compared with the smooth curve through its neighbors.
 - Between two measurements, the board is taken to be at least as wide as the narrower, and as thick as the thinner, however the fitted curve sags. With a foil, it's the foil's rows that count for thickness.
 - The board is tilted by at most 30 degrees, and is never turned end for end, rolled or moved sideways.
 - If no position fits, the one that lacks the least foam is reported, with each run of the board that's short there. Too much rocker usually shows at the tail, the middle and the nose at once.

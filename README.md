@@ -43,6 +43,7 @@ Lengths are in inches, or feet and inches: `7 3/16`, `7-3/16"`, `-1/8`, `7.25`, 
 - End a row with `, corner`, `, hollow` or `, flat` to mark it as deliberate. A wing has two corners, and a vee is a corner at `0, 0`.
 - Mark a hollow on a row inside it. That one mark covers all of it, and nothing inside it is checked for bumps, so check those rows yourself.
 - `flat` excuses a straight run, but not a dent in it. Between two neighboring rows that are both marked `flat`, the board is taken to be straight.
+- In a section, between a `corner` and the row next to it, on either side, the fitted board goes no lower than the lower of the two rows, and no higher than the higher. So a belly or a crown beside a corner needs a row of its own. With a foil, that's the shape which is then scaled.
 - `tolerance 1/16` ignores bumps up to that size. Set it to the finest mark that you measured to. It's 1/32 otherwise.
 - Space your rows and sections fairly evenly. A long gap beside a short one can swell the fitted board by inches, and more rows cure that.
 - Give a foil, or else sections at the tail and the nose. With no foil, the board is taken to get no thinner past the end sections.
@@ -76,6 +77,7 @@ With a foil, the sections give only the shape. At each distance, that's scaled i
 - **Crossings.** A crossing is found in a section just when two of its edges cross, it's the first, and the board then has a fault. Wording it, with its lines, is only tested, and so is finding a section that's too wide.
 - **Sections and the foil.** A section is found to disagree just when the foil has a row at its distance whose thickness differs by more than the tolerance, and the board then has a fault. Wording it is only tested.
 - **The foil in the fit.** Each row's distance is sampled. There the deck is sampled on the stringer exactly that row's thickness above the bottom curve, and between two rows at least as high as the thinner, unless the fitted foil swells to over 100 feet. That the bottom is sampled on the bottom curve, that the stringer is sampled no thicker, and how the rest of the shape is scaled are only tested.
+- **Corners in a section.** Between a corner and the row next to it, the curve that's fitted round a section goes no lower than the lower and no higher than the higher. Plotting the rows, sampling that curve and scaling it to the foil are only tested, on drawn sections.
 - **Lengths.** A length that's accepted is exactly what was written: sign, feet, inches, and fraction or decimals. That a length which is written properly is accepted, and that one is printed exactly, are only tested.
 - **The fit.** The verdict is "fits" exactly when the one position that comes with it leaves the required foam at every sampled point. Reading the blank, sampling the board, moving its points to that position and printing the position are only tested.
 

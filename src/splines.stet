@@ -3,11 +3,18 @@
 // An ordinary cubic spline rings where a flat bottom meets a tight rail, and so would invent bumps.
 // This one bends only the way that the points do, and turns a corner only where one is marked. It's
 // straight between two points that are both marked `flat`, so two such runs meet at a corner too.
+// Beside a section's corner it's also kept between the heights of the two rows, smooth or not.
 import vectors { Vec2, vec2 }
 import ./curves { Bend, Point }
 
 // A cubic Bézier curve from one measured point to the next.
-data Piece { start: Vec2<F64>, start_handle: Vec2<F64>, end_handle: Vec2<F64>, end: Vec2<F64> }
+data Piece {
+  start: Vec2<F64>,
+  start_handle: Vec2<F64>,
+  end_handle: Vec2<F64>,
+  end: Vec2<F64>,
+  is_held: Bool = false,  // If so, it runs level wherever it would pass the heights of its ends.
+}
 
 pub type Spline { knots: List<Vec2<F64>>, pieces: List<Piece> }
 
@@ -16,6 +23,11 @@ pub type Spline { knots: List<Vec2<F64>>, pieces: List<Piece> }
 data Turn { arriving: F64, leaving: F64 }
 
 pub fn through(points: [Point]) -> Spline {
+  claim result.pieces.size == max(points.size - 1, 0)
+  claim every at, piece in result.pieces {
+    identical(piece.start, points[at].at) and identical(piece.end, points[at + 1].at)
+  }
+
   turns = List.filled_by(points.size, at => turn_at(points, at))
   var pieces = List<Piece>()
   for at in 1..points.size {
@@ -53,7 +65,16 @@ pub fn around(points: [Point]) -> Spline {
     }
   }
 
-  through([points[points.size - 2]] + points + [points[1]])
+  extended = [points[points.size - 2]] + points + [points[1]]
+  var spline = through(extended)
+
+  // Beside a corner, the turn at the piece's other end shapes all of it. So a tight rail would
+  // swell the whole width of a vee.
+  for at, edit piece in spline.pieces {
+    piece.is_held = extended[at].source.mark == :corner or extended[at + 1].source.mark == :corner
+  }
+
+  spline
 }
 
 fn is_flat_run(a: Point, b: Point) -> Bool { a.source.mark == :flat and b.source.mark == :flat }
@@ -107,7 +128,10 @@ fn rotate(v: Vec2<F64>, angle: F64) -> Vec2<F64> {
 
 fn Piece.at(self, t: F64) -> Vec2<F64> {
   middle = @start_handle.mix(@end_handle, t)
-  @start.mix(@start_handle, t).mix(middle, t).mix(middle.mix(@end_handle.mix(@end, t), t), t)
+  place =
+    @start.mix(@start_handle, t).mix(middle, t).mix(middle.mix(@end_handle.mix(@end, t), t), t)
+  if not @is_held { return place }
+  vec2(place.x, place.y.clamp(min(@start.y, @end.y), max(@start.y, @end.y)))
 }
 
 // Finds where the piece crosses the line through `place` that's square to `direction`. Its ends

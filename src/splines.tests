@@ -30,6 +30,28 @@ test "a marked corner stays sharp" {
   expect through(bottom("0,2; 10,0; 20,2")).y_at(5.0) < 0.6
 }
 
+test "a curve from tail to nose may still dip past the rows beside a corner" {
+  expect through(bottom("0,0,corner; 60,1/8; 72,5")).y_at(30.0) < -1.0
+}
+
+test "a section keeps its curve, except where that passes the rows beside a corner" {
+  points = section("0,0; 8 3/4,0,corner; 10,1/2; 9,1 3/4; 4,2.5; 0,2.5")
+  free = through([points[points.size - 2]] + points + [points[1]])
+  fitted = around(points)
+
+  // The rail starts out level from the hard edge, and then curves up as it would have.
+  expect free.extent_at(9.0).0 < 0.0 and fitted.extent_at(9.0).0 == 0.0
+  expect 0.0 < fitted.extent_at(9.9).0 < 0.4 and fitted.extent_at(9.9) == free.extent_at(9.9)
+
+  // A crown stays if neither of its own rows is a corner.
+  expect around(section("0,0; 9,1,corner; 8,2; 2,2; 0,1 7/8")).extent_at(5.0).1 > 2.125
+}
+
+test "a belly beside a corner counts once it has a row of its own" {
+  spline = around(section("0,0,corner; 3,-1/4; 6 3/4,1/8; 7 1/4,5/8; 6 1/2,1 1/4; 0,1 7/8"))
+  expect spline.extent_at(3.0).0 == -0.25 and -0.25 < spline.extent_at(1.5).0 < -0.125
+}
+
 test "the curve leaves a flat run smoothly" {
   spline = through(bottom("0,2; 12,0,flat; 60,0,flat; 72,2"))
   expect spline.y_at(each(11.9, 60.1)).is_near(0.0, 0.001)
