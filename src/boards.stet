@@ -112,7 +112,7 @@ pub fn parse(text: Str) -> Board {
       }
     } else {
       part = headings.last() else fail line.mistake(
-        "expected `outline`, `bottom`, `section DISTANCE` or `tolerance LENGTH`"
+        "expected `outline`, `bottom`, `foil`, `section DISTANCE` or `tolerance LENGTH`"
       )
 
       board.add_row(part, line)

@@ -42,7 +42,7 @@ fn complaint(from: Str, to: Str) -> Text {
 }
 
 test complaint {
-  "outline", "outlien"                 => "1: expected `outline`, `bottom`, `section DISTANCE` or `tolerance LENGTH`"
+  "outline", "outlien"                 => "1: expected `outline`, `bottom`, `foil`, `section DISTANCE` or `tolerance LENGTH`"
   "bottom", "outline"                  => "6: `outline` is given twice"
   "bottom", "tolerance 1\ntolerance 1" => "7: the tolerance is given twice"
   "bottom", "tolerance -1"             => "6: `-1` can't be negative"

@@ -406,6 +406,14 @@ test "a foil that stops short of the nose is refused" with scenarios {
   })
 }
 
+test "a mistyped heading is refused with a list that has the foil" with scenarios {
+  headings = "`outline`, `bottom`, `foil`, `section DISTANCE` or `tolerance LENGTH`"
+  with_tool(() => {
+    expect run_without_blank("foyl; 0,2; 72,2; {plank}; {plank_section}")
+      == CommandResult { exit_code: 2, stderr: "bumps: board:1: expected {headings}\n" }
+  })
+}
+
 test "a dip in the foil is a reversal" with scenarios {
   foil = "foil; 0,5/8; 12,3/4; 24,2 1/4; 36,2 1/2; 48,2 1/4; 60,1 5/8; 72,3/8"
   stdout = """
