@@ -1,7 +1,7 @@
 # Notes
 
 ## Open questions about the spec
-- **Should the foil be blamed when it's a section's scaled rail or keel that lacks foam?** It is, since only a section that's thicker than the foil is named. So if a section's last row is typed far too thin where the foil has no row, its rails are scaled far too high, and the report says that the foil is too thick.
+None.
 
 ## Rules that must always hold
 1. A corner or hollow that I marked as deliberate, in the foil or any other curve, is never called a bump, or blamed for one.
@@ -45,3 +45,4 @@
 - A shortage between two rows names the one that lacks more foam itself, or the nearer if neither lacks any. A row with no width, such as the tip of the nose, isn't called too wide for a place that has some.
 - A section that's too thick is blamed for the shortages that it causes elsewhere, by pushing the board toward a face, if it accounts for at least half. Otherwise the bottom curve is. The row that's named is the section's furthest from the bottom curve, though the wrong one may be on its other side.
 - With a foil, a row of the foil is blamed in place of that section. Between two rows, it's the one that lacks more foam at bottom and deck together, else the nearer, else the one toward the tail. But if the place that's too thick is a measured section that's thicker than the foil's curve there, by however little, the section is named.
+- The foil is blamed even when it's a section's scaled rail or keel that lacks foam. So if a section's last row is typed far too thin where the foil has no row, its rails are scaled far too high, and the report says that the foil is too thick.
