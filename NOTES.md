@@ -1,7 +1,7 @@
 # Notes
 
 ## Open questions about the spec
-None.
+- **Should rule 9 hold along the board too, between two sections with corners?** It doesn't, since the board follows the smooth curve from section to section. So where the shape changes, the board can still swell past every row. With a 1/8" vee and a round rail at 0", and square rails at 12" and 72", all 1 7/8" thick, it's 55/64" short in a 2 3/8" slab. With the middle section at 36", it fits.
 
 ## Rules that must always hold
 1. A corner or hollow that I marked as deliberate, in the foil or any other curve, is never called a bump, or blamed for one.
