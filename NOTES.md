@@ -1,7 +1,8 @@
 # Notes
 
 ## Open questions about the spec
-- **Should rule 9 hold along the board too, between two sections with corners?** It doesn't, since the board follows the smooth curve from section to section. So where the shape changes, the board can still swell past every row. With a 1/8" vee and a round rail at 0", and square rails at 12" and 72", all 1 7/8" thick, it's 55/64" short in a 2 3/8" slab. With the middle section at 36", it fits.
+- **With a tape, should a board move past its nearest marks in order to fit?** It does, since otherwise a board that fits one mark over would be called a misfit. I took "as near as you can" to mean as near as still leaves the foam.
+- **Should the report say when it's only the tape's marks that keep a board from fitting?** It doesn't, since the wording stays as it is. The shortage is blamed on a row of the board as any other is, often of the bottom curve, though a finer tape would cure it.
 
 ## Rules that must always hold
 1. A corner or hollow that I marked as deliberate, in the foil or any other curve, is never called a bump, or blamed for one.
@@ -13,6 +14,8 @@
 7. A run between two neighboring rows that I marked flat is straight when the fit is judged.
 8. When the fit is judged, my board is exactly as thick on the stringer as each row of my foil says, and between two rows is never thinner than the thinner.
 9. Between a corner in my section and the row next to it, the fitted section stays between their two heights.
+10. With a `tape` line, every number of the position is on one of my marks.
+11. A blank with no `tape` line gets the report that it got before there was such a line.
 
 ## Other rules
 - A blank is square-edged, level from side to side, and straight between its measured stations.
@@ -39,9 +42,13 @@
 - A height that would be scaled to more than ten million inches counts as that much, so the shortage that's reported is less than the true one. Only a section that's a hair thick on the stringer gets there.
 - The fitted curve leaves a run that's marked `flat` smoothly, with no corner, unless the next run is straight too.
 - Where the smooth curve would break rule 9, the section runs level at the height that it would have passed, and everywhere else it keeps that curve. So a vee isn't taken to be straight, and may count as level for most of its width. The rule is only for the fit: a bump's line is still compared with the smooth curve through its neighbors.
+- Rule 9 holds in a section, and not along the board between sections, where the board follows the smooth curve. So where the shape changes, it can swell past every row. With a 1/8" vee and a round rail at 0", and square rails at 12" and 72", all 1 7/8" thick, it's 55/64" short in a 2 3/8" slab. With the middle section at 36", it fits.
 - Between two measurements, the board is taken to be at least as wide as the narrower, and as thick as the thinner, however the fitted curve sags. With a foil, it's the foil's rows that count for thickness.
 - The board is tilted by at most 30 degrees, and is never turned end for end, rolled or moved sideways.
-- If no position fits, the one that lacks the least foam is reported, with each run of the board that's short there. Too much rocker usually shows at the tail, the middle and the nose at once.
+- If no position fits, the one that lacks the least foam is reported, or with a tape the marks nearest to it, with each run of the board that's short there. Too much rocker usually shows at the tail, the middle and the nose at once.
+- A blank has at most one `tape` line, anywhere in its file, of more than 0 and at most 1". Marks are counted from the blank's tail and from its baseline, below it as well as above.
+- With a tape, the start and the two heights each go to the mark that's nearest to where they'd be without it, or the lower of two that are equally near. The verdict, the spare foam and the shortages are for the position on the marks, so a board that fits only between marks doesn't fit.
+- If the nearest marks lack foam, the board goes to the nearest that don't, looking up to 16 marks each way for each number. Nearest is by the sum of the squares of how far the three numbers move. A tie goes to the lower start, then the lower tail and then the lower nose. Marks that would tilt the board by over 30 degrees are never used.
 - A shortage between two rows names the one that lacks more foam itself, or the nearer if neither lacks any. A row with no width, such as the tip of the nose, isn't called too wide for a place that has some.
 - A section that's too thick is blamed for the shortages that it causes elsewhere, by pushing the board toward a face, if it accounts for at least half. Otherwise the bottom curve is. The row that's named is the section's furthest from the bottom curve, though the wrong one may be on its other side.
 - With a foil, a row of the foil is blamed in place of that section. Between two rows, it's the one that lacks more foam at bottom and deck together, else the nearer, else the one toward the tail. But if the place that's too thick is a measured section that's thicker than the foil's curve there, by however little, the section is named.
