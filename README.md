@@ -43,7 +43,7 @@ Lengths are in inches, or feet and inches: `7 3/16`, `7-3/16"`, `-1/8`, `7.25`, 
 - End a row with `, corner`, `, hollow` or `, flat` to mark it as deliberate. A wing has two corners, and a vee is a corner at `0, 0`.
 - Mark a hollow on a row inside it. That one mark covers all of it, and nothing inside it is checked for bumps, so check those rows yourself.
 - `flat` excuses a straight run, but not a dent in it. Between two neighboring rows that are both marked `flat`, the board is taken to be straight.
-- In a section, between a `corner` and the row next to it, on either side, the fitted board goes no lower than the lower of the two rows, and no higher than the higher. So a belly or a crown beside a corner needs a row of its own. With a foil, that's the shape which is then scaled.
+- In a section, between a `corner` and the row next to it, on either side, the fitted board goes no lower than the lower of the two rows, and no higher than the higher. So a belly or a crown beside a corner needs a row of its own. With a foil, that's the shape which is then scaled. It doesn't hold along the board, which can swell between two sections of different shapes.
 - `tolerance 1/16` ignores bumps up to that size. Set it to the finest mark that you measured to. It's 1/32 otherwise.
 - Space your rows and sections fairly evenly. A long gap beside a short one can swell the fitted board by inches, and more rows cure that.
 - Give a foil, or else sections at the tail and the nose. With no foil, the board is taken to get no thinner past the end sections.

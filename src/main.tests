@@ -635,3 +635,12 @@ test "a section with a corner that's really too thick is short by the true amoun
       == CommandResult { exit_code: 1, stdout }
   })
 }
+
+test "a corner holds its own section, and not the board between sections" with scenarios {
+  square = "0,0; 7 1/4,0,corner; 7 1/4,1 7/8,corner; 0,1 7/8"
+  (middle, words) = each((12, `55/64" short at the bottom`), (36, "It fits the blank"))
+  sections = "{vee_section.replace("36", "0")}; section {middle}; {square}; section 72; {square}"
+  with_tool(() => {
+    expect run_on("{narrow_plank}; {sections}", slab(16, "2 3/8")).stdout.contains(words)
+  })
+}
