@@ -1,5 +1,5 @@
 // A slab of foam: how it's read from its file, and how much foam it leaves around a point.
-import ./lengths { Length }
+import ./lengths { Length, ticks_per_inch }
 import ./sheet { Line, Mistake }
 
 pub type Face = tail | nose | rails | bottom | deck
@@ -37,7 +37,10 @@ pub data Spot { along: Int, out: Int, up: Int }
 // One row of the file. `rocker` is the height of the blank's bottom.
 pub data Station { along: Length, width: Length, rocker: Length, thickness: Length }
 
-pub data Blank { stations: List<Station>, required: ByFace }
+// The distance from one mark of the shaper's tape to the next.
+pub type Tape = Int where 0 < it <= ticks_per_inch
+
+pub data Blank { stations: List<Station>, required: ByFace, tape: Tape? = none }
   where stations.size >= 2 and stations[0].along == 0 and required.least() >= 0,
     every i in 1..stations.size { stations[i - 1].along < stations[i].along }
 
@@ -128,11 +131,15 @@ fn mean_rounded_down(a: Int, weight_a: Int, b: Int, weight_b: Int) -> Int {
 pub fn parse(text: Str) -> Blank {
   // The foam for the key none applies to each face that has none of its own.
   var stations = List<Station>(), foam = Map<Face?, Length>()
+  var tape: Tape? = none
   for line in sheet.lines(text) {
     if line.keyword() is ("foam", setting) {
       face = Face.from_name(setting.words().first() else "")
       if foam.has(face) { fail line.mistake("this foam is given twice") }
       foam[face] = line.size(setting.trim_prefix(face?.name else "").trim())
+    } else if line.keyword() is ("tape", setting) {
+      if tape is not none { fail line.mistake("the tape is given twice") }
+      tape = parse_tape(line, setting)
     } else {
       station = parse_station(line)
       line.check_order(stations.last()?.along, station.along)
@@ -152,12 +159,18 @@ pub fn parse(text: Str) -> Blank {
     deck: foam_for(foam, :deck),
   }
 
-  Blank { stations, required }
+  Blank { stations, required, tape }
+}
+
+fn parse_tape(line: Line, setting: Str) -> Tape {
+  Tape.of(line.length(setting))
+    else fail line.mistake(`the tape's marks have to be more than 0" and at most 1" apart`)
 }
 
 fn parse_station(line: Line) -> Station {
-  [along, width, rocker, thickness] = line.cells()
-    else fail line.mistake("expected `foam [FACE] LENGTH` or `DISTANCE, WIDTH, ROCKER, THICKNESS`")
+  [along, width, rocker, thickness] = line.cells() else fail line.mistake(
+    "expected `foam [FACE] LENGTH`, `tape LENGTH` or `DISTANCE, WIDTH, ROCKER, THICKNESS`"
+  )
 
   Station {
     along: line.size(along),

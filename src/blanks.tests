@@ -19,7 +19,7 @@ test complaint {
   "foam 1/8", ""            => "0: say how much foam to leave at the tail, as in `foam 1/8`"
   "foam 1/8", "foam -1/8"   => "1: `-1/8` can't be negative"
   "rails", ""               => "2: this foam is given twice"
-  "0, 10, 2, 1", "0, 10, 2" => "3: expected `foam [FACE] LENGTH` or `DISTANCE, WIDTH, ROCKER, THICKNESS`"
+  "0, 10, 2, 1", "0, 10, 2" => "3: expected `foam [FACE] LENGTH`, `tape LENGTH` or `DISTANCE, WIDTH, ROCKER, THICKNESS`"
   "0, 10, 2, 1", ""         => "4: the first row has to be at the tail, which is 0"
   "6'", "30"                => "5: each row has to be further from the tail than the one before"
 }
@@ -53,4 +53,23 @@ test "each face's own foam goes to that face alone" {
   face = each(Face.all)
   required = parse("foam {face.name} 1\nfoam 0\n0, 1, 0, 1\n9, 1, 0, 1").required
   expect Face.all.filter(other => required.at(other) != 0) == [face] and required.at(face) == inch
+}
+
+test "a tape is read from any line, and is written like any other length" {
+  (written, tape) =
+    each(("1/16", inch / 16), (`1/3"`, inch / 3), ("0.000000001", 6), ("0' 1 # coarse", inch))
+  var lines = wedge.lines().map(line => Text(line))
+  lines.insert(each(0..=5), "tape {written}")
+  expect parse(lines.join("\n")) == Blank { ..parse(wedge), tape }
+  expect parse(wedge).tape is none
+}
+
+test "a tape that's out of range is refused at its line" {
+  expect complaint("foam rails 1/2", "tape {each("0", "-1/16", "1.000000001", "1'")}")
+    == `2: the tape's marks have to be more than 0" and at most 1" apart`
+}
+
+test "a tape that isn't a length is refused at its line" {
+  written = each("", "fine", "1/7", "1/16, 1/8")
+  expect complaint("foam rails 1/2", "tape {written}").starts_with("2: `{written}` ")
 }

@@ -644,3 +644,17 @@ test "a corner holds its own section, and not the board between sections" with s
     expect run_on("{narrow_plank}; {sections}", slab(16, "2 3/8")).stdout.contains(words)
   })
 }
+
+const square_plank = "{plank}; {plank_section}"
+
+test "a tape of nothing is refused at its line, and so is a second tape" with scenarios {
+  with_tool(() => {
+    expect run_on(square_plank, "foam 1/8; tape 0; 0,20,0,3; 76,20,0,3") == CommandResult {
+      exit_code: 2,
+      stderr: "bumps: blank:2: the tape's marks have to be more than 0\" and at most 1\" apart\n",
+    }
+
+    expect run_on(square_plank, "tape 1/16; foam 1/8; 0,20,0,3; 76,20,0,3; tape 1/16")
+      == CommandResult { exit_code: 2, stderr: "bumps: blank:5: the tape is given twice\n" }
+  })
+}
