@@ -5,6 +5,7 @@ import ./curves { Span }
 import ./positions { Position, least_spare }
 import ./search
 import ./surface { Slice }
+import ./tapes
 
 pub type Verdict = fits(spare: ByFace) | short(List<Shortage>)
 pub data Fit { position: Position, verdict: Verdict }
@@ -30,8 +31,12 @@ pub fn fit(blank: Blank, slices: [Slice]) -> Fit {
     every spot in slice.spots { leaves_foam(blank, result.position.place(spot)) }
   }
 
+  // With a tape, every number of that position is on one of its marks.
+  claim if blank.tape is some(tape) { tapes.is_on_marks(result.position, tape) }
+
   spots = slices.flat_map(slice => copy slice.spots)
-  position = search.best_position(blank, spots, slices[slices.size - 1].from_tail)
+  ideal = search.best_position(blank, spots, slices[slices.size - 1].from_tail)
+  position = if blank.tape is some(tape) { tapes.onto_marks(ideal, tape) } else { ideal }
   spare = least_spare(blank, spots, position)
   if spare.least() >= 0 { return Fit { position, verdict: :fits(spare) } }
   Fit { position, verdict: :short(shortages(blank, slices, position)) }

@@ -658,3 +658,74 @@ test "a tape of nothing is refused at its line, and so is a second tape" with sc
       == CommandResult { exit_code: 2, stderr: "bumps: blank:5: the tape is given twice\n" }
   })
 }
+
+fn fits_at(start: Str, tail: Str, nose: Str, spare: Str) -> CommandResult {
+  stdout = """
+    No bumps over 1/32".
+
+    It fits the blank, in this position:
+      the board's baseline starts {start}" from the blank's tail, on its stringer
+      it's {tail}" above the blank's baseline at the tail, and {nose}" at the nose
+    Foam to spare, beyond what's required:
+      {spare}
+
+    """
+  CommandResult { stdout }
+}
+
+test "the position is on the nearest marks, but only if there's a tape" with scenarios {
+  rows = "foam 1/8; 0,20,0,2 25/32; 76 7/32,20,0,2 25/32"
+  taped = `tail 2", nose 1 31/32", rails 7/8", bottom 1/4", deck 9/32"`
+  plain = `tail 1 63/64", nose 1 63/64", rails 7/8", bottom 17/64", deck 17/64"`
+  with_tool(() => {
+    expect run_on(square_plank, "tape 1/16; {rows}") == fits_at("2 1/8", "3/8", "3/8", taped)
+    expect run_on(square_plank, rows) == fits_at("2 7/64", "25/64", "25/64", plain)
+  })
+}
+
+test "of two marks that are equally near, it's the lower, even below the baseline" with scenarios {
+  spare = `tail 1 7/8", nose 2 1/8", rails 7/8", bottom 1/8", deck 3/8"`
+  with_tool(() => {
+    expect run_on(square_plank, `foam 1/8; 0,20,-1,2 3/4; 76 1/4,20,-1,2 3/4; tape 1/4"`)
+      == fits_at("2", "-3/4", "-3/4", spare)
+  })
+}
+
+test "each end of a tilted board goes to its own nearest mark" with scenarios {
+  spare = `tail 1 53/64", nose 1 7/8", rails 7/8", bottom 21/64", deck 23/64"`
+  with_tool(() => {
+    expect run_on(square_plank, "foam 1/8; tape 1/8; 0,20,0,3 1/32; 76,20,1 1/4,3 1/32")
+      == fits_at("2", "1/2", "1 3/4", spare)
+  })
+}
+
+test "the closest position of a board that doesn't fit is on the marks too" with scenarios {
+  stdout = """
+    No bumps over 1/32".
+
+    It doesn't fit the blank in any position that was tried. The closest was:
+      the board's baseline starts 2 1/8" from the blank's tail, on its stringer
+      it's 0" above the blank's baseline at the tail, and 0" at the nose
+    That leaves too little foam in 2 places:
+      0" from the tail: 1/8" short at the bottom, in a run from 0" to 72"
+        check line 10 (9", 2"): that section is too thick
+      0" from the tail: 1/8" short at the deck, in a run from 0" to 72"
+        check line 10 (9", 2"): that section is too thick
+
+    """
+  with_tool(() => {
+    expect run_on(square_plank, "foam 1/8; tape 1/16; 0,20,0,2; 76 7/32,20,0,2")
+      == CommandResult { exit_code: 1, stdout }
+  })
+}
+
+test "a board that fits only between marks doesn't fit" with scenarios {
+  with_tool(() => {
+    expect run_on(box, "{snug_slab}; tape 1/30") == run_on(box, snug_slab)
+
+    ran = run_on(box, "{snug_slab}; tape 1/16")
+    expect ran.exit_code == 1 and ran.stdout.contains(`starts 5/16" from`)
+    expect ran.stdout.contains(`1/32" short at the tail`)
+    expect ran.stdout.contains(`1/64" short at the deck`)
+  })
+}

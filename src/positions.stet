@@ -6,6 +6,8 @@ import ./lengths { from_inches, to_inches }
 // `up` from the blank's baseline, and is turned so that it climbs by `rise` over its `length`.
 pub data Position { along: Int, up: Int, rise: Int, length: Int } where rise.abs() < length
 
+pub fn Position.up_at_nose(self) -> Int { @up + @rise }
+
 // Returns where a point of the board is in the blank. If the board is tilted, that's to the nearest
 // tick, and otherwise it's exact.
 pub fn Position.place(self, spot: Spot) -> Spot {

@@ -178,10 +178,9 @@ pub fn on_fit(fit: Fit) -> Report {
 
 // These numbers aren't rounded, since it's this very position that was checked.
 fn describe(position: Position) -> Text {
-  up_at_nose = position.up + position.rise
   "  the board's baseline starts {show(position.along)} from the blank's tail, on its stringer\n"
     + "  it's {show(position.up)} above the blank's baseline at the tail,"
-    + " and {show(up_at_nose)} at the nose"
+    + " and {show(position.up_at_nose())} at the nose"
 }
 
 fn shortage_entry(shortage: Shortage) -> Entry {
