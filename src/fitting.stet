@@ -36,7 +36,12 @@ pub fn fit(blank: Blank, slices: [Slice]) -> Fit {
 
   spots = slices.flat_map(slice => copy slice.spots)
   ideal = search.best_position(blank, spots, slices[slices.size - 1].from_tail)
-  position = if blank.tape is some(tape) { tapes.onto_marks(ideal, tape) } else { ideal }
+  position = if blank.tape is some(tape) {
+    tapes.onto_marks(blank, spots, ideal, tape)
+  } else {
+    ideal
+  }
+
   spare = least_spare(blank, spots, position)
   if spare.least() >= 0 { return Fit { position, verdict: :fits(spare) } }
   Fit { position, verdict: :short(shortages(blank, slices, position)) }

@@ -124,8 +124,9 @@ fn inches_after(text: Str, words: Str) -> F64 {
 // Works from the printed words alone, with its own trigonometry and its own idea of the blank.
 test "the position that's printed leaves the required foam in a sloping slab" with scenarios {
   climb = each(-9.0, 0.0, 2.5, 14.0)
+  tape = each("", "tape 1/3", "tape 1/8")
   with_tool(() => {
-    write_file("blank", "foam 1/4\n0, 20, 0, 5\n76, 20, {climb}, 5")
+    write_file("blank", "foam 1/4\n0, 20, 0, 5\n76, 20, {climb}, 5\n{tape}")
     text = run_command("board blank").stdout
     expect text.contains("It fits")
 
@@ -727,5 +728,14 @@ test "a board that fits only between marks doesn't fit" with scenarios {
     expect ran.exit_code == 1 and ran.stdout.contains(`starts 5/16" from`)
     expect ran.stdout.contains(`1/32" short at the tail`)
     expect ran.stdout.contains(`1/64" short at the deck`)
+  })
+}
+
+test "a board that lacks foam on the nearest marks goes to the next that fit" with scenarios {
+  rows = "foam 1/8; 0,20,1/64,2 13/32; 76,20,2 45/64,2 13/32"
+  spare = `tail 1 35/64", nose 2 5/32", rails 7/8", bottom 0", deck 3/32"`
+  with_tool(() => {
+    expect run_on(square_plank, rows).stdout.contains(`starts 2 1/16" from`)
+    expect run_on(square_plank, "{rows}; tape 1/4") == fits_at("1 3/4", "1/4", "2 3/4", spare)
   })
 }

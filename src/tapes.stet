@@ -1,6 +1,9 @@
 // Moves a position onto the marks of the shaper's tape. Whether it then fits is judged apart.
-import ./blanks { Tape }
+import ./blanks { Blank, Spot, Tape, leaves_foam }
 import ./positions { Position }
+
+// How many marks each way are tried for each number, in case the nearest lack foam.
+const reach = 16
 
 // What it means for the start, and the heights at the tail and the nose, to be on marks.
 pub spec fn is_on_marks(position: Position, tape: Tape) -> Bool {
@@ -9,21 +12,47 @@ pub spec fn is_on_marks(position: Position, tape: Tape) -> Bool {
     and (position.up + position.rise) % tape == 0
 }
 
-// `ideal` is where the board would be put if there were no tape.
-pub fn onto_marks(ideal: Position, tape: Tape) -> Position {
+spec fn fits(blank: Blank, spots: [Spot], position: Position) -> Bool {
+  every spot in spots { leaves_foam(blank, position.place(spot)) }
+}
+
+// `ideal` is where the board would be put if there were no tape. This returns the nearest marks at
+// which it fits, or else the nearest of all.
+pub fn onto_marks(blank: Blank, spots: [Spot], ideal: Position, tape: Tape) -> Position {
   claim is_on_marks(result, tape)
 
-  nearest_first(ideal, tape, 1)[0]
+  choices = nearest_first(ideal, tape)
+  choices[first_fit(blank, spots, choices) else 0]
+}
+
+// A point that rules out one choice rules out most of the others, so those are tried first.
+fn first_fit(blank: Blank, spots: [Spot], choices: [Position]) -> Size? {
+  // A choice is passed over only if it lacks foam.
+  claim if result is some(at) { at < choices.size and fits(blank, spots, choices[at]) }
+  claim every at in 0..(result else choices.size) { not fits(blank, spots, choices[at]) }
+
+  var tight = List<Spot>()
+  for at, position in choices {
+    invariant every spot in tight { spots.has(spot) }
+    invariant every passed in 0..at { not fits(blank, spots, choices[passed]) }
+
+    if tight.any(spot => blank.spare(position.place(spot)).least() < 0) { continue }
+    worst = spots.min_by(spot => blank.spare(position.place(spot)).least()) else return at
+    if blank.spare(position.place(worst)).least() >= 0 { return at }
+    tight.push(worst)
+  }
+
+  none
 }
 
 // Lists the positions whose numbers are each within `reach` marks of their nearest one.
-fn nearest_first(ideal: Position, tape: Tape, reach: Int) -> List<Position> {
+fn nearest_first(ideal: Position, tape: Tape) -> List<Position> {
   claim every position in result { is_on_marks(position, tape) }
 
   var found = List<Position>()
-  for along in marks_near(ideal.along, tape, reach) {
-    for up in marks_near(ideal.up, tape, reach) {
-      for nose in marks_near(ideal.up_at_nose(), tape, reach) {
+  for along in marks_near(ideal.along, tape) {
+    for up in marks_near(ideal.up, tape) {
+      for nose in marks_near(ideal.up_at_nose(), tape) {
         // As in the search, the board is tilted by at most 30 degrees.
         if (nose - up).abs() <= ideal.length / 2 {
           found.push(Position { ..ideal, along, up, rise: nose - up })
@@ -36,7 +65,7 @@ fn nearest_first(ideal: Position, tape: Tape, reach: Int) -> List<Position> {
   found.sorted_by(position => squared_distance(position, ideal))
 }
 
-fn marks_near(ticks: Int, tape: Tape, reach: Int) -> List<Int> {
+fn marks_near(ticks: Int, tape: Tape) -> List<Int> {
   claim every mark in result { mark % tape == 0 }
 
   nearest = (ticks + (tape - 1) / 2).floor_div(tape)
