@@ -35,6 +35,7 @@ test "any board that can be read gets a report, and a misfit names a line" (
   rows: Rows,
   tolerance: Step?,
   foil_at_tail: Step?,
+  tape: blanks.Tape?,
 ) {
   board = wild_board(rows, tolerance, foil_at_tail)
   bumps = on_bumps(board)
@@ -42,7 +43,8 @@ test "any board that can be read gets a report, and a misfit names a line" (
 
   if on_sections(board) is some(faults) { expect faults.text.contains("check line") }
 
-  fit = on_fit(fitting.fit(blanks.parse(shapes.blank), surface.sample(board)))
+  blank = blanks.Blank { ..blanks.parse(shapes.blank), tape }
+  fit = on_fit(fitting.fit(blank, surface.sample(board)))
   expect fit.has_faults == fit.text.contains("check line")
 }
 

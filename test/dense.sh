@@ -34,3 +34,11 @@ awk 'BEGIN {
 timeout 60 "$PROGRAM" board blank
 timeout 60 "$PROGRAM" with_foil blank
 timeout 60 "$PROGRAM" one_section
+
+# No marks of this tape fit, so every one that's near is tried.
+{ cat blank; echo 'tape 1'; } > taped
+code=0
+timeout 60 "$PROGRAM" with_foil taped > out || code=$?
+test "$code" = 1
+grep -q "^It doesn't fit" out
+grep -qE "it's -?[0-9]+\" above the blank's baseline at the tail, and -?[0-9]+\" at the nose" out

@@ -48,3 +48,10 @@ test "$(grep -c ' in the foil ' out)" = 1
 grep -A1 '595" from the tail: reversal in the foil' out | grep -qF '(595", 2 3/4")'
 grep -qF '0" from the tail: the section is 2" thicker than the foil' out
 grep -q '^It fits the blank' out
+
+# With the finest tape that can be written, on which every sixty-fourth is a mark.
+echo 'tape 0.000000001' >> blank
+code=0
+"$PROGRAM" board blank > taped || code=$?
+test "$code" = 1
+cmp out taped
