@@ -21,6 +21,11 @@ spec fn fits(blank: Blank, spots: [Spot], position: Position) -> Bool {
 pub fn onto_marks(blank: Blank, spots: [Spot], ideal: Position, tape: Tape) -> Position {
   claim is_on_marks(result, tape)
 
+  // The board isn't left short of foam while any marks that are tried would give it enough.
+  claim every choice in nearest_first(ideal, tape) {
+    if fits(blank, spots, choice) { fits(blank, spots, result) }
+  }
+
   choices = nearest_first(ideal, tape)
   choices[first_fit(blank, spots, choices) else 0]
 }
