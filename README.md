@@ -51,6 +51,8 @@ Lengths are in inches, or feet and inches: `7 3/16`, `7-3/16"`, `-1/8`, `7.25`, 
 
 **The blank** ([example](examples/blank.txt)) has rows of distance from its tail, **full** width, height of its bottom, and thickness. It's taken to be a square-edged slab that's straight from row to row, so allow for a domed deck in the thickness. `foam 1/8` says how much has to be left all round, and `foam deck 1/4` sets one of `tail`, `nose`, `rails`, `bottom` and `deck`.
 
+`tape 1/16`, on any line of the blank's file, gives the distance from one mark of your tape to the next: more than 0, and at most 1". The start from the blank's tail and the heights at the tail and the nose are then each a whole number of marks. Each goes to the mark nearest to where it would be without that line, or the lower of two that are equally near. If that leaves too little foam, the board goes to the nearest marks that leave enough, up to 16 marks away, and if there are none it stays on the nearest. The verdict, the spare foam and the shortages are for the position that's given. So a snug board may not fit on a coarse tape's marks: try it without the line before you change the board.
+
 ## What it looks for
 - A **reversal** is a dent that a straightedge would bridge.
 - A **flat spot** is a run that's straight, or nearly, between two curves, even if they ease into it smoothly. A straight run into the tail or the nose, into a mark or across the stringer isn't one, and the turn into a marked hollow doesn't count as a curve.
@@ -80,12 +82,14 @@ With a foil, the sections give only the shape. At each distance, that's scaled i
 - **Corners in a section.** Between a corner and the row next to it, the curve that's fitted round a section goes no lower than the lower and no higher than the higher. Plotting the rows, sampling that curve and scaling it to the foil are only tested, on drawn sections.
 - **Lengths.** A length that's accepted is exactly what was written: sign, feet, inches, and fraction or decimals. That a length which is written properly is accepted, and that one is printed exactly, are only tested.
 - **The fit.** The verdict is "fits" exactly when the one position that comes with it leaves the required foam at every sampled point. Reading the blank, sampling the board, moving its points to that position and printing the position are only tested.
+- **The tape.** With a tape, the three numbers of the position are each a whole number of marks, whether or not the board fits. If any of the marks that are tried leave the required foam, so do those that are chosen. Reading the `tape` line, which marks are tried, that the nearest are chosen, and handing that choice on to the verdict are only tested.
 
 **Only tested:**
 - That rounding a fair curve to the tolerance makes no bumps. It's tried on arcs, on curves whose curvature jumps about, with rows as close as 0.2", and on rockers, outlines and sections from formulas. It has two limits. A curve that already bends less than half, or more than twice, as sharply as on both sides may be reported only once it's rounded. And rounding both numbers of the rows on a slope can leave a dent of up to 1.42 tolerances, which is reported.
 - That a run between two `flat` rows is sampled straight, that adding rows doesn't hide a corner, and that a flat spot is found however the curve eases into it. Each is tried on drawn curves.
 - That rows get the same bumps in the foil as in the outline, and the same fitted curve. Both are tried on drawn rows with marks.
 - Finding other flat spots and kinks, the fitted curves, which distance and line a fault names, and the exit codes.
+- That a blank with no `tape` line gets the report that it always did.
 - The search, which slides and tilts in steps of 1/64", and can miss a fit that has less than that to spare. Nothing proves that it finds a looser one.
 
 **Checked as it runs:** that the command reads no file but those that it's given.
