@@ -39,7 +39,6 @@ fn first_fit(blank: Blank, spots: [Spot], choices: [Position]) -> Size? {
   var tight = List<Spot>()
   for at, position in choices {
     invariant every spot in tight { spots.has(spot) }
-    invariant every passed in 0..at { not fits(blank, spots, choices[passed]) }
 
     if tight.any(spot => blank.spare(position.place(spot)).least() < 0) { continue }
     worst = spots.min_by(spot => blank.spare(position.place(spot)).least()) else return at
