@@ -73,22 +73,29 @@ With a foil, the sections give only the shape. At each distance, that's scaled i
 
 ## How sure it is
 **Proved,** for any run that finishes:
-- **Marks.** Each row of the board is what its line says, mark and all, and is carried onto its curve. No row marked `corner` or `hollow` lies inside a reported bump, or is blamed for one. Nor does one marked `flat`, unless the bump is a reversal. Splitting the file into lines and cells, filing a row under the right heading, and wording the report are only tested.
-- **Hollows.** A `hollow` mark inside a hollow covers all of it. No other unmarked row is covered, except in a hollow that's marked on a rim which it shares with no other, or on the stringer. Finding where the hollows are, and that a mark on a rim does cover one, are only tested.
-- **Dents.** Where the straightedge, rolled from one marked corner or hollow to the next, shows a gap deeper than the tolerance, that's found as a reversal, and the board has a fault. Plotting the rows, finding where the straightedge rests and measuring the depth are only tested, against a model that tries every pair of rows on drawn outlines, bottoms and sections with marks. A dent can be missed in a section that crosses itself.
-- **Crossings.** A crossing is found in a section just when two of its edges cross, it's the first, and the board then has a fault. Wording it, with its lines, is only tested, and so is finding a section that's too wide.
-- **Sections and the foil.** A section is found to disagree just when the foil has a row at its distance whose thickness differs by more than the tolerance, and the board then has a fault. Wording it is only tested.
-- **The foil in the fit.** Each row's distance is sampled. There the deck is sampled on the stringer exactly that row's thickness above the bottom curve, and between two rows at least as high as the thinner, unless the fitted foil swells to over 100 feet. That the bottom is sampled on the bottom curve, that the stringer is sampled no thicker, and how the rest of the shape is scaled are only tested.
-- **Corners in a section.** Between a corner and the row next to it, the curve that's fitted round a section goes no lower than the lower and no higher than the higher. Plotting the rows, sampling that curve and scaling it to the foil are only tested, on drawn sections.
-- **Lengths.** A length that's accepted is exactly what was written: sign, feet, inches, and fraction or decimals. That a length which is written properly is accepted, and that one is printed exactly, are only tested.
-- **The fit.** The verdict is "fits" exactly when the one position that comes with it leaves the required foam at every sampled point. Reading the blank, sampling the board, moving its points to that position and printing the position are only tested.
-- **The tape.** With a tape, the three numbers of the position are each a whole number of marks, whether or not the board fits. If any of the marks that are tried leave the required foam, so do those that are chosen. Reading the `tape` line, which marks are tried, that the nearest are chosen, and handing that choice on to the verdict are only tested.
+- **Lengths.** A length that's accepted is exactly what was written: sign, feet, inches, and fraction or decimals. That a length which is written properly is accepted is only tested.
+- **Marks.** Each row of the board is what its line says, mark and all, and is carried onto its curve. No row marked `corner` or `hollow` lies inside a reported bump, or is blamed for one. Nor does one marked `flat`, unless the bump is a reversal.
+- **Hollows.** A `hollow` mark inside a hollow covers all of it. A hollow is covered only if it has a mark of its own: inside it, or on its rim. A rim between two hollows counts only on the stringer. That a mark on a rim does cover its hollow is only tested.
+- **Dents.** If the straightedge shows a gap deeper than the tolerance, that's found as a reversal, and the board has a fault. The straightedge stops at each marked corner or hollow, and can miss a dent in a section that crosses itself. That every reversal which is reported is such a gap is only tested.
+- **Crossings.** A section is found to cross itself exactly when two of its edges cross. The first crossing is the one that's found, and the board then has a fault.
+- **Sections and the foil.** A section is found thicker or thinner than the foil exactly when the foil has a row at its distance, and they differ by more than the tolerance. The board then has a fault.
+- **The foil in the fit.** At each row of the foil, the deck is sampled on the stringer exactly that thickness above the bottom curve. Between two rows it's at least as high as the thinner, unless the fitted foil swells to over 100 feet. That nothing on the stringer is sampled higher, and how the rest of the shape is scaled, are only tested.
+- **Corners in a section.** Between a corner and the row next to it, the curve that's fitted round a section stays between their two heights.
+- **The fit.** The verdict is "fits" exactly when the one position that comes with it leaves the required foam at every sampled point. "Doesn't fit" doesn't prove that no other position would do.
+- **The tape.** With a tape, the three numbers of the position are each a whole number of marks, whether or not the board fits. If any of the marks that are tried leave the required foam, so do those that are chosen. Which marks are tried, that the nearest are chosen, and that those are the ones in the report are only tested.
 
-**Only tested:**
+**Those rules rest on steps that are only tested:**
+- **Reading.** Splitting a file into lines and cells, filing a row under the right heading, and reading the tolerance, each section's distance and all of the blank's file, with its foam and tape.
+- **The straightedge.** Plotting the rows, finding where it rests and so where the hollows are, and measuring a gap's depth. These are tried against a model that takes every pair of rows, on drawn outlines, bottoms and sections with marks.
+- **Sampling.** Fitting the curves, taking points from them, and moving those points to the position in the blank.
+- **Printing.** That the report lists each fault that was found, with the right words, lengths and lines, that it gives the position exactly, and that the exit code agrees with it.
+
+**Also only tested:**
 - That rounding a fair curve to the tolerance makes no bumps. It's tried on arcs, on curves whose curvature jumps about, with rows as close as 0.2", and on rockers, outlines and sections from formulas. It has two limits. A curve that already bends less than half, or more than twice, as sharply as on both sides may be reported only once it's rounded. And rounding both numbers of the rows on a slope can leave a dent of up to 1.42 tolerances, which is reported.
-- That a run between two `flat` rows is sampled straight, that adding rows doesn't hide a corner, and that a flat spot is found however the curve eases into it. Each is tried on drawn curves.
+- That a run between two `flat` rows is sampled straight, that adding rows doesn't hide a corner which shows with rows 3" apart, and that a flat spot is found where the curve eases into it. Each is tried on drawn curves.
 - That rows get the same bumps in the foil as in the outline, and the same fitted curve. Both are tried on drawn rows with marks.
-- Finding other flat spots and kinks, the fitted curves, which distance and line a fault names, and the exit codes.
+- Finding other flat spots and kinks, and sections that are too wide.
+- Which distance and line a fault names, and how much foam is spare or short.
 - That a blank with no `tape` line gets the report that it always did.
 - The search, which slides and tilts in steps of 1/64", and can miss a fit that has less than that to spare. Nothing proves that it finds a looser one.
 
