@@ -739,3 +739,20 @@ test "a board that lacks foam on the nearest marks goes to the next that fit" wi
     expect run_on(square_plank, "{rows}; tape 1/4") == fits_at("1 3/4", "1/4", "2 3/4", spare)
   })
 }
+
+test "a flat spot that shows at 1/16 is reported in the same words at 1/32" with scenarios {
+  board = """
+    bottom; 0,1 17/32; 6,3/4; 12,1/4; 18,1/16; 24,0; 30,0; 36,0; 42,1/16; 48,1/4; 54,3/4
+    60,1 17/32; 66,2 19/32; 72,3 15/16; outline; 0,9; 72,9; section 36; 0,0; 0,2
+    """
+  (setting, tolerance) = each(("tolerance 1/16", "1/16"), ("", "1/32"))
+  stdout = """
+    1 bump over {tolerance}":
+      30" from the tail: flat spot in the bottom curve between 18" and 42", missing 1/2" of curve
+        check line 7 (30", 0"): it leaves 1/64" less foam than the curve through its neighbors
+
+    """
+  with_tool(() => {
+    expect run_without_blank("{board}; {setting}") == CommandResult { exit_code: 1, stdout }
+  })
+}
