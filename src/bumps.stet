@@ -17,6 +17,9 @@ const flat_ratio = 6.0
 // flat spot.
 const fair_ratio = 2.0
 
+// From this tolerance down, halving it never loses a flat spot.
+const coarsest_tolerance = ticks_per_inch / 8
+
 pub type Kind =
   | reversal   // The curve bends the wrong way, so a straightedge bridges it.
   | flat_spot  // It stops bending, and then starts again.
@@ -94,6 +97,14 @@ pub fn find(points: [Point], tolerance: Length) -> List<Bump> {
   })
 
   (known + eased).sorted_by(bump => bump.worst)
+}
+
+// A place that has a flat spot at one tolerance has a bump at half of it.
+pub proof fn halving_loses_no_flat_spot(points: [Point], half: Length) {
+  require 0 < 2 * half <= coarsest_tolerance
+  claim every flat in find(points, 2 * half) {
+    if flat.kind == :flat_spot { find(points, half).any(bump => bump.span.overlaps(flat.span)) }
+  }
 }
 
 pub fn find_close_up(points: [Point], tolerance: Length) -> List<Bump> {

@@ -1,5 +1,6 @@
 // A straight run between two curves is a flat spot, however smoothly they ease into it.
 import random { Rng }
+import ./blame
 import ./bumps { Bump }
 import ./curves { Point }
 import ./lengths { sixty_fourth }
@@ -37,12 +38,24 @@ fn draw_places(edit rng: Rng) -> List<Int> {
     .filter(x => x % (if 48 <= x <= 96 { in_middle } else { at_ends }) == 0)
 }
 
-// The heights are rounded to the tolerance. The row at 36" gets the mark.
+// The heights are rounded to the tolerance.
 fn points_of(skin: Skin, shape: Shape, places: [Int], mark: Str) -> List<Point> {
+  curve_of(skin, places, 32, mark, x => shape.height(x))
+}
+
+// The row at 36" gets the mark.
+fn curve_of(
+  skin: Skin,
+  places: [Int],
+  marks_per_inch: Int,
+  mark: Str,
+  height: fn(F64) -> F64,
+) -> List<Point> {
+  scale = F64(marks_per_inch)
   rows = places.map(x => {
-    up = (32.0 * shape.height(F64(x) / 2.0)).round() - (32.0 * shape.height(0.0)).round()
-    y = if skin is :outline | :deck { 999.0 - up } else { up }
-    "{x}/2,{y}/32{if x == 72 { mark } else if x is 0 | 144 { ",corner" } else { "" }}"
+    up = (scale * height(F64(x) / 2.0)).round() - (scale * height(0.0)).round()
+    y = if skin is :outline | :deck { 999.0 * scale / 32.0 - up } else { up }
+    "{x}/2,{y}/{marks_per_inch}{if x == 72 { mark } else if x is 0 | 144 { ",corner" } else { "" }}"
   })
 
   match skin {
@@ -69,4 +82,30 @@ test "a run that the curve eases into is one flat spot, until it's marked" (seed
     and bump.kind == :flat_spot
     and covers(points, bump, 36.0)
   expect bumps.find(points_of(skin, shape, places, ",flat"), 2 * sixty_fourth) == []
+}
+
+// The run isn't quite straight, and is measured finely, so how much of it counts as straight
+// depends on the tolerance.
+fn draw_slack_run(edit rng: Rng, skin: Skin) -> List<Point> {
+  shape = Shape { ..draw_shape(edit rng), from: 28.0 + 5.0 * rng.float(), to: 39.0 }
+  slack = rng.float() / 3000.0
+  spacing = [4, 6, 12][rng.below(3)]
+  places = List.filled_by(144 / spacing + 1, at => at * spacing)
+  curve_of(skin, places, 256, "", x => shape.height(x) + slack * (x - 36.0).powi(2))
+}
+
+test "from 1/8 down, half the tolerance keeps a flat spot, or has a bump in its place" (seed: u64) {
+  var rng = random.new(seed)
+  points = draw_slack_run(edit rng, each(Skin.all))
+  var tolerance = lengths.parse(each("1/8", "0.1"))
+  var coarser = blame.faults(points, tolerance)
+  for _ in 0..5 {
+    tolerance /= 2
+    finer = blame.faults(points, tolerance)
+    for flat in coarser.filter(fault => fault.bump.kind == :flat_spot) {
+      expect finer.any(fault => fault.bump.span.overlaps(flat.bump.span))
+    }
+
+    coarser = finer
+  }
 }
