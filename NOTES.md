@@ -15,7 +15,7 @@
 8. When the fit is judged, my board is exactly as thick on the stringer as each row of my foil says, and between two rows is never thinner than the thinner.
 9. Between a corner in my section and the row next to it, the fitted section stays between their two heights.
 10. With a `tape` line, every number of the position is on one of my marks.
-11. A blank with no `tape` line gets the report that it got before there was such a line.
+11. From 1/8" down, a place that has a flat spot at one tolerance has a bump at half that tolerance.
 
 ## Other rules
 - A blank is square-edged, level from side to side, and straight between its measured stations.
@@ -30,6 +30,7 @@
 - A straightedge is never laid across a marked corner or hollow, so a dent is measured only as far as the nearest one on each side.
 - A flat spot or a kink at the edge of a reversal is reported only as that reversal.
 - A straight run is a flat spot if the curve at each end, or over the run's own length beyond it, bends more than twice as sharply after allowing for rounding. Beside a dead straight run, that allowance is spread over twice the length. A dent's rim or a kink isn't a curve that a run can ease into.
+- If twice the tolerance is at most 1/8", each flat spot that it would get is reported just as it would be there, with the same line to check, unless a bump at the board's own tolerance overlaps it. A tolerance of 0 isn't half of any other, so it gets only its own.
 - A rocker that all but stops bending in the middle may be a flat spot, since it can't be told from a curve that eases into a short straight run. That's often so for a pure cubic that's measured closely, and for a few in a hundred rockers that blend a parabola with a higher power. A `flat` mark excuses it.
 - The foil is checked for bumps just as the outline is. At one distance, bumps are listed for the outline, the bottom, the foil and then the section.
 - In the outline, the bottom and the foil, a corner that shows with rows 3" apart is still one kink when true rows are added between them. It names the row that stands out furthest, and a mark there excuses the rows around it. A tight, smooth turn that looks like a corner with rows 3" apart is a kink too.

@@ -58,7 +58,7 @@ Lengths are in inches, or feet and inches: `7 3/16`, `7-3/16"`, `-1/8`, `7.25`, 
 - A **flat spot** is a run that's straight, or nearly, between two curves, even if they ease into it smoothly. A straight run into the tail or the nose, into a mark or across the stringer isn't one, and the turn into a marked hollow doesn't count as a curve.
 - A **kink** is a point that turns over three times as sharply as both of its neighbors, so it takes two more rows on each side to see one. The apex of a rail isn't one. In the outline, the bottom and the foil, close rows are also judged as if they were 3" apart, so measuring more closely doesn't hide a corner. In a section, the closer the rows, the sharper a corner has to be to show.
 
-A flat spot or a kink is reported only if it bends less than half, or more than twice, as sharply as both sides even after allowing for rounding to the tolerance. To see a slighter one, measure more finely and lower the tolerance.
+A flat spot or a kink is reported only if it bends less than half, or more than twice, as sharply as both sides even after allowing for rounding to the tolerance. To see a slighter one, measure more finely and lower the tolerance. From 1/8" down, halving the tolerance never loses a flat spot: if no bump overlaps it at the finer one, it's reported as it was at the coarser.
 
 The line to check is the measurement without which the curve is fairest, or for a kink among close rows, the corner itself. With few rows, as in most sections, the wrong one may be its neighbor.
 
@@ -77,6 +77,7 @@ With a foil, the sections give only the shape. At each distance, that's scaled i
 - **Marks.** Each row of the board is what its line says, mark and all, and is carried onto its curve. No row marked `corner` or `hollow` lies inside a reported bump, or is blamed for one. Nor does one marked `flat`, unless the bump is a reversal.
 - **Hollows.** A `hollow` mark inside a hollow covers all of it. A hollow is covered only if it has a mark of its own: inside it, or on its rim. A rim between two hollows counts only on the stringer. That a mark on a rim does cover its hollow is only tested.
 - **Dents.** If the straightedge shows a gap deeper than the tolerance, that's found as a reversal, and the board has a fault. The straightedge stops at each marked corner or hollow, and can miss a dent in a section that crosses itself. That every reversal which is reported is such a gap is only tested.
+- **Flat spots.** From 1/8" down, each flat spot that's found at one tolerance is overlapped by a bump at half that tolerance. Finding it in the first place, and that it keeps its size and its line, are only tested.
 - **Crossings.** A section is found to cross itself exactly when two of its edges cross. The first crossing is the one that's found, and the board then has a fault.
 - **Sections and the foil.** A section is found thicker or thinner than the foil exactly when the foil has a row at its distance, and they differ by more than the tolerance. The board then has a fault.
 - **The foil in the fit.** At each row of the foil, the deck is sampled on the stringer exactly that thickness above the bottom curve. Between two rows it's at least as high as the thinner, unless the fitted foil swells to over 100 feet. That nothing on the stringer is sampled higher, and how the rest of the shape is scaled, are only tested.
@@ -96,7 +97,6 @@ With a foil, the sections give only the shape. At each distance, that's scaled i
 - That rows get the same bumps in the foil as in the outline, and the same fitted curve. Both are tried on drawn rows with marks.
 - Finding other flat spots and kinks, and sections that are too wide.
 - Which distance and line a fault names, and how much foam is spare or short.
-- That a blank with no `tape` line gets the report that it always did.
 - The search, which slides and tilts in steps of 1/64", and can miss a fit that has less than that to spare. Nothing proves that it finds a looser one.
 
 **Checked as it runs:** that the command reads no file but those that it's given.

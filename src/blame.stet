@@ -26,13 +26,13 @@ pub fn faults(points: [Point], tolerance: Length) -> List<Fault> {
   claim identical(result.map(fault => fault.bump), bumps.find(points, tolerance))
 
   bumps.find(points, tolerance).map(bump => {
-    at = culprit(points, bump, tolerance)
+    at = culprit(points, bump)
     Fault { bump, culprit: points[at].source, excess: excess(points, at) }
   })
 }
 
 // Returns the index of the point to check.
-fn culprit(points: [Point], bump: Bump, tolerance: Length) -> Size {
+fn culprit(points: [Point], bump: Bump) -> Size {
   claim result == bump.worst or (result < points.size and bump.kind.may_name(points[result].source))
 
   nearby = points[max(bump.span.first - context, 0)..min(bump.span.last + context + 1, points.size)]
@@ -45,7 +45,7 @@ fn culprit(points: [Point], bump: Bump, tolerance: Length) -> Size {
   suspects = [bump.worst, bump.worst - 1, bump.worst + 1, bump.span.first, bump.span.last]
     .filter(at => not bump.kind.is_excused_at(points[at]))
     .filter(at => bump.kind == :kink or not is_datum(points, at))
-  suspects.min_by(at => unfairness_without(nearby, points[at], tolerance)) else bump.worst
+  suspects.min_by(at => unfairness_without(nearby, points[at], bump.tolerance)) else bump.worst
 }
 
 // A section is measured from its `0, 0`, so that can't be mismeasured. It can only lack a `corner`.

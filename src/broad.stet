@@ -45,7 +45,7 @@ fn broad_kinks(points: [Point], stretch: Span, tolerance: Length) -> List<Bump> 
     // The rows around a corner look like kinks too. It's the one that stands out furthest.
     furthest = points[span.first + 1..span.last].find_max_by(row => row.at.cross(middle.heading()))
     worst = span.first + 1 + (furthest else panic("the span has a point in it"))
-    candidates.push(Bump { kind: :kink, span, worst, size })
+    candidates.push(Bump { kind: :kink, span, worst, size, tolerance })
   }
 
   worst_of_each(candidates)
@@ -76,7 +76,7 @@ fn eased_flat_spots(points: [Point], stretch: Span, tolerance: Length) -> List<B
       size = track.missing_curve(run, tolerance) else continue
       span = Span { first: stretch.first + run.first, last: stretch.first + run.last }
       worst = stretch.first + track.halfway(run)
-      candidates.push(Bump { kind: :flat_spot, span, worst, size })
+      candidates.push(Bump { kind: :flat_spot, span, worst, size, tolerance })
     }
 
     steps += 1 + steps / 8

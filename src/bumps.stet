@@ -34,7 +34,8 @@ fn View.stops_at(self, point: Point) -> Bool {
 }
 
 // The fault lies strictly between the ends of `span`. At the point `worst`, it's `size` inches.
-pub data Bump { kind: Kind, span: Span, worst: Size, size: F64 }
+// `tolerance` is the one that it showed at, which for a flat spot may be coarser than the board's.
+pub data Bump { kind: Kind, span: Span, worst: Size, size: F64, tolerance: Length }
   where span.first < worst < span.last
 
 // A corner or a hollow is never a bump. A row that's marked `flat` can still be a dent.
@@ -77,11 +78,36 @@ pub fn Kind.is_excused_at(self, point: Point) -> Bool {
   if self == :reversal { point.is_deliberate() } else { point.source.mark is not none }
 }
 
-// Looks for each kind only between the marks that excuse it.
 pub fn find(points: [Point], tolerance: Length) -> List<Bump> {
   claim every bump in result { bump.respects_marks(points) }
 
   // No dent is dropped, whatever else is found beside it.
+  claim every gap: Span {
+    if is_dent(points, gap, tolerance) { has_reversal(result, gap) }
+  }
+
+  // A place that has a flat spot at twice the tolerance has a bump at this one.
+  claim if 0 < 2 * tolerance <= coarsest_tolerance {
+    every flat in find(points, 2 * tolerance) {
+      if flat.kind == :flat_spot { result.any(bump => bump.span.overlaps(flat.span)) }
+    }
+  }
+
+  found = find_at(points, tolerance)
+  if not (0 < 2 * tolerance <= coarsest_tolerance) { return found }
+
+  // At a finer tolerance, less of a run counts as straight, and that part may miss too little curve
+  // to show.
+  lost = find(points, 2 * tolerance).filter(bump => {
+    bump.kind == :flat_spot and not found.any(other => other.span.overlaps(bump.span))
+  })
+
+  (found + lost).sorted_by(bump => bump.worst)
+}
+
+// Looks at just this tolerance, and for each kind only between the marks that excuse it.
+fn find_at(points: [Point], tolerance: Length) -> List<Bump> {
+  claim every bump in result { bump.respects_marks(points) }
   claim every gap: Span {
     if is_dent(points, gap, tolerance) { has_reversal(result, gap) }
   }
@@ -97,14 +123,6 @@ pub fn find(points: [Point], tolerance: Length) -> List<Bump> {
   })
 
   (known + eased).sorted_by(bump => bump.worst)
-}
-
-// A place that has a flat spot at one tolerance has a bump at half of it.
-pub proof fn halving_loses_no_flat_spot(points: [Point], half: Length) {
-  require 0 < 2 * half <= coarsest_tolerance
-  claim every flat in find(points, 2 * half) {
-    if flat.kind == :flat_spot { find(points, half).any(bump => bump.span.overlaps(flat.span)) }
-  }
 }
 
 pub fn find_close_up(points: [Point], tolerance: Length) -> List<Bump> {
@@ -220,7 +238,7 @@ fn reversals(points: [Point], stretch: Span, tolerance: Length) -> List<Bump> {
     deepest = depths.find_max_by(depth => depth) else panic("a gap has a point in it")
     if depths.any(depth => exceeds(depth, tolerance)) {
       worst = gap.first + 1 + deepest
-      found.push(Bump { kind: :reversal, span: gap, worst, size: depths[deepest] })
+      found.push(Bump { kind: :reversal, span: gap, worst, size: depths[deepest], tolerance })
     }
   }
 
@@ -265,7 +283,7 @@ fn flat_spot(points: [Point], stretch: Span, span: Span, tolerance: Length) -> B
   due = middle.bulge_for(min(before.curvature(), after.curvature()))
   is_slack_point = span.last - span.first == 2 and middle.bulge * flat_ratio < due
   if not is_slack_point and not is_straight(points, span, tolerance) { return none }
-  Bump { kind: :flat_spot, span, worst, size: due - middle.bulge }
+  Bump { kind: :flat_spot, span, worst, size: due - middle.bulge, tolerance }
 }
 
 // Whether, even allowing for rounding, the side bends too sharply for the run to be fair, and the
@@ -295,7 +313,8 @@ fn kinks(points: [Point], stretch: Span, tolerance: Length) -> List<Bump> {
     middle = bend_at(points, stretch, at, 1)
     after = bend_at(points, stretch, at + 1, 1)
     if kink_size(before, middle, after, tolerance) is some(size) {
-      found.push(Bump { kind: :kink, span: Span { first: at - 1, last: at + 1 }, worst: at, size })
+      span = Span { first: at - 1, last: at + 1 }
+      found.push(Bump { kind: :kink, span, worst: at, size, tolerance })
     }
   }
 

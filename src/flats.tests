@@ -103,7 +103,11 @@ test "from 1/8 down, half the tolerance keeps a flat spot, or has a bump in its 
     tolerance /= 2
     finer = blame.faults(points, tolerance)
     for flat in coarser.filter(fault => fault.bump.kind == :flat_spot) {
-      expect finer.any(fault => fault.bump.span.overlaps(flat.bump.span))
+      overlapping = finer.filter(fault => fault.bump.span.overlaps(flat.bump.span))
+      expect not overlapping.is_empty()
+
+      // Unless the finer tolerance shows its own, it's the same fault, with the same line to check.
+      expect overlapping == [flat] or overlapping.all(fault => fault.bump.tolerance == tolerance)
     }
 
     coarser = finer

@@ -83,7 +83,12 @@ test "rounding explains more on a slope, where both numbers count" {
 test "far above the tolerance, a kink turns three times as sharply, and a flat spot a sixth" {
   expect kinds_in([37.0, 13.5, 0.0, 13.5, 37.0]) == []
   expect kinds_in([41.0, 15.5, 0.0, 15.5, 41.0]) == [:kink]
-  expect kinds_in([27.0, 2.0, 0.0, 2.0, 27.0]) == []
+  expect kinds_in([30.0, 2.2, 0.0, 2.2, 30.0]) == []
+  expect kinds_in([33.0, 2.2, 0.0, 2.2, 33.0]) == [:flat_spot]
+}
+
+test "a run that's straight to within 1/8 needn't be as slack as that" {
+  expect kinds_in([27.0, 2.0, 0.0, 2.0, 27.0]) == [:flat_spot]
   expect kinds_in([30.0, 2.0, 0.0, 2.0, 30.0]) == [:flat_spot]
 }
 
