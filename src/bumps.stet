@@ -276,8 +276,8 @@ fn flat_spot(points: [Point], stretch: Span, span: Span, tolerance: Length) -> B
   worst = span.first + stride
   middle = Bend(points[span.first], points[worst], points[span.last])
   before = bend_at(points, stretch, span.first, stride)
-  after = bend_at(points, stretch, span.last, stride)
   if not is_surely_sharper(before, middle, tolerance) { return none }
+  after = bend_at(points, stretch, span.last, stride)
   if not is_surely_sharper(after, middle, tolerance) { return none }
 
   due = middle.bulge_for(min(before.curvature(), after.curvature()))
@@ -289,6 +289,9 @@ fn flat_spot(points: [Point], stretch: Span, span: Span, tolerance: Length) -> B
 // Whether, even allowing for rounding, the side bends too sharply for the run to be fair, and the
 // run is missing more than the tolerance of its curve.
 fn is_surely_sharper(side: Bend, run: Bend, tolerance: Length) -> Bool {
+  // Among close rows this settles nearly every case, and much sooner than the rest would.
+  if side.bulge < lengths.to_inches(tolerance) { return false }
+
   least_due = run.bulge_for(side.gentlest(tolerance))
   least_due > 0.0
     and exceeds(least_due - run.bulge, tolerance)
