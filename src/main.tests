@@ -756,3 +756,26 @@ test "a flat spot that shows at 1/16 is reported in the same words at 1/32" with
     expect run_without_blank("{board}; {setting}") == CommandResult { exit_code: 1, stdout }
   })
 }
+
+test "a deep dent leaves less foam, though its row is nearer to the other side" with scenarios {
+  (rows, place, depth, line) = each(
+    ("0,0; 9,0,corner; 9,2,corner; 0,1/4", "deck at", `1 3/4"`, `11 (0", 1/4")`),
+    (
+      "0,0,corner; 4,1 1/2; 9,0,corner; 9,2,corner; 0,2",
+      `bottom 4" out from`,
+      `1 1/2"`,
+      `9 (4", 1 1/2")`,
+    ),
+  )
+
+  stdout = """
+    1 bump over 1/32":
+      36" from the tail: reversal in the section's {place} the stringer, {depth} deep
+        check line {line}: it leaves {depth} less foam than the curve through its neighbors
+
+    """
+  with_tool(() => {
+    expect run_without_blank("{plank}; section 36; {rows}")
+      == CommandResult { exit_code: 1, stdout }
+  })
+}
