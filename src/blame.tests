@@ -64,3 +64,33 @@ test "half an inch of error in the example's outline or bottom is traced to its 
   found = faults(points, tolerance)
   expect not found.is_empty() and found.all(fault => fault.culprit == fair[at].source)
 }
+
+// The section is 2" thick, and the row is anywhere from just under its own side to just short of
+// the other. The corners on the stringer keep its mirror image from swaying the curve.
+test "a sunken row is measured against its own side, however deep it lies" (place: u8, depth: u8) {
+  is_deck = each(false, true)
+  rail = each("12,0,corner; 12,2,corner", "12,0,corner; 13,1; 12,2,corner")
+  step = each(1, 3, 6)
+  sunk = step * (1 + Int(place) % (12 / step - 1))
+  inches = F64(1 + Int(depth) % 31) / 16.0
+
+  xs = List.filled_by(12 / step - 1, at => (at + 1) * step)
+  under = xs.map(x => "{x},{if x == sunk and not is_deck { inches } else { 0.0 }}").join(";")
+  over = xs.reversed().map(x => "{x},{if x == sunk and is_deck { 2.0 - inches } else { 2.0 }}")
+  points = section("0,0,corner; {under}; {rail}; {over.join(";")}; 0,2,corner")
+
+  at = points.find_where(point => point.at.x == F64(sunk) and 0.0 < point.at.y < 2.0)
+    else panic("one row is sunk")
+  expect excess(points, at) is some(found) and found.is_near(-inches, 1e-9)
+}
+
+test "a row that's sunk into a rounded section never has too much foam" (depth: u8) {
+  xs = [0.0, 4.0, 8.0, 9.0, 9.5, 9.0, 7.0, 4.0, 0.0]
+  var heights = [0.0, 0.0, 0.1, 0.4, 1.0, 1.6, 2.1, 2.4, 2.5]
+  (sunk, other_side) = each((1, 2.4), (2, 1.85), (3, 1.6), (5, 0.4), (6, 0.1), (7, 0.0), (8, 0.0))
+  heights[sunk] += (other_side - heights[sunk]) * (0.25 + 0.74 * F64(depth) / 255.0)
+  points = section(List.filled_by(9, at => "{xs[at]},{heights[at].to_fixed(6)}").join(";"))
+
+  // The four mirrored rows of the bottom come first.
+  expect excess(points, 4 + sunk) is some(inches) and inches < 0.0
+}
