@@ -35,6 +35,7 @@
 - The foil is checked for bumps just as the outline is. At one distance, bumps are listed for the outline, the bottom, the foil and then the section.
 - In the outline, the bottom and the foil, a corner that shows with rows 3" apart is still one kink when true rows are added between them. It names the row that stands out furthest, and a mark there excuses the rows around it. A tight, smooth turn that looks like a corner with rows 3" apart is a kink too.
 - A section's `0, 0` is what the rest is measured from, so a dent there is blamed on another row if there's one that isn't a corner or a hollow.
+- The foam that a row leaves is measured square to the line between its neighbors, and only against its own side of a section: the deck for a row of the deck, and the bottom for a row of the bottom. If that side isn't across from the row, no amount is given.
 - A section is stretched to the outline's width, and also has to fit as it was measured. One that's narrower, or has no row of the outline at its distance, gets no fault for its width.
 - A section's thickness is the height of its last row. It's a fault if that differs by more than the tolerance from the foil's row at the same distance, whatever the marks. With no such row, there's no fault. A section's faults are listed as width, thickness and then crossing.
 - A section that passes through one of its own edges exactly at a row only touches that edge, and doesn't cross itself. So one that goes out and comes back that way, both times exactly at a row, gets no fault.

@@ -4,7 +4,7 @@
 // of it. So each suspect is left out in turn, to see whose absence leaves the fairest curve.
 import ./boards { Measurement }
 import ./bumps { Bump }
-import ./curves { Bend, Point }
+import ./curves { Bend, Point, Span }
 import ./lengths { Length }
 import ./splines
 
@@ -79,10 +79,12 @@ fn unevenness(points: [Point]) -> F64 {
 }
 
 // How many inches a point stands outside the smooth curve through its neighbors. It's negative for
-// one that's inside, and none at the end of a curve, where there's nothing to go by.
+// one that's inside. It's none at the end of a curve, or beyond the point's own side of a section,
+// where there's nothing to go by.
 fn excess(points: [Point], at: Size) -> F64? {
   if at == 0 or at == points.size - 1 { return none }
-  var neighbors = points[max(at - context, 0)..at] + points[at + 1..].first_items(context)
+  behind = points[..at].last_items(context)
+  var neighbors = behind + points[at + 1..].first_items(context)
 
   // Leaving out a row mustn't join two `flat` ones into a straight run that wasn't there.
   if points[at].source.mark != :flat {
@@ -93,7 +95,22 @@ fn excess(points: [Point], at: Size) -> F64? {
 
   place = points[at].at
   direction = try (points[at + 1].at - points[at - 1].at).normalize()
-  crossings = splines.through(neighbors).crossings(place, direction)
-  nearest = try crossings.min_by(crossing => (crossing - place).length())
-  (place - nearest).cross(direction)
+  side = own_side(neighbors, Span { first: behind.size - 1, last: behind.size })
+  due = try splines.through(neighbors).part(side).crossings(place, direction).first()
+  (place - due).cross(direction)
+}
+
+// Widens the span for as long as the curve keeps going that way. So it stops at a section's rail,
+// and takes in none of the other side.
+fn own_side(points: [Point], span: Span) -> Span {
+  heading = points[span.last].at - points[span.first].at
+  is_onward = List.filled_by(points.size - 1, at => {
+    step = points[at + 1].at - points[at].at
+    step.dot(heading) > 0.0 and step.x * heading.x >= 0.0
+  })
+
+  var side = span
+  while is_onward.get(side.first - 1) == true { side.first -= 1 }
+  while is_onward.get(side.last) == true { side.last += 1 }
+  side
 }

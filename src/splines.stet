@@ -5,7 +5,7 @@
 // straight between two points that are both marked `flat`, so two such runs meet at a corner too.
 // Beside a section's corner it's also kept between the heights of the two rows, smooth or not.
 import vectors { Vec2, vec2 }
-import ./curves { Bend, Point }
+import ./curves { Bend, Point, Span }
 
 // A cubic Bézier curve from one measured point to the next.
 data Piece {
@@ -146,6 +146,11 @@ fn Piece.crossing(self, place: Vec2<F64>, direction: Vec2<F64>) -> Vec2<F64>? {
   }
 
   @at(low)
+}
+
+// The same curve, from one of its points to another.
+pub fn Spline.part(self, span: Span) -> Spline {
+  Spline { knots: @knots[span.first..=span.last], pieces: @pieces[span.first..span.last] }
 }
 
 // Returns each place where the curve meets the line through `place` that's square to `direction`.
