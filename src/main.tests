@@ -779,3 +779,37 @@ test "a deep dent leaves less foam, though its row is nearer to the other side" 
       == CommandResult { exit_code: 1, stdout }
   })
 }
+
+const thin_section = "section 36; 0,0; 0,2"
+
+test "of two neighboring rows that are too high, the deeper is named" with scenarios {
+  board = """
+    bottom; 0,2 1/4; 6,1 9/16; 12,1; 18,9/16; 24,1/4; 30,1/16; 36,1/2; 42,17/32; 48,1/4; 54,9/16
+    60,1; 66,1 9/16; 72,2 1/4; outline; 0,9; 72,9; {thin_section}
+    """
+  stdout = """
+    1 bump over 1/32":
+      36" from the tail: reversal in the bottom curve between 30" and 48", 3/8" deep
+        check line 8 (36", 1/2"): it leaves 1/2" less foam than the curve through its neighbors
+
+    """
+  with_tool(() => {
+    expect run_without_blank(board) == CommandResult { exit_code: 1, stdout }
+  })
+}
+
+test "of three neighboring rows that are too narrow, the deepest is named" with scenarios {
+  board = """
+    outline; 0,5 1/2; 6,6 7/8; 12,8; 18,8 7/8; 24,9 1/2; 30,9 1/8; 36,9; 42,9 1/8; 48,9 1/2
+    54,8 7/8; 60,8; 66,6 7/8; 72,5 1/2; bottom; 0,0; 72,0; {thin_section}
+    """
+  stdout = """
+    1 bump over 1/32":
+      36" from the tail: reversal in the outline between 24" and 48", 1/2" deep
+        check line 8 (36", 9"): it leaves 1" less foam than the curve through its neighbors
+
+    """
+  with_tool(() => {
+    expect run_without_blank(board) == CommandResult { exit_code: 1, stdout }
+  })
+}
