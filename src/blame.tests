@@ -94,3 +94,42 @@ test "a row that's sunk into a rounded section never has too much foam" (depth: 
   // The four mirrored rows of the bottom come first.
   expect excess(points, 4 + sunk) is some(inches) and inches < 0.0
 }
+
+type Skin = outline | bottom | deck
+
+// A gentle parabola, with a row every `spacing` inches. Each stands out further by its `errors`.
+fn mistyped(skin: Skin, spacing: Int, errors: [F64]) -> List<Point> {
+  rows = List.filled_by(errors.size, at => {
+    foam = 20.0 - F64(at * spacing).powi(2) / 8000.0 + errors[at]
+    "{at * spacing},{(if skin == :bottom { -foam } else { foam }).to_fixed(9)}"
+  })
+
+  match skin {
+    :outline => outline(rows.join(";"))
+    :bottom => bottom(rows.join(";"))
+    :deck => section("0,0; {(errors.size - 1) * spacing},0,corner; {rows.reversed().join(";")}")
+  }
+}
+
+test "of two or three wrong neighbors, one is named, with its own error" (
+  place: u8,
+  sizes: [u8; 3],
+) {
+  skin = each(Skin.all)
+  spacing = each(1, 3, 6)
+  count = each(2, 3)
+  outward = each(-1.0, 1.0)
+  first = 4 + Int(place) % 8
+  var errors = List.filled(19, 0.0)
+  for at in 0..count {
+    errors[first + at] = outward * (0.75 + F64(sizes[at]) / 1024.0)
+  }
+
+  dents =
+    faults(mistyped(skin, spacing, errors), tolerance).filter(fault => fault.bump.kind == :reversal)
+  expect not dents.is_empty()
+  for dent in dents {
+    error = errors[dent.culprit.x / (spacing * lengths.ticks_per_inch)]
+    expect error != 0.0 and dent.excess is some(inches) and inches.is_near(error, 1.0 / 128.0)
+  }
+}
