@@ -34,6 +34,7 @@
 - A rocker that all but stops bending in the middle may be a flat spot, since it can't be told from a curve that eases into a short straight run. That's often so for a pure cubic that's measured closely, and for a few in a hundred rockers that blend a parabola with a higher power. A `flat` mark excuses it.
 - The foil is checked for bumps just as the outline is. At one distance, bumps are listed for the outline, the bottom, the foil and then the section.
 - In the outline, the bottom and the foil, a corner that shows with rows 3" apart is still one kink when true rows are added between them. It names the row that stands out furthest, and a mark there excuses the rows around it. A tight, smooth turn that looks like a corner with rows 3" apart is a kink too.
+- When two or three neighbors are blamed for a dent, they're the fewest that remove it, then those that leave the curve fairest, and then those with the most rows inside the dent. A corner, a hollow or a section's `0, 0` is never among them. A dent is gone when no reversal overlaps it, judging by four rows beyond each rim.
 - A section's `0, 0` is what the rest is measured from, so a dent there is blamed on another row if there's one that isn't a corner or a hollow.
 - The foam that a row leaves is measured square to the line between its neighbors, and only against its own side of a section: the deck for a row of the deck, and the bottom for a row of the bottom. If that side isn't across from the row, no amount is given.
 - A section is stretched to the outline's width, and also has to fit as it was measured. One that's narrower, or has no row of the outline at its distance, gets no fault for its width.

@@ -62,6 +62,8 @@ A flat spot or a kink is reported only if it bends less than half, or more than 
 
 The line to check is the measurement without which the curve is fairest, or for a kink among close rows, the corner itself. With few rows, as in most sections, the wrong one may be its neighbor.
 
+If a dent remains whichever one row is left out, but goes when two or three neighbors are, the line is one of those: the dent's deepest row, or else the nearest to it. Its foam is measured against the curve without them all, so mend it and run the check again. **Three is the limit.** With four or more wrong rows side by side, or wrong rows that aren't neighbors, the line may be a right one.
+
 Three faults in a section are listed after the bumps, and no mark excuses them:
 - It's **too wide** if its widest row is further out than the outline's row at the same distance, by more than the tolerance.
 - It's **thicker or thinner than the foil** if the height of its last row differs from the foil's row at the same distance, by more than the tolerance.

@@ -1,7 +1,8 @@
 // Names the measurement that's most responsible for a bump.
 //
 // That needn't be where the bump shows: a point that stands too far out makes a dent on each side
-// of it. So each suspect is left out in turn, to see whose absence leaves the fairest curve.
+// of it. So each suspect is left out in turn, to see whose absence leaves the fairest curve. If
+// no one row's absence removes a dent, two or three neighbors are left out together.
 import ./boards { Measurement }
 import ./bumps { Bump }
 import ./curves { Bend, Point, Span }
@@ -10,6 +11,9 @@ import ./splines
 
 // How many points on each side of a bump are looked at to judge it.
 const context = 4
+
+// The most neighboring rows that are taken to be wrong together.
+const most_wrong = 3
 
 // A bump, with the measurement to check and that measurement's `excess`.
 pub data Fault { bump: Bump, culprit: Measurement, excess: F64? }
@@ -26,26 +30,102 @@ pub fn faults(points: [Point], tolerance: Length) -> List<Fault> {
   claim identical(result.map(fault => fault.bump), bumps.find(points, tolerance))
 
   bumps.find(points, tolerance).map(bump => {
-    at = culprit(points, bump)
-    Fault { bump, culprit: points[at].source, excess: excess(points, at) }
+    wrong = wrong_neighbors(points, bump)
+
+    // This goes by the line, since the deepest point may be a mirror image.
+    deepest = points[bump.worst].source.line
+    at = wrong.min_by(row => (points[row].source.line - deepest).abs()) else culprit(points, bump)
+    left_out = wrong.map(row => points[row])
+    Fault { bump, culprit: points[at].source, excess: excess(points, at, left_out) }
   })
+}
+
+// For a dent that remains whichever one row is left out, returns the indexes of the fewest
+// neighbors without which it's gone. Otherwise there are none.
+fn wrong_neighbors(points: [Point], bump: Bump) -> List<Size> {
+  claim every at in result { at < points.size and bump.kind.may_name(points[at].source) }
+
+  if bump.kind != :reversal or not cures(points, bump, 1).is_empty() { return [] }
+  for count in 2..=most_wrong {
+    runs = cures(points, bump, count).filter(run => run.all(at => may_be_wrong(points, at, bump)))
+    fairest = runs.min_by(run => {
+      // With very few rows left, any curve is as fair as another. Then it's those in the dent.
+      outside = run.count(at => at <= bump.span.first or at >= bump.span.last)
+      (unfairness_without(points, bump, run.map(at => points[at])), outside)
+    })
+
+    if fairest is some(run) { return run }
+  }
+
+  []
+}
+
+// Lists the indexes of each run of `count` rows without which the dent is gone.
+fn cures(points: [Point], dent: Bump, count: Size) -> List<List<Size>> {
+  // A dent is just as deep for as long as it has its rims and its deepest row.
+  key_rows = [points[dent.span.first], points[dent.worst], points[dent.span.last]]
+  nearby = surroundings(points, dent)
+  var found = List<List<Size>>()
+  for first in nearby.first..=nearby.last + 1 - count {
+    run = points[first..first + count]
+    if run.any(point => point.is_mirrored()) { continue }
+    if run.any(point => is_among(key_rows, point)) and not remains_without(points, dent, run) {
+      found.push(List.filled_by(count, at => first + at))
+    }
+  }
+
+  found
+}
+
+fn remains_without(points: [Point], dent: Bump, left_out: [Point]) -> Bool {
+  kept = kept_nearby(points, dent, left_out)
+  bumps.find_dents(kept.map(at => points[at]), dent.tolerance).any(other => {
+    dent.span.overlaps(Span { first: kept[other.span.first], last: kept[other.span.last] })
+  })
+}
+
+// The points that are looked at to judge a bump.
+fn surroundings(points: [Point], bump: Bump) -> Span {
+  last = min(bump.span.last + context, points.size - 1)
+  Span { first: max(bump.span.first - context, 0), last }
+}
+
+// The indexes of those that aren't left out.
+fn kept_nearby(points: [Point], bump: Bump, left_out: [Point]) -> List<Size> {
+  nearby = surroundings(points, bump)
+  var kept = List<Size>()
+  for at in nearby.first..=nearby.last {
+    if not is_among(left_out, points[at]) { kept.push(at) }
+  }
+
+  kept
+}
+
+// Going by the line also takes in a row's mirror image.
+fn is_among(rows: [Point], point: Point) -> Bool {
+  rows.any(row => row.source.line == point.source.line)
 }
 
 // Returns the index of the point to check.
 fn culprit(points: [Point], bump: Bump) -> Size {
   claim result == bump.worst or (result < points.size and bump.kind.may_name(points[result].source))
 
-  nearby = points[max(bump.span.first - context, 0)..min(bump.span.last + context + 1, points.size)]
+  around = surroundings(points, bump)
+  nearby = points[around.first..=around.last]
 
   // Leaving out one of many close rows doesn't take a corner away. It can only hide it.
   if bump.kind == :kink and not curves.is_loop(points) and bumps.has_close_rows(nearby) {
     return bump.worst
   }
 
-  suspects = [bump.worst, bump.worst - 1, bump.worst + 1, bump.span.first, bump.span.last]
-    .filter(at => not bump.kind.is_excused_at(points[at]))
-    .filter(at => bump.kind == :kink or not is_datum(points, at))
-  suspects.min_by(at => unfairness_without(nearby, points[at], bump.tolerance)) else bump.worst
+  suspects = [bump.worst, bump.worst - 1, bump.worst + 1, bump.span.first, bump.span.last].filter(
+    at => may_be_wrong(points, at, bump)
+  )
+  suspects.min_by(at => unfairness_without(points, bump, [points[at]])) else bump.worst
+}
+
+fn may_be_wrong(points: [Point], at: Size, bump: Bump) -> Bool {
+  not bump.kind.is_excused_at(points[at]) and (bump.kind == :kink or not is_datum(points, at))
 }
 
 // A section is measured from its `0, 0`, so that can't be mismeasured. It can only lack a `corner`.
@@ -54,15 +134,14 @@ fn is_datum(points: [Point], at: Size) -> Bool {
 }
 
 // The size of the bumps that remain comes first, and how unevenly the curve bends settles a tie.
-fn unfairness_without(points: [Point], suspect: Point, tolerance: Length) -> (F64, F64) {
-  // Going by the line also leaves out the suspect's mirror image.
-  rest = points.filter(point => point.source.line != suspect.source.line)
+fn unfairness_without(points: [Point], bump: Bump, suspects: [Point]) -> (F64, F64) {
+  rest = kept_nearby(points, bump, suspects).map(at => points[at])
 
   // A `flat` mark leaves with its row, and the straight run that it excused doesn't count against
   // it.
-  remaining =
-    bumps.find_close_up(rest, tolerance).filter(bump => not bump.kind.is_excused_at(suspect))
-  (remaining.sum(bump => bump.size), unevenness(rest))
+  remaining = bumps.find_close_up(rest, bump.tolerance)
+    .filter(other => not suspects.any(suspect => other.kind.is_excused_at(suspect)))
+  (remaining.sum(other => other.size), unevenness(rest))
 }
 
 // Adds up the changes in curvature from point to point. Each is relative to the curvature there, or
@@ -80,21 +159,26 @@ fn unevenness(points: [Point]) -> F64 {
 
 // How many inches a point stands outside the smooth curve through its neighbors. It's negative for
 // one that's inside. It's none at the end of a curve, or beyond the point's own side of a section,
-// where there's nothing to go by.
-fn excess(points: [Point], at: Size) -> F64? {
-  if at == 0 or at == points.size - 1 { return none }
-  behind = points[..at].last_items(context)
-  var neighbors = behind + points[at + 1..].first_items(context)
+// where there's nothing to go by. No rows that are `left_out` count as neighbors.
+fn excess(points: [Point], at: Size, left_out: [Point] = []) -> F64? {
+  // With their mirror images, the rows that are left out may be twice as many points.
+  reach = context + 2 * left_out.size
+  before = points[..at].last_items(reach).filter(point => not is_among(left_out, point))
+  after = points[at + 1..].first_items(reach).filter(point => not is_among(left_out, point))
+  previous = try before.last()
+  next = try after.first()
+  behind = before.last_items(context)
+  var neighbors = behind + after.first_items(context)
 
   // Leaving out a row mustn't join two `flat` ones into a straight run that wasn't there.
-  if points[at].source.mark != :flat {
+  if points[at].source.mark != :flat or left_out.any(point => point.source.mark != :flat) {
     for edit point in neighbors {
       if point.source.mark == :flat { point.source.mark = none }
     }
   }
 
   place = points[at].at
-  direction = try (points[at + 1].at - points[at - 1].at).normalize()
+  direction = try (next.at - previous.at).normalize()
   side = own_side(neighbors, Span { first: behind.size - 1, last: behind.size })
   due = try splines.through(neighbors).part(side).crossings(place, direction).first()
   (place - due).cross(direction)

@@ -130,6 +130,37 @@ test "of two or three wrong neighbors, one is named, with its own error" (
   expect not dents.is_empty()
   for dent in dents {
     error = errors[dent.culprit.x / (spacing * lengths.ticks_per_inch)]
-    expect error != 0.0 and dent.excess is some(inches) and inches.is_near(error, 1.0 / 128.0)
+    expect error != 0.0
+
+    // A dent in the middle of three rows that stand out goes without any one of them.
+    if outward > 0.0 and dent.bump.span.last - dent.bump.span.first == 2 { continue }
+    expect dent.excess is some(inches) and inches.is_near(error, 1.0 / 128.0)
   }
+}
+
+test "two rows that are sunk in the example's bottom are blamed, and not the row beyond" {
+  typed = shortboard.replace("42, 1/8", "42, 1 1/8").replace("48, 3/8", "48, 1 3/8")
+  expect blamed(curves.of_board(boards.parse(typed))[1].points) == [42.0]
+}
+
+test "with no other rows to go by, it's those inside the dent that are wrong" {
+  expect faults(outline("0,9; 24,7.5; 48,8; 72,9"), tolerance) is [fault]
+    and fault.culprit.y == 15 * lengths.ticks_per_inch / 2
+    and fault.excess == -1.5
+}
+
+test "rows that are sunk across the stringer are measured without their mirror images" {
+  points = section("0,0; 9,0,corner; 9,2,corner; 6,2; 3,1.25; 0,1")
+  expect faults(points, tolerance) is [fault] and fault.culprit.x == 0 and fault.excess == -1.0
+}
+
+test "a corner is never one of the wrong neighbors" {
+  expect blamed(outline("0,9; 6,9; 12,9; 18,9; 24,9; 30,10,corner; 36,10,corner; 42,9; 48,9"))
+    .all(x => x != 30.0 and x != 36.0)
+}
+
+test "four wrong neighbors are too many, so the row is measured against those beside it" {
+  points = outline("0,9; 6,9; 12,9; 18,9; 24,8; 30,8; 36,8; 42,8; 48,9; 54,9; 60,9; 66,9")
+  [fault] = faults(points, tolerance) else panic("one dent")
+  expect fault.excess == excess(points, fault.culprit.x / (6 * lengths.ticks_per_inch))
 }

@@ -159,7 +159,7 @@ fn worst_of_each(candidates: [Bump]) -> List<Bump> {
   kept
 }
 
-fn find_dents(points: [Point], tolerance: Length) -> List<Bump> {
+pub fn find_dents(points: [Point], tolerance: Length) -> List<Bump> {
   claim every bump in result { bump.respects_marks(points) }
   claim every gap: Span {
     if is_dent(points, gap, tolerance) { has_reversal(result, gap) }
