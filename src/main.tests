@@ -813,3 +813,21 @@ test "of three neighboring rows that are too narrow, the deepest is named" with 
     expect run_without_blank(board) == CommandResult { exit_code: 1, stdout }
   })
 }
+
+// It's 10'6" long. The example board fits near its tail, and nearly fits much further along.
+const long_blank = """
+  foam 1/8; 0,13 1/2,3 1/2,2 5/8; 12,19 3/4,2,3; 24,23,7/8,3 1/4; 36,24 1/4,1/4,3 1/2
+  48,24 1/2,0,3 5/8; 60,24 1/2,0,3 3/4; 72,24 1/2,1/8,3 5/8; 84,24 1/4,3/8,3 5/8
+  96,23 3/4,1,3 3/8; 108,21 3/4,2,3 1/8; 120,17,3 3/8,2 7/8; 126,13 1/2,4 1/4,2 5/8
+  """
+
+test "a board that fits a long blank still does when less foam is required" with scenarios {
+  spare = `tail 1 31/32", nose 3 53/64", rails 2 15/64", bottom 3/64", deck 1/16"`
+  with_tool(() => {
+    expect run_on(shortboard, "{long_blank}; foam nose 46")
+      == fits_at("1 31/32", "2 27/32", "-1 23/32", spare)
+
+    ran = run_on(shortboard, "{long_blank}; {each("", "tape 1/16")}")
+    expect ran.exit_code == 0 and ran.stdout.contains("It fits the blank")
+  })
+}
