@@ -1,3 +1,4 @@
+import random
 import ./blanks { ByFace, Station }
 
 const inch = lengths.ticks_per_inch
@@ -56,4 +57,67 @@ test "a hidden position is found" (slide: u8, tilt: i8, overhang: u8) {
   blank = Blank { stations, required: ByFace { tail: 0, nose: 0, rails: 0, bottom: 0, deck: 0 } }
   expect least_spare(blank, spots, hidden).least() >= 0
   expect least_spare(blank, spots, best_position(blank, spots, 72 * inch)).least() >= 0
+}
+
+// A board 48" long with a curved bottom, by its keel and its deck every 6".
+fn curved_board() -> List<Spot> {
+  List.filled_by(18, at => {
+    x = at / 2 * 6
+    curve = (x - 21) * (x - 21) * inch / 400
+    Spot { along: x * inch, out: 10 * inch - 2 * curve, up: curve + at % 2 * 2 * inch }
+  })
+}
+
+// The rows of a blank that leave `margin` beyond each of the board's points, and no more.
+fn wrap(spots: [Spot], position: Position, margin: ByFace) -> List<Station> {
+  var stations = List<Station>()
+  for pair in spots.chunks(2) {
+    (keel, deck) = (position.place(pair[0]), position.place(pair[1]))
+    for along in Set.of([keel.along, deck.along]).keys().sorted() {
+      stations.push(Station {
+        along,
+        width: 2 * (keel.out + margin.rails),
+        rocker: keel.up - margin.bottom,
+        thickness: deck.up - keel.up + margin.bottom + margin.deck,
+      })
+    }
+  }
+
+  stations
+}
+
+fn all_round(ticks: Int) -> ByFace {
+  ByFace { tail: ticks, nose: ticks, rails: ticks, bottom: ticks, deck: ticks }
+}
+
+// The board has 1/32" to spare in one part of the blank. Each of the others lacks a little foam, so
+// it's far better than the places between them.
+test "a fit with 1/32 to spare is found wherever it lies, among near misses" (seed: u64) {
+  var rng = random.new(seed)
+  spots = curved_board()
+  parts = rng.between(2, 6)
+  roomy = rng.below(parts)
+  spare = all_round(inch / 32)
+
+  var stations = List<Station>(), hidden = List<Position>()
+  for part in 0..parts {
+    along = (stations.last()?.along else 0) + 12 * inch + rng.below(30 * inch)
+    position = Position {
+      along,
+      up: rng.below(inch),
+      rise: rng.between(-6 * inch, 6 * inch),
+      length: 48 * inch,
+    }
+
+    lack = ByFace { ..spare, deck: -inch / 32 - rng.between(1, inch / 16) }
+    stations.append(wrap(spots, position, if part == roomy { spare } else { lack }))
+    hidden.push(position)
+  }
+
+  nose = stations[stations.size - 1]
+  stations.insert(0, Station { ..stations[0], along: 0 })
+  stations.push(Station { ..nose, along: nose.along + inch / 32 + rng.below(30 * inch) })
+  blank = Blank { stations, required: all_round(0) }
+  expect least_spare(blank, spots, hidden[roomy]).least() == inch / 32
+  expect least_spare(blank, spots, best_position(blank, spots, 48 * inch)).least() >= 0
 }
