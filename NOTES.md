@@ -48,7 +48,8 @@
 - Rule 9 holds in a section, and not along the board between sections, where the board follows the smooth curve. So where the shape changes, it can swell past every row. With a 1/8" vee and a round rail at 0", and square rails at 12" and 72", all 1 7/8" thick, it's 55/64" short in a 2 3/8" slab. With the middle section at 36", it fits.
 - Between two measurements, the board is taken to be at least as wide as the narrower, and as thick as the thinner, however the fitted curve sags. With a foil, it's the foil's rows that count for thickness.
 - The board is tilted by at most 30 degrees, and is never turned end for end, rolled or moved sideways.
-- If no position fits, the one that lacks the least foam is reported, or with a tape the marks nearest to it, with each run of the board that's short there. Too much rocker usually shows at the tail, the middle and the nose at once.
+- If the board fits in several parts of a long blank, the position that's given needn't be the roomiest.
+- If no position fits, the one that lacks the least foam of those that a quick search tries is reported, or with a tape the marks nearest to it, with each run of the board that's short there. Too much rocker usually shows at the tail, the middle and the nose at once.
 - A blank has at most one `tape` line, anywhere in its file, of more than 0 and at most 1". Marks are counted from the blank's tail and from its baseline, below it as well as above.
 - With a tape, the start and the two heights each go to the mark that's nearest to where they'd be without it, or the lower of two that are equally near. The verdict, the spare foam and the shortages are for the position on the marks, so a board that fits only between marks doesn't fit.
 - If the nearest marks lack foam, the board goes to the nearest that don't, looking up to 16 marks each way for each number. Nearest is by the sum of the squares of how far the three numbers move. A tie goes to the lower start, then the lower tail and then the lower nose. Marks that would tilt the board by over 30 degrees are never used.

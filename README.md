@@ -71,6 +71,11 @@ Three faults in a section are listed after the bumps, and no mark excuses them:
 
 For the fit, smooth curves through the measurements are sampled every 1/4" at 34 points round each half of the board and along its lowest and highest ridges, and at every measurement. The board is slid, lifted and tilted, with its stringer on the blank's.
 
+A fit with 1/32" to spare is found wherever along the blank it lies. **These limits remain:**
+- A fit with less to spare can be missed.
+- The board is slid and tilted in steps of 1/64". So a fit can also be missed if the board is wedged against faces of the blank that slope by over 45 degrees, or stands more than half its length from its own baseline.
+- If nothing fits, "the closest" is the best that a quicker search found. In a long blank, another position may lack a little less.
+
 With a foil, the sections give only the shape. At each distance, that's scaled in height about the bottom curve until it's as thick on the stringer as the foil. Rails, concaves and keels scale with it, and widths don't. Each section also has to fit as it was measured.
 
 ## How sure it is
@@ -99,6 +104,6 @@ With a foil, the sections give only the shape. At each distance, that's scaled i
 - That rows get the same bumps in the foil as in the outline, and the same fitted curve. Both are tried on drawn rows with marks.
 - Finding other flat spots and kinks, and sections that are too wide.
 - Which distance and line a fault names, and how much foam is spare or short.
-- The search, which slides and tilts in steps of 1/64", and can miss a fit that has less than that to spare. Nothing proves that it finds a looser one.
+- That the search finds a fit with 1/32" to spare. It's tried on drawn blanks that nearly fit in several other places, and on slabs at every tilt.
 
 **Checked as it runs:** that the command reads no file but those that it's given.

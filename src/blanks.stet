@@ -30,6 +30,16 @@ pub fn ByFace.lesser(self, other: ByFace) -> ByFace {
   }
 }
 
+fn ByFace.greater(self, other: ByFace) -> ByFace {
+  ByFace {
+    tail: max(@tail, other.tail),
+    nose: max(@nose, other.nose),
+    rails: max(@rails, other.rails),
+    bottom: max(@bottom, other.bottom),
+    deck: max(@deck, other.deck),
+  }
+}
+
 // A point, by its distance from the tail, out from the stringer and up from the baseline. It stands
 // for its mirror image too.
 pub data Spot { along: Int, out: Int, up: Int }
@@ -102,6 +112,11 @@ pub fn Blank.spare(self, spot: Spot) -> ByFace {
   prove (spot.up + @required.deck <= deck)
     == ((spot.up + @required.deck) * run
       <= (a.rocker + a.thickness) * of_a + (b.rocker + b.thickness) * of_b)
+  @spare_within(spot, width, bottom, deck)
+}
+
+// The same, given the blank's width and the heights of its bottom and its deck at the point.
+fn Blank.spare_within(self, spot: Spot, width: Int, bottom: Int, deck: Int) -> ByFace {
   ByFace {
     tail: spot.along - @required.tail,
     nose: @length() - spot.along - @required.nose,
@@ -109,6 +124,20 @@ pub fn Blank.spare(self, spot: Spot) -> ByFace {
     bottom: spot.up - bottom - @required.bottom,
     deck: deck - spot.up - @required.deck,
   }
+}
+
+// The most that a point has to spare toward each face as it slides forward to `to`. The blank is
+// straight between its stations, so that's at one of them or at an end of the slide.
+pub fn Blank.most_spare(self, spot: Spot, to: Int) -> ByFace {
+  var most = @spare(spot).greater(@spare(Spot { ..spot, along: to }))
+  for station in @stations[@stations.partition_point(each => each.along <= spot.along)..] {
+    if station.along >= to { break }
+    slid = Spot { ..spot, along: station.along }
+    deck = station.rocker + station.thickness
+    most = most.greater(@spare_within(slid, station.width, station.rocker, deck))
+  }
+
+  most
 }
 
 // Returns the index of the station that ends the straight piece where `along` is.

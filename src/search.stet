@@ -1,29 +1,57 @@
 // Tries positions for a board in a blank. This only proposes one: whether it fits is judged apart.
-import ./blanks { Blank, Face, Spot }
-import ./lengths { sixty_fourth, to_inches }
+part sweep
+
+import ./blanks { Blank, ByFace, Face, Spot }
+import ./lengths { from_inches, sixty_fourth, ticks_per_inch, to_inches }
 import ./positions { Position, least_spare }
+
+// How far a board is slid or tilted from the first fit that the sweep finds, to get a roomier one.
+const nudge = 3 * ticks_per_inch
 
 // A higher score is better. It's the foam that's lacking, negated, and then `comfort`.
 data Trial { position: Position, score: (Int, F64) }
 
-// A board has thousands of sampled points, but only a few come near the blank's skin. So this
-// searches with a few, adds those that turn out to be tighter, and searches again until none is.
+// The quick search closes in on one part of the blank, so it can pass over a fit in another.
 pub fn best_position(blank: Blank, spots: [Spot], length: Int) -> Position {
   require spots.size > 0
 
+  quick = with_few_spots(blank, spots, tight => best_tilt(blank, tight, length))
+  if least_spare(blank, spots, quick).least() >= 0 { return quick }
+  found = sweep(blank, spots, length) else return quick
+  with_few_spots(blank, spots, tight => best_near(blank, tight, found))
+}
+
+// A board has thousands of sampled points, but only a few come near the blank's skin. So this
+// searches with a few, adds those that turn out to be tighter, and searches again until none is.
+fn with_few_spots(blank: Blank, spots: [Spot], best_for: fn([Spot]) -> Trial) -> Position {
   var tight: List<Spot> = [spots[0], spots[spots.size - 1]]
   loop {
-    position = best_tilt(blank, tight, length).position
-    expected = least_spare(blank, tight, position)
-    spares = spots.map(spot => blank.spare(position.place(spot)))
-    tighter = Face.all.filter_map(face => {
-      at = spares.find_min_by(spare => spare.at(face)) else panic("a board has points")
-      if spares[at].at(face) < expected.at(face) { spots[at] } else { none }
-    })
-
+    position = best_for(tight).position
+    tighter = tighter_spots(blank, spots, tight, position)
     if tighter.is_empty() { return position }
     tight.append(tighter)
   }
+}
+
+// For each face, the point with the least foam to spare, unless one of `tight` has as little.
+fn tighter_spots(blank: Blank, spots: [Spot], tight: [Spot], position: Position) -> List<Spot> {
+  expected = least_spare(blank, tight, position)
+  spares = spots.map(spot => blank.spare(position.place(spot)))
+  Face.all.filter_map(face => {
+    at = spares.find_min_by(spare => spare.at(face)) else panic("a board has points")
+    if spares[at].at(face) < expected.at(face) { spots[at] } else { none }
+  })
+}
+
+// The start and the rise of `found` are in the middle of their ranges, so they're tried, and the
+// result is no worse.
+fn best_near(blank: Blank, spots: [Spot], found: Position) -> Trial {
+  tilt = min(nudge, found.length / 2 - found.rise.abs())
+  best_between(found.rise - tilt, found.rise + tilt, rise => {
+    best_between(found.along - nudge, found.along + nudge, along => {
+      best_lift(blank, spots, Position { ..found, along, up: 0, rise })
+    })
+  })
 }
 
 // Tilts the board by up to 30 degrees each way.

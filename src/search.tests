@@ -121,3 +121,41 @@ test "a fit with 1/32 to spare is found wherever it lies, among near misses" (se
   expect least_spare(blank, spots, hidden[roomy]).least() == inch / 32
   expect least_spare(blank, spots, best_position(blank, spots, 48 * inch)).least() >= 0
 }
+
+// The sweep rules positions out by this bound, so one that's too low would lose a fit.
+test "no position in a region leaves a point more foam than its bound" (seed: u64) {
+  var rng = random.new(seed)
+  rows = List.filled_by(20, at => "{5 * at},{rng.below(20)},{rng.below(20)},{rng.below(20)}")
+  blank = blanks.parse("foam 1/8\n{rows.join("\n")}")
+  spot = Spot { along: rng.below(48 * inch), out: inch, up: rng.between(-9 * inch, 9 * inch) }
+  (start, rise) = (rng.between(-9 * inch, 60 * inch), rng.between(-24 * inch, 24 * inch))
+  starts = Range { low: start, high: start + rng.below(each(1, 20 * inch)) }
+  rises = Range { low: rise, high: rng.between(rise, 24 * inch) }
+  region = Region { starts, rises, length: 48 * inch }
+
+  most = most_spare(blank, spot, region)
+  for _ in 0..20 {
+    position = region.at(rng.between(starts.low, starts.high), rng.between(rises.low, rises.high))
+    spare = blank.spare(position.place(spot))
+    expect Face.all.all(face => spare.at(face) <= most.at(face))
+  }
+}
+
+// The slab slopes by up to 29 degrees. The box is far above its own baseline, which when tilted
+// can start well behind the blank. The slab is just wide enough, and 1/32" longer at each end.
+test "the sweep finds a snug fit at any tilt, wherever the baseline is" (tilt: i8, lift: u8) {
+  spots = box.map(spot => Spot { ..spot, up: spot.up + Int(lift) * inch / 10 })
+  tilted = Position { along: 0, up: 0, rise: Int(tilt) * inch * 29 / 128, length: 60 * inch }
+  corners = spots.map(spot => tilted.place(spot))
+  ends = corners.map(corner => corner.along).sorted()
+  slope = F64(corners[2].up - corners[0].up) / F64(corners[2].along - corners[0].along)
+  thickness = from_inches(2.0 * slope.hypot(1.0)) + inch / 16
+  length = ends[3] - ends[0] + inch / 16
+  stations: List<Station> = [0, length].map(along => {
+    Station { along, width: 20 * inch, rocker: from_inches(slope * to_inches(along)), thickness }
+  })
+
+  blank = Blank { stations, required: all_round(0) }
+  expect sweep(blank, spots, 60 * inch) is some(found)
+    and least_spare(blank, spots, found).least() >= 0
+}

@@ -55,3 +55,19 @@ code=0
 "$PROGRAM" board blank > taped || code=$?
 test "$code" = 1
 cmp out taped
+
+# A blank of the greatest length that's a hair too thin for a box, but for one place near its nose.
+printf '%s\n' outline 0,9 72,9 bottom 0,0 72,0 'section 36' 0,0 9,0,corner 9,2,corner 0,2 > box
+write_blank() {
+  printf '%s\n' 'foam 1/8' '0, 20, 0, 2.249' '1110, 20, 11.1, 2.249' "1111, 20, 11.11, $1" \
+    "1183 1/4, 20, 11.8325, $1" '1184, 20, 11.84, 1' '1200, 20, 12, 1' > blank
+}
+
+write_blank '2 5/16'
+timeout 60 "$PROGRAM" box blank | grep -q '^It fits the blank'
+
+write_blank 2.249
+code=0
+timeout 60 "$PROGRAM" box blank > out || code=$?
+test "$code" = 1
+grep -q "^It doesn't fit" out
