@@ -831,3 +831,37 @@ test "a board that fits a long blank still does when less foam is required" with
     expect ran.exit_code == 0 and ran.stdout.contains("It fits the blank")
   })
 }
+
+test "a board that would fit without the tape has the tape's line to check" with scenarios {
+  (rows, start, up, shortage, line) = each(
+    (
+      "foam 1/8; tape 1/16; 0,20,1/64,2 9/32; 76,20,1/64,2 9/32",
+      "2",
+      "1/8",
+      `1/64" short at the bottom, in a run from 0" to 72"`,
+      `2 of the blank (tape 1/16")`,
+    ),
+    (
+      "foam 1/8; 0,20,0,3; 72 1/4,20,0,3; tape 0.25",
+      "0",
+      "1/2",
+      `1/8" short at the tail`,
+      `4 of the blank (tape 1/4")`,
+    ),
+  )
+
+  stdout = """
+    No bumps over 1/32".
+
+    It doesn't fit the blank in any position that was tried. The closest was:
+      the board's baseline starts {start}" from the blank's tail, on its stringer
+      it's {up}" above the blank's baseline at the tail, and {up}" at the nose
+    That leaves too little foam in 1 place:
+      0" from the tail: {shortage}
+        check line {line}: without it, no foam is lacking
+
+    """
+  with_tool(() => {
+    expect run_on(square_plank, rows) == CommandResult { exit_code: 1, stdout }
+  })
+}
