@@ -87,3 +87,25 @@ test "rows get the same bumps in the foil as in the outline" (draws: Draws, tole
   as_foil = on_bumps(shapes.board("foil; {rows.join(";")}; outline; {level}; {rest}"))
   expect as_foil == Report { ..as_outline, text: as_outline.text.replace("outline", "foil") }
 }
+
+// The slab is about as large as the box needs, so it often fits only between marks, or not at all.
+test "the tape is blamed just when the board would fit without it" (sizes: [u8; 4]) {
+  section = "section 4; 0,0; 5,0,corner; 5,2,corner; 0,2"
+  slices = surface.sample(shapes.board("outline; 0,5; 9,5; bottom; 0,0; 9,0; {section}"))
+  [lift, climb, room, slack] = sizes.map(size => Int(size) % 16) else panic("there are four")
+  rows = """
+    foam 1/8
+    0, 11, {lift}/64, {142 + room}/64
+    {590 + slack}/64, 11, {lift + climb}/64, {142 + room}/64
+    """
+  tape = each("1/16", "1/3", "1")
+  plain = on_fit(fitting.fit(blanks.parse(rows), slices))
+  taped = on_fit(fitting.fit(blanks.parse("{rows}\n\ntape {tape}"), slices))
+
+  advice = "    check line 5 of the blank (tape {tape}\"): without it, no foam is lacking"
+  checks = taped.text.lines().filter(line => line.contains("check line"))
+  expect checks.is_empty() != taped.has_faults
+  for check in checks {
+    expect if plain.has_faults { not check.contains("tape") } else { check == advice }
+  }
+}
