@@ -2,7 +2,6 @@
 
 ## Open questions about the spec
 - **With a tape, should a board move past its nearest marks in order to fit?** It does, since otherwise a board that fits one mark over would be called a misfit. I took "as near as you can" to mean as near as still leaves the foam.
-- **Should the report say when it's only the tape's marks that keep a board from fitting?** It doesn't, since the wording stays as it is. The shortage is blamed on a row of the board as any other is, often of the bottom curve, though a finer tape would cure it.
 
 ## Rules that must always hold
 1. A corner or hollow that I marked as deliberate, in the foil or any other curve, is never called a bump, or blamed for one.
@@ -16,6 +15,7 @@
 9. Between a corner in my section and the row next to it, the fitted section stays between their two heights.
 10. With a `tape` line, every number of the position is on one of my marks.
 11. From 1/8" down, a place that has a flat spot at one tolerance has a bump at half that tolerance.
+12. If only my tape keeps my board from fitting, no row of my board is blamed.
 
 ## Other rules
 - A blank is square-edged, level from side to side, and straight between its measured stations.

@@ -51,7 +51,7 @@ Lengths are in inches, or feet and inches: `7 3/16`, `7-3/16"`, `-1/8`, `7.25`, 
 
 **The blank** ([example](examples/blank.txt)) has rows of distance from its tail, **full** width, height of its bottom, and thickness. It's taken to be a square-edged slab that's straight from row to row, so allow for a domed deck in the thickness. `foam 1/8` says how much has to be left all round, and `foam deck 1/4` sets one of `tail`, `nose`, `rails`, `bottom` and `deck`.
 
-`tape 1/16`, on any line of the blank's file, gives the distance from one mark of your tape to the next: more than 0, and at most 1". The start from the blank's tail and the heights at the tail and the nose are then each a whole number of marks. Each goes to the mark nearest to where it would be without that line, or the lower of two that are equally near. If that leaves too little foam, the board goes to the nearest marks that leave enough, up to 16 marks away, and if there are none it stays on the nearest. The verdict, the spare foam and the shortages are for the position that's given. So a snug board may not fit on a coarse tape's marks: try it without the line before you change the board.
+`tape 1/16`, on any line of the blank's file, gives the distance from one mark of your tape to the next: more than 0, and at most 1". The start from the blank's tail and the heights at the tail and the nose are then each a whole number of marks. Each goes to the mark nearest to where it would be without that line, or the lower of two that are equally near. If that leaves too little foam, the board goes to the nearest marks that leave enough, up to 16 marks away, and if there are none it stays on the nearest. The verdict, the spare foam and the shortages are for the position that's given. So a snug board may not fit on a coarse tape's marks. If it would fit without the `tape` line, each shortage names that line, and no row of the board. Marks further off aren't tried, even in another part of a long blank.
 
 ## What it looks for
 - A **reversal** is a dent that a straightedge would bridge.
@@ -90,7 +90,7 @@ With a foil, the sections give only the shape. At each distance, that's scaled i
 - **The foil in the fit.** At each row of the foil, the deck is sampled on the stringer exactly that thickness above the bottom curve. Between two rows it's at least as high as the thinner, unless the fitted foil swells to over 100 feet. That nothing on the stringer is sampled higher, and how the rest of the shape is scaled, are only tested.
 - **Corners in a section.** Between a corner and the row next to it, the curve that's fitted round a section stays between their two heights.
 - **The fit.** The verdict is "fits" exactly when the one position that comes with it leaves the required foam at every sampled point. "Doesn't fit" doesn't prove that no other position would do.
-- **The tape.** With a tape, the three numbers of the position are each a whole number of marks, whether or not the board fits. If any of the marks that are tried leave the required foam, so do those that are chosen. Which marks are tried, that the nearest are chosen, and that those are the ones in the report are only tested.
+- **The tape.** With a tape, the three numbers of the position are each a whole number of marks, whether or not the board fits. If any of the marks that are tried leave the required foam, so do those that are chosen. If they don't, the tape is blamed, and no row is, exactly when the position that was found before going to the marks leaves the foam. That this is the position you'd get with no `tape` line, which marks are tried, that the nearest are chosen, and that those are the ones in the report are only tested.
 
 **Those rules rest on steps that are only tested:**
 - **Reading.** Splitting a file into lines and cells, filing a row under the right heading, and reading the tolerance, each section's distance and all of the blank's file, with its foam and tape.

@@ -50,7 +50,10 @@ pub data Station { along: Length, width: Length, rocker: Length, thickness: Leng
 // The distance from one mark of the shaper's tape to the next.
 pub type Tape = Int where 0 < it <= ticks_per_inch
 
-pub data Blank { stations: List<Station>, required: ByFace, tape: Tape? = none }
+// A tape, and the number of the line in the file that gives it.
+pub data TapeLine { line: Int, spacing: Tape }
+
+pub data Blank { stations: List<Station>, required: ByFace, tape: TapeLine? = none }
   where stations.size >= 2 and stations[0].along == 0 and required.least() >= 0,
     every i in 1..stations.size { stations[i - 1].along < stations[i].along }
 
@@ -160,7 +163,7 @@ fn mean_rounded_down(a: Int, weight_a: Int, b: Int, weight_b: Int) -> Int {
 pub fn parse(text: Str) -> Blank {
   // The foam for the key none applies to each face that has none of its own.
   var stations = List<Station>(), foam = Map<Face?, Length>()
-  var tape: Tape? = none
+  var tape: TapeLine? = none
   for line in sheet.lines(text) {
     if line.keyword() is ("foam", setting) {
       face = Face.from_name(setting.words().first() else "")
@@ -168,7 +171,7 @@ pub fn parse(text: Str) -> Blank {
       foam[face] = line.size(setting.trim_prefix(face?.name else "").trim())
     } else if line.keyword() is ("tape", setting) {
       if tape is not none { fail line.mistake("the tape is given twice") }
-      tape = parse_tape(line, setting)
+      tape = TapeLine { line: line.number, spacing: parse_tape(line, setting) }
     } else {
       station = parse_station(line)
       line.check_order(stations.last()?.along, station.along)

@@ -56,10 +56,12 @@ test "each face's own foam goes to that face alone" {
 }
 
 test "a tape is read from any line, and is written like any other length" {
-  (written, tape) =
+  (written, spacing) =
     each(("1/16", inch / 16), (`1/3"`, inch / 3), ("0.000000001", 6), ("0' 1 # coarse", inch))
   var lines = wedge.lines().map(line => Text(line))
-  lines.insert(each(0..=5), "tape {written}")
+  at = each(0..=5)
+  lines.insert(at, "tape {written}")
+  tape = TapeLine { line: at + 1, spacing }
   expect parse(lines.join("\n")) == Blank { ..parse(wedge), tape }
   expect parse(wedge).tape is none
 }

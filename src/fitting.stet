@@ -1,5 +1,5 @@
 // Decides whether a board fits a blank, and if it doesn't, where and why.
-import ./blanks { Blank, ByFace, Face, Spot, leaves_foam }
+import ./blanks { Blank, ByFace, Face, Spot, TapeLine, leaves_foam }
 import ./boards { Measurement }
 import ./curves { Span }
 import ./positions { Position, least_spare }
@@ -13,15 +13,16 @@ pub data Fit { position: Position, verdict: Verdict }
 // Too much thickness is put down to `foil` or, for a section's own, to `thickness`.
 pub type Cause = length | width | thickness | foil | rocker
 
+// What to check: a row of the board's file, or the tape in the blank's.
+pub type Blame = row(Cause, Measurement) | tape(TapeLine)
+
 // A run of the board that lacks foam toward one face. Distances are from the board's tail.
-pub data Shortage {
-  face: Face,
-  from: Int,
-  to: Int,
-  worst_at: Int,
-  amount: Int,
-  cause: Cause,
-  culprit: Measurement,
+pub data Shortage { face: Face, from: Int, to: Int, worst_at: Int, amount: Int, blame: Blame }
+
+spec fn fits_off_marks(blank: Blank, slices: [Slice]) -> Bool {
+  spots = slices.flat_map(slice => copy slice.spots)
+  ideal = search.best_position(blank, spots, slices[slices.size - 1].from_tail)
+  every spot in spots { leaves_foam(blank, ideal.place(spot)) }
 }
 
 // `slices` runs from the board's tail to its nose.
@@ -32,37 +33,54 @@ pub fn fit(blank: Blank, slices: [Slice]) -> Fit {
   }
 
   // With a tape, every number of that position is on one of its marks.
-  claim if blank.tape is some(tape) { tapes.is_on_marks(result.position, tape) }
+  claim if blank.tape is some(tape) { tapes.is_on_marks(result.position, tape.spacing) }
+
+  // The tape is blamed, and no row is, just when the board fitted before it went to the marks.
+  claim if result.verdict is :short(found) {
+    every shortage in found {
+      (shortage.blame is :tape(_)) == fits_off_marks(blank, slices)
+    }
+  }
 
   spots = slices.flat_map(slice => copy slice.spots)
   ideal = search.best_position(blank, spots, slices[slices.size - 1].from_tail)
   position = if blank.tape is some(tape) {
-    tapes.onto_marks(blank, spots, ideal, tape)
+    tapes.onto_marks(blank, spots, ideal, tape.spacing)
   } else {
     ideal
   }
 
   spare = least_spare(blank, spots, position)
   if spare.least() >= 0 { return Fit { position, verdict: :fits(spare) } }
-  Fit { position, verdict: :short(shortages(blank, slices, position)) }
+  tape_at_fault = if least_spare(blank, spots, ideal).least() >= 0 { blank.tape } else { none }
+  Fit { position, verdict: :short(shortages(blank, slices, position, tape_at_fault)) }
 }
 
-fn shortages(blank: Blank, slices: [Slice], position: Position) -> List<Shortage> {
+fn shortages(
+  blank: Blank,
+  slices: [Slice],
+  position: Position,
+  tape_at_fault: TapeLine?,
+) -> List<Shortage> {
+  claim every shortage in result { (shortage.blame is :tape(_)) == (tape_at_fault is not none) }
+
   spares = slices.map(slice => least_spare(blank, slice.spots, position))
   var found = List<Shortage>()
   for face in Face.all {
     for run in runs(spares.map(spare => spare.at(face) < 0)) {
       tightest = spares[run.first..=run.last].find_min_by(spare => spare.at(face))
       worst = run.first + (tightest else panic("a run isn't empty"))
-      (cause, culprit) = blame(face, slices, spares, worst)
       found.push(Shortage {
         face,
         from: slices[run.first].from_tail,
         to: slices[run.last].from_tail,
         worst_at: slices[worst].from_tail,
         amount: -spares[worst].at(face),
-        cause,
-        culprit,
+        blame: if tape_at_fault is some(tape) {
+          :tape(tape)
+        } else {
+          blame_row(face, slices, spares, worst)
+        },
       })
     }
   }
@@ -70,12 +88,13 @@ fn shortages(blank: Blank, slices: [Slice], position: Position) -> List<Shortage
   found
 }
 
-fn blame(face: Face, slices: [Slice], spares: [ByFace], worst: Size) -> (Cause, Measurement) {
+fn blame_row(face: Face, slices: [Slice], spares: [ByFace], worst: Size) -> Blame {
   match face {
     :tail | :nose => {
-      (:length, slices[slices.size - 1].bottom_row else panic("the bottom has a row at the nose"))
+      nose = slices[slices.size - 1].bottom_row else panic("the bottom has a row at the nose")
+      :row(:length, nose)
     }
-    :rails => (:width, too_wide(slices, spares, worst))
+    :rails => :row(:width, too_wide(slices, spares, worst))
     :bottom | :deck => {
       // A place that's too thick pushes the whole board toward each face by half of its excess.
       // It's blamed if that makes up at least half of the shortage, even from elsewhere on the
@@ -84,8 +103,10 @@ fn blame(face: Face, slices: [Slice], spares: [ByFace], worst: Size) -> (Cause, 
       thickest = room.find_min_by(left => left) else panic("a board has slices")
       match [worst, thickest].first_where(at => room[at] <= spares[worst].at(face)) {
         some(place) => too_thick(slices, room, place)
-        none =>
-          (:rocker, row_for(slices, worst, slice => slice.bottom_row, at => spares[at].at(face)))
+        none => {
+          row = row_for(slices, worst, slice => slice.bottom_row, at => spares[at].at(face))
+          :row(:rocker, row)
+        }
       }
     }
   }
@@ -107,15 +128,15 @@ fn too_wide(slices: [Slice], spares: [ByFace], place: Size) -> Measurement {
 }
 
 // `room` is the foam that each slice has to spare at its bottom and its deck together.
-fn too_thick(slices: [Slice], room: [Int], place: Size) -> (Cause, Measurement) {
+fn too_thick(slices: [Slice], room: [Int], place: Size) -> Blame {
   slice = slices[place]
   is_foil = slice.thickness is some(foil)
     and not (slice.section is some(section) and section.deck_row().y > foil)
   if is_foil {
-    return (:foil, row_for(slices, place, each => each.foil_row, at => room[at]))
+    return :row(:foil, row_for(slices, place, each => each.foil_row, at => room[at]))
   }
 
-  (:thickness, row_for(slices, place, thickest_row, at => room[at]))
+  :row(:thickness, row_for(slices, place, thickest_row, at => room[at]))
 }
 
 fn thickest_row(slice: Slice) -> Measurement? {

@@ -9,7 +9,10 @@ fn fit_with(row: Str, typed: Str, blank: Str = shapes.blank) -> Fit {
 // Lists each shortage's face, its cause and the row that's blamed.
 fn summary(found: Fit) -> List<Text> {
   :short(all) = found.verdict else return ["fits"]
-  all.map(s => "{s.face.name} {s.cause.name} {show(s.culprit.x)} {show(s.culprit.y)}")
+  all.map(shortage => match shortage.blame {
+    :row(cause, row) => "{shortage.face.name} {cause.name} {show(row.x)} {show(row.y)}"
+    :tape(_) => "{shortage.face.name} tape"
+  })
 }
 
 test "the example board fits the example blank" { expect summary(fit_with("#", "#")) == ["fits"] }
@@ -80,7 +83,10 @@ test "the only row that's outside the blank is the one that's called too wide or
   board = shapes.board("outline; {outline} bottom; 0,0; 24,0; {sections}")
 
   :short(all) = fit(blank, surface.sample(board)).verdict else panic("that row is outside")
-  blamed = all.filter(shortage => shortage.cause == cause).map(shortage => shortage.culprit.y)
+  blamed = all.filter_map(shortage => {
+    if shortage.blame is :row(given, row) and given == cause { row.y } else { none }
+  })
+
   expect blamed.min() == 3 * lengths.ticks_per_inch
 }
 
@@ -91,7 +97,7 @@ fn blamed_at_pinch(rows: Str, pinched: Int) -> List<Text> {
   stations = "0,9,0,3; {pinched - 1},9,0,3; {pinched},9,1,1; {pinched + 1},9,0,3; 24,9,0,3"
   blank = blanks.parse("foam 0; {stations}".replace(";", "\n"))
   level = Position { along: 0, up: lengths.from_inches(0.5), rise: 0, length: board.nose().x }
-  found = shortages(blank, surface.sample(board), level)
+  found = shortages(blank, surface.sample(board), level, none)
   summary(Fit { position: level, verdict: :short(found) }).filter(line => line.starts_with("deck"))
 }
 

@@ -3,7 +3,7 @@ import ./blame { Fault }
 import ./blanks { Face }
 import ./boards { Board, Measurement }
 import ./curves { Curve, Span }
-import ./fitting { Fit, Shortage }
+import ./fitting { Cause, Fit, Shortage }
 import ./lengths { from_inches, show, sixty_fourth }
 import ./positions { Position }
 import ./bumps
@@ -11,15 +11,16 @@ import ./sections
 
 pub data Report { text: Text, has_faults: Bool }
 
-// One fault, as two lines.
-data Entry { from_tail: Int, what: Text, culprit: Measurement, why: Text }
+// One fault, as two lines. `culprit` is the number of the line to check, and what that says.
+data Entry { from_tail: Int, what: Text, culprit: Text, why: Text }
+
+fn quote(row: Measurement) -> Text { "{row.line} ({show(row.x)}, {show(row.y)})" }
 
 fn list(entries: [Entry]) -> Text {
   var text = ""
   for entry in entries.sorted_by(each => each.from_tail) {
-    culprit = entry.culprit
     text.add("  {show(entry.from_tail)} from the tail: {entry.what}\n")
-    text.add("    check line {culprit.line} ({show(culprit.x)}, {show(culprit.y)}): {entry.why}\n")
+    text.add("    check line {entry.culprit}: {entry.why}\n")
   }
 
   text
@@ -87,7 +88,7 @@ fn bump_entry(curve: Curve, fault: Fault) -> Entry {
   }
 
   from_tail = if curve.part is :section(distance) { distance } else { x }
-  Entry { from_tail, what, culprit: fault.culprit, why: explain(fault.excess) }
+  Entry { from_tail, what, culprit: quote(fault.culprit), why: explain(fault.excess) }
 }
 
 fn explain(excess: F64?) -> Text {
@@ -117,7 +118,7 @@ pub fn on_sections(board: Board) -> Report? {
       entries.push(Entry {
         from_tail: section.from_tail,
         what: "the section is {show(section.rail().x - row.y)} wider than the outline",
-        culprit: section.rail(),
+        culprit: quote(section.rail()),
         why: "line {row.line} has the outline at {show(row.y)}",
       })
     }
@@ -128,7 +129,7 @@ pub fn on_sections(board: Board) -> Report? {
       entries.push(Entry {
         from_tail: section.from_tail,
         what: "the section is {show(excess.abs())} {comparison} than the foil",
-        culprit: section.deck_row(),
+        culprit: quote(section.deck_row()),
         why: "line {row.line} has the foil at {show(row.y)}",
       })
     }
@@ -138,7 +139,7 @@ pub fn on_sections(board: Board) -> Report? {
       entries.push(Entry {
         from_tail: section.from_tail,
         what: "the section crosses itself",
-        culprit: section.points[edge],
+        culprit: quote(section.points[edge]),
         why: "the edge that ends here crosses the one that ends at line {other_line}",
       })
     }
@@ -189,13 +190,21 @@ fn shortage_entry(shortage: Shortage) -> Entry {
     what.add(", in a run from {show(shortage.from)} to {show(shortage.to)}")
   }
 
-  why = match shortage.cause {
+  (culprit, why) = match shortage.blame {
+    :row(cause, row) => (quote(row), explain_shortage(cause))
+    :tape(tape) =>
+      ("{tape.line} of the blank (tape {show(tape.spacing)})", "without it, no foam is lacking")
+  }
+
+  Entry { from_tail: shortage.worst_at, what, culprit, why }
+}
+
+fn explain_shortage(cause: Cause) -> Text {
+  match cause {
     :length => "the board is too long for the blank"
     :width => "the board is too wide there"
     :thickness => "that section is too thick"
     :foil => "the foil is too thick there"
     :rocker => "the bottom curve strays from the blank's there"
   }
-
-  Entry { from_tail: shortage.worst_at, what, culprit: shortage.culprit, why }
 }

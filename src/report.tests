@@ -35,7 +35,7 @@ test "any board that can be read gets a report, and a misfit names a line" (
   rows: Rows,
   tolerance: Step?,
   foil_at_tail: Step?,
-  tape: blanks.Tape?,
+  spacing: blanks.Tape?,
 ) {
   board = wild_board(rows, tolerance, foil_at_tail)
   bumps = on_bumps(board)
@@ -43,6 +43,7 @@ test "any board that can be read gets a report, and a misfit names a line" (
 
   if on_sections(board) is some(faults) { expect faults.text.contains("check line") }
 
+  tape = spacing.map(ticks => blanks.TapeLine { line: 1, spacing: ticks })
   blank = blanks.Blank { ..blanks.parse(shapes.blank), tape }
   fit = on_fit(fitting.fit(blank, surface.sample(board)))
   expect fit.has_faults == fit.text.contains("check line")
