@@ -1,7 +1,8 @@
 # Notes
 
 ## Open questions about the spec
-- **With a tape, should a board move past its nearest marks in order to fit?** It does, since otherwise a board that fits one mark over would be called a misfit. I took "as near as you can" to mean as near as still leaves the foam.
+- **Should a board that doesn't fit get the closest position in the whole of a long blank?** It doesn't, since a misfit is to be blamed as it was. It gets the best that the quick search finds, and another may lack a little less.
+- **With a tape, should marks be tried all along a long blank?** They aren't, since a tape's verdict and position are to stay as they were. So the tape can be blamed where marks in another part of the blank would fit.
 
 ## Rules that must always hold
 1. A corner or hollow that I marked as deliberate, in the foil or any other curve, is never called a bump, or blamed for one.
@@ -16,6 +17,7 @@
 10. With a `tape` line, every number of the position is on one of my marks.
 11. From 1/8" down, a place that has a flat spot at one tolerance has a bump at half that tolerance.
 12. If only my tape keeps my board from fitting, no row of my board is blamed.
+13. If my nearest marks lack foam, my board moves past them in order to fit, by up to 16 marks.
 
 ## Other rules
 - A blank is square-edged, level from side to side, and straight between its measured stations.
@@ -52,7 +54,7 @@
 - If no position fits, the one that lacks the least foam of those that a quick search tries is reported, or with a tape the marks nearest to it, with each run of the board that's short there. Too much rocker usually shows at the tail, the middle and the nose at once.
 - A blank has at most one `tape` line, anywhere in its file, of more than 0 and at most 1". Marks are counted from the blank's tail and from its baseline, below it as well as above.
 - With a tape, the start and the two heights each go to the mark that's nearest to where they'd be without it, or the lower of two that are equally near. The verdict, the spare foam and the shortages are for the position on the marks, so a board that fits only between marks doesn't fit.
-- If the nearest marks lack foam, the board goes to the nearest that don't, looking up to 16 marks each way for each number. Nearest is by the sum of the squares of how far the three numbers move. A tie goes to the lower start, then the lower tail and then the lower nose. Marks that would tilt the board by over 30 degrees are never used.
+- For rule 13, the board goes to the nearest marks that leave the foam, looking 16 each way for each number. Nearest is by the sum of the squares of how far the three numbers move. A tie goes to the lower start, then the lower tail and then the lower nose. Marks that would tilt the board by over 30 degrees are never used.
 - A shortage between two rows names the one that lacks more foam itself, or the nearer if neither lacks any. A row with no width, such as the tip of the nose, isn't called too wide for a place that has some.
 - A section that's too thick is blamed for the shortages that it causes elsewhere, by pushing the board toward a face, if it accounts for at least half. Otherwise the bottom curve is. The row that's named is the section's furthest from the bottom curve, though the wrong one may be on its other side.
 - With a foil, a row of the foil is blamed in place of that section. Between two rows, it's the one that lacks more foam at bottom and deck together, else the nearer, else the one toward the tail. But if the place that's too thick is a measured section that's thicker than the foil's curve there, by however little, the section is named.
