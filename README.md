@@ -58,7 +58,7 @@ Lengths are in inches, or feet and inches: `7 3/16`, `7-3/16"`, `-1/8`, `7.25`, 
 - A **flat spot** is a run that's straight, or nearly, between two curves, even if they ease into it smoothly. A straight run into the tail or the nose, into a mark or across the stringer isn't one, and the turn into a marked hollow doesn't count as a curve.
 - A **kink** is a point that turns over three times as sharply as both of its neighbors, so it takes two more rows on each side to see one. The apex of a rail isn't one. In the outline, the bottom and the foil, close rows are also judged as if they were 3" apart, so measuring more closely doesn't hide a corner. In a section, the closer the rows, the sharper a corner has to be to show.
 
-A flat spot or a kink is reported only if it bends less than half, or more than twice, as sharply as both sides even after allowing for rounding to the tolerance. To see a slighter one, measure more finely and lower the tolerance. From 1/8" down, halving the tolerance never loses a flat spot: if no bump overlaps it at the finer one, it's reported as it was at the coarser.
+A flat spot or a kink is reported only if it bends less than half, or more than twice, as sharply as both sides even after allowing for rounding to the tolerance. To see a slighter one, measure more finely and lower the tolerance. From 1/8" down, halving the tolerance never loses a flat spot: if no bump overlaps it at the finer one, it's reported as it was at the coarser. Each halving takes another pass over the rows, so a dense scan with a very fine tolerance can take several seconds.
 
 The line to check is the measurement without which the curve is fairest, or for a kink among close rows, the corner itself. With few rows, as in most sections, the wrong one may be its neighbor.
 
@@ -90,7 +90,7 @@ With a foil, the sections give only the shape. At each distance, that's scaled i
 - **The foil in the fit.** At each row of the foil, the deck is sampled on the stringer exactly that thickness above the bottom curve. Between two rows it's at least as high as the thinner, unless the fitted foil swells to over 100 feet. That nothing on the stringer is sampled higher, and how the rest of the shape is scaled, are only tested.
 - **Corners in a section.** Between a corner and the row next to it, the curve that's fitted round a section stays between their two heights.
 - **The fit.** The verdict is "fits" exactly when the one position that comes with it leaves the required foam at every sampled point. "Doesn't fit" doesn't prove that no other position would do.
-- **The tape.** With a tape, the three numbers of the position are each a whole number of marks, whether or not the board fits. If any of the marks that are tried leave the required foam, so do those that are chosen. If they don't, the tape is blamed, and no row is, exactly when the position that was found before going to the marks leaves the foam. That this is the position you'd get with no `tape` line, which marks are tried, that the nearest are chosen, and that those are the ones in the report are only tested.
+- **The tape.** With a tape, the three numbers of the position are each a whole number of marks, whether or not the board fits. If any of the marks that are tried leave the required foam, so do those that are chosen. If the board doesn't fit, the tape is blamed, and no row is, exactly when the position that was found before going to the marks leaves the foam. That this is the position you'd get with no `tape` line, which marks are tried, that the nearest are chosen, and that those are the ones in the report are only tested.
 
 **Those rules rest on steps that are only tested:**
 - **Reading.** Splitting a file into lines and cells, filing a row under the right heading, and reading the tolerance, each section's distance and all of the blank's file, with its foam and tape.
@@ -103,7 +103,7 @@ With a foil, the sections give only the shape. At each distance, that's scaled i
 - That a run between two `flat` rows is sampled straight, that adding rows doesn't hide a corner which shows with rows 3" apart, and that a flat spot is found where the curve eases into it. Each is tried on drawn curves.
 - That rows get the same bumps in the foil as in the outline, and the same fitted curve. Both are tried on drawn rows with marks.
 - Finding other flat spots and kinks, and sections that are too wide.
-- Which distance and line a fault names, and how much foam is spare or short.
+- Which distance and line a fault names, and how much foam is spare or short. Two or three wrong neighbors, and rows sunk to any depth in a section, are tried on drawn curves.
 - That the search finds a fit with 1/32" to spare. It's tried on drawn blanks that nearly fit in several other places, and on slabs at every tilt.
 
 **Checked as it runs:** that the command reads no file but those that it's given.
