@@ -1,9 +1,5 @@
 # Notes
 
-## Open questions about the spec
-- **Should a board that doesn't fit get the closest position in the whole of a long blank?** It doesn't, since a misfit is to be blamed as it was. It gets the best that the quick search finds, and another may lack a little less.
-- **With a tape, should marks be tried all along a long blank?** They aren't, since a tape's verdict and position are to stay as they were. So the tape can be blamed where marks in another part of the blank would fit.
-
 ## Rules that must always hold
 1. A corner or hollow that I marked as deliberate, in the foil or any other curve, is never called a bump, or blamed for one.
 2. My fractions of an inch are read exactly. A length that can't be is refused, and never rounded.
