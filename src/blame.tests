@@ -1,11 +1,8 @@
-import ./lengths { sixty_fourth }
-import ./shapes { bottom, outline, section, shortboard }
-
-const tolerance = 2 * sixty_fourth
+import ./shapes { bottom, inch, outline, section, shortboard, usual_tolerance }
 
 // The x of each bump's culprit.
 fn blamed(points: [Point]) -> List<F64> {
-  faults(points, tolerance).map(fault => lengths.to_inches(fault.culprit.x))
+  faults(points, usual_tolerance).map(fault => lengths.to_inches(fault.culprit.x))
 }
 
 test "a point that stands out is blamed for the dents on both sides of it" {
@@ -61,7 +58,7 @@ test "half an inch of error in the example's outline or bottom is traced to its 
   at = each(1..11)
   var points = copy fair
   points[at].at.y += each(-0.5, 0.5)
-  found = faults(points, tolerance)
+  found = faults(points, usual_tolerance)
   expect not found.is_empty() and found.all(fault => fault.culprit == fair[at].source)
 }
 
@@ -125,11 +122,11 @@ test "of two or three wrong neighbors, one is named, with its own error" (
     errors[first + at] = outward * (0.75 + F64(sizes[at]) / 1024.0)
   }
 
-  dents =
-    faults(mistyped(skin, spacing, errors), tolerance).filter(fault => fault.bump.kind == :reversal)
+  dents = faults(mistyped(skin, spacing, errors), usual_tolerance)
+    .filter(fault => fault.bump.kind == :reversal)
   expect not dents.is_empty()
   for dent in dents {
-    error = errors[dent.culprit.x / (spacing * lengths.ticks_per_inch)]
+    error = errors[dent.culprit.x / (spacing * inch)]
     expect error != 0.0
 
     // A dent in the middle of three rows that stand out goes without any one of them.
@@ -144,14 +141,16 @@ test "two rows that are sunk in the example's bottom are blamed, and not the row
 }
 
 test "with no other rows to go by, it's those inside the dent that are wrong" {
-  expect faults(outline("0,9; 24,7.5; 48,8; 72,9"), tolerance) is [fault]
-    and fault.culprit.y == 15 * lengths.ticks_per_inch / 2
+  expect faults(outline("0,9; 24,7.5; 48,8; 72,9"), usual_tolerance) is [fault]
+    and fault.culprit.y == 15 * inch / 2
     and fault.excess == -1.5
 }
 
 test "rows that are sunk across the stringer are measured without their mirror images" {
   points = section("0,0; 9,0,corner; 9,2,corner; 6,2; 3,1.25; 0,1")
-  expect faults(points, tolerance) is [fault] and fault.culprit.x == 0 and fault.excess == -1.0
+  expect faults(points, usual_tolerance) is [fault]
+    and fault.culprit.x == 0
+    and fault.excess == -1.0
 }
 
 test "a corner is never one of the wrong neighbors" {
@@ -161,6 +160,6 @@ test "a corner is never one of the wrong neighbors" {
 
 test "four wrong neighbors are too many, so the row is measured against those beside it" {
   points = outline("0,9; 6,9; 12,9; 18,9; 24,8; 30,8; 36,8; 42,8; 48,9; 54,9; 60,9; 66,9")
-  [fault] = faults(points, tolerance) else panic("one dent")
-  expect fault.excess == excess(points, fault.culprit.x / (6 * lengths.ticks_per_inch))
+  [fault] = faults(points, usual_tolerance) else panic("one dent")
+  expect fault.excess == excess(points, fault.culprit.x / (6 * inch))
 }

@@ -1,4 +1,5 @@
-const inch = lengths.ticks_per_inch
+import ./shapes { inch }
+
 const wedge = "foam 1/8\nfoam rails 1/2\n0, 10, 2, 1\n30, 20, 0, 3\n6', 6, 7, 3"
 
 test "a blank is read, and a face's own foam comes before the general one" {

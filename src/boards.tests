@@ -1,4 +1,4 @@
-const inch = ticks_per_inch
+import ./shapes { inch }
 
 const plank = """
   outline  # A comment.

@@ -1,8 +1,7 @@
 // Adding true rows to an outline or a bottom never hides a corner that rows 3" apart show.
 import random { Rng }
 import ./blame { Fault }
-import ./lengths { sixty_fourth, ticks_per_inch }
-import ./shapes
+import ./shapes { exactly, inch, usual_tolerance }
 
 // Distances from the tail are in eighths of an inch here.
 const three_inches = 24
@@ -23,15 +22,13 @@ fn Shape.faults(self, places: [Int], marks_per_inch: Int, marked: [Int] = []) ->
   text = rows.join(";")
   blame.faults(
     if @is_outline { shapes.outline(text) } else { shapes.bottom(text) },
-    2 * sixty_fourth,
+    usual_tolerance,
   )
 }
 
 // The places that the kinks name.
 fn named(faults: [Fault]) -> List<Int> {
-  faults
-    .filter(fault => fault.bump.kind == :kink)
-    .map(fault => 8 * fault.culprit.x / ticks_per_inch)
+  faults.filter(fault => fault.bump.kind == :kink).map(fault => 8 * fault.culprit.x / inch)
 }
 
 test "a slight corner names its own row, though leaving out the next would hide it" {
@@ -89,7 +86,6 @@ test "a corner that shows with rows 3 inches apart is one kink among more rows" 
     places = draw_places(edit rng, length)
     sparse = places.filter(x => x % three_inches == 0 or x == length)
 
-    exactly = 1_000_000_000
     if named(shape.faults(sparse, exactly)) == shape.corners {
       expect named(shape.faults(places, exactly)) == shape.corners
     }

@@ -3,13 +3,12 @@
 import ./blame
 import ./boards { Mark }
 import ./curves { Point }
-import ./lengths { sixty_fourth }
-import ./shapes
+import ./shapes { inch, usual_tolerance }
 
 // Rows are 6" apart. `foam` is how far the skin stands out there, in 256ths of an inch.
 data Row { foam: Int, mark: Mark? }
 
-const tolerance = 8
+const tolerance_in_256ths = 256 * usual_tolerance / inch
 
 type Skin = outline | bottom | section_bottom | deck
 
@@ -86,13 +85,13 @@ test "each unmarked dent is reported, and nothing deliberate is" (draws: Draws, 
 
   points = points_of(skin, half)
   row_of = points.map(point => origin + point.at.x.to_int_clamped(-99, 99) / 6)
-  faults = blame.faults(points, tolerance * sixty_fourth / 4)
+  faults = blame.faults(points, usual_tolerance)
 
   // A mirrored row is reported by its measured twin.
   var is_reported = List.filled(half.size, false)
   for fault in faults {
     bump = fault.bump
-    expect not is_deliberate[origin + fault.culprit.x / (6 * lengths.ticks_per_inch)]
+    expect not is_deliberate[origin + fault.culprit.x / (6 * inch)]
     expect bump.kind == :reversal or fault.culprit.mark is none
     for row in row_of[bump.span.first + 1..bump.span.last] {
       expect not is_deliberate[row] and (bump.kind == :reversal or rows[row].mark is none)
@@ -100,13 +99,15 @@ test "each unmarked dent is reported, and nothing deliberate is" (draws: Draws, 
     }
 
     if bump.kind == :reversal {
-      expect bump.size * 256.0 > F64(tolerance)
+      expect bump.size * 256.0 > F64(tolerance_in_256ths)
       expect deepest(rows, row_of[bump.worst], is_deliberate) > bump.size * 256.0 - 1e-6
     }
   }
 
   for at in 0..half.size {
-    if deepest(rows, origin + at, is_deliberate) > F64(tolerance) + 1e-6 { expect is_reported[at] }
+    if deepest(rows, origin + at, is_deliberate) > F64(tolerance_in_256ths) + 1e-6 {
+      expect is_reported[at]
+    }
   }
 }
 
@@ -132,6 +133,6 @@ test "a section has a reversal just if a row is sunk, wherever round the rail" (
     }
   }
 
-  faults = blame.faults(points, 2 * sixty_fourth)
+  faults = blame.faults(points, usual_tolerance)
   expect faults.any(fault => fault.bump.kind == :reversal) == depths.any(each => each > 1.0 / 32.0)
 }

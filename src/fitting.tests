@@ -159,10 +159,7 @@ test "a board that's nowhere measured under 2 1/2 thick doesn't fit a blank that
   expect fit(blank, surface.sample(board)).verdict is :short(_)
 }
 
-fn box() -> List<Slice> {
-  section = "section 4; 0,0; 5,0,corner; 5,2,corner; 0,2"
-  surface.sample(shapes.board("outline; 0,5; 9,5; bottom; 0,0; 9,0; {section}"))
-}
+fn box() -> List<Slice> { surface.sample(shapes.board(shapes.small_box)) }
 
 test "a box fits with exactly the required foam, and not with a billionth less" {
   slab = "foam 1/3\n0, 10 2/3, 0, 2 2/3\n9 2/3, 10 2/3, 0, 2 2/3"

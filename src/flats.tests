@@ -3,8 +3,8 @@ import random { Rng }
 import ./blame
 import ./bumps { Bump }
 import ./curves { Point }
-import ./lengths { sixty_fourth }
-import ./shapes
+import ./lengths
+import ./shapes { usual_tolerance }
 
 type Skin = outline | bottom | section_bottom | deck
 
@@ -78,10 +78,10 @@ test "a run that the curve eases into is one flat spot, until it's marked" (seed
   places = draw_places(edit rng)
 
   points = points_of(skin, shape, places, "")
-  expect bumps.find(points, 2 * sixty_fourth) is [bump]
+  expect bumps.find(points, usual_tolerance) is [bump]
     and bump.kind == :flat_spot
     and covers(points, bump, 36.0)
-  expect bumps.find(points_of(skin, shape, places, ",flat"), 2 * sixty_fourth) == []
+  expect bumps.find(points_of(skin, shape, places, ",flat"), usual_tolerance) == []
 }
 
 // The run isn't quite straight, and is measured finely, so how much of it counts as straight

@@ -1,4 +1,4 @@
-const inch = ticks_per_inch
+import ./shapes { inch }
 
 test "each way of writing a length" {
   expect parse("7") == 7 * inch

@@ -1,7 +1,7 @@
 // These tests run the real main on a simulated machine.
 import server/scenarios { CommandResult, run_command, start_command, write_file }
 import ./lengths { to_inches }
-import ./shapes { blank, shortboard }
+import ./shapes { blank, shortboard, small_box }
 
 fn with_tool(scene: fn()) {
   scenarios.run(main, autostart: false, files: [("board", shortboard), ("blank", blank)], scene)
@@ -142,8 +142,7 @@ test "the position that's printed leaves the required foam in a sloping slab" wi
   })
 }
 
-// A box that's 9" by 10" by 2", and a slab that leaves it just the required foam.
-const box = "outline; 0,5; 9,5; bottom; 0,0; 9,0; section 4; 0,0; 5,0,corner; 5,2,corner; 0,2"
+// It leaves the small box just the required foam.
 const snug_slab = "foam 1/3; 0, 10 2/3, 0.1, 2 2/3; 9 2/3, 10 2/3, 0.1, 2 2/3"
 
 fn run_on(board_rows: Str, blank_rows: Str) -> CommandResult {
@@ -163,11 +162,13 @@ test "the only position that fits is printed with no rounding" with scenarios {
       tail 0", nose 0", rails 0", bottom 0", deck 0"
 
     """
-  with_tool(() => { expect run_on(box, snug_slab) == CommandResult { stdout } })
+  with_tool(() => {
+    expect run_on(small_box, snug_slab) == CommandResult { stdout }
+  })
 }
 
 test "the file's tolerance decides whether a dent is reported" with scenarios {
-  dented = box.replace("0,5;", "0,5; 4,4 7/8;")
+  dented = small_box.replace("0,5;", "0,5; 4,4 7/8;")
   with_tool(() => {
     expect run_on("tolerance 1/8; {dented}", snug_slab).stdout.starts_with(`No bumps over 1/8".`)
     expect run_on("tolerance 7/64; {dented}", snug_slab).stdout.starts_with(`1 bump over 7/64":`)
@@ -176,7 +177,8 @@ test "the file's tolerance decides whether a dent is reported" with scenarios {
 
 test "a face that has just enough foam isn't listed with one that's short" with scenarios {
   with_tool(() => {
-    expect run_on(box, "{snug_slab}; foam rails 1/2").stdout.contains("too little foam in 1 place:")
+    expect run_on(small_box, "{snug_slab}; foam rails 1/2").stdout
+      .contains("too little foam in 1 place:")
   })
 }
 
@@ -722,9 +724,9 @@ test "the closest position of a board that doesn't fit is on the marks too" with
 
 test "a board that fits only between marks doesn't fit" with scenarios {
   with_tool(() => {
-    expect run_on(box, "{snug_slab}; tape 1/30") == run_on(box, snug_slab)
+    expect run_on(small_box, "{snug_slab}; tape 1/30") == run_on(small_box, snug_slab)
 
-    ran = run_on(box, "{snug_slab}; tape 1/16")
+    ran = run_on(small_box, "{snug_slab}; tape 1/16")
     expect ran.exit_code == 1 and ran.stdout.contains(`starts 5/16" from`)
     expect ran.stdout.contains(`1/32" short at the tail`)
     expect ran.stdout.contains(`1/64" short at the deck`)

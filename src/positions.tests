@@ -1,4 +1,4 @@
-const inch = lengths.ticks_per_inch
+import ./shapes { inch }
 
 test "a tilted board is turned, and not sheared" {
   position = Position { along: 10 * inch, up: inch, rise: 30 * inch, length: 50 * inch }

@@ -91,8 +91,7 @@ test "rows get the same bumps in the foil as in the outline" (draws: Draws, tole
 
 // The slab is about as large as the box needs, so it often fits only between marks, or not at all.
 test "the tape is blamed just when the board would fit without it" (sizes: [u8; 4]) {
-  section = "section 4; 0,0; 5,0,corner; 5,2,corner; 0,2"
-  slices = surface.sample(shapes.board("outline; 0,5; 9,5; bottom; 0,0; 9,0; {section}"))
+  slices = surface.sample(shapes.board(shapes.small_box))
   [lift, climb, room, slack] = sizes.map(size => Int(size) % 16) else panic("there are four")
   rows = """
     foam 1/8

@@ -4,17 +4,13 @@ import random { Rng }
 import vectors { Vec2, vec2 }
 import ./bumps { Bump }
 import ./curves { Point }
-import ./lengths { ticks_per_inch }
-import ./shapes { bottom, outline, section }
+import ./shapes { bottom, exactly, inch, outline, section }
 
 // What rounding does depends on the last digits, so each generated seed draws this many curves.
 const curves_per_seed = 10
 
-// Marks to the inch, for a measurement that isn't rounded.
-const exactly = 1_000_000_000
-
 fn bumps_over(marks_per_inch: Int, points: [Point]) -> List<Bump> {
-  bumps.find(points, ticks_per_inch / marks_per_inch)
+  bumps.find(points, inch / marks_per_inch)
 }
 
 // Writes the rows as a shaper would, to the nearest mark on the tape.
@@ -126,7 +122,7 @@ fn was_there(places: [Vec2<F64>], bump: Bump) -> Bool {
 // The same for a flat spot that only a broad view shows: beyond each end, and within twice the
 // run's length, some row bent more than twice as sharply as the run.
 fn was_eased_into(places: [Vec2<F64>], points: [Point], marks_per_inch: Int, bump: Bump) -> Bool {
-  close = bumps.find_close_up(points, ticks_per_inch / marks_per_inch)
+  close = bumps.find_close_up(points, inch / marks_per_inch)
   if bump.kind != :flat_spot or close.has(bump) { return false }
 
   inside = radius(places, bump.span.first, bump.worst, bump.span.last)

@@ -1,31 +1,22 @@
 import random
 import ./blanks { ByFace, Station }
-
-const inch = lengths.ticks_per_inch
-
-// The corners of a box 60" by 20" by 2".
-const box: List<Spot> = [
-  Spot { along: 0, out: 10 * inch, up: 0 },
-  Spot { along: 0, out: 10 * inch, up: 2 * inch },
-  Spot { along: 60 * inch, out: 10 * inch, up: 0 },
-  Spot { along: 60 * inch, out: 10 * inch, up: 2 * inch },
-]
+import ./shapes { box_corners, inch }
 
 test "a box is centered in a roomy slab" {
   blank = blanks.parse("foam 1/8\n0, 22, 0, 3\n64, 22, 0, 3")
-  expect best_position(blank, box, 60 * inch)
+  expect best_position(blank, box_corners, 60 * inch)
     == Position { along: 2 * inch, up: inch / 2, rise: 0, length: 60 * inch }
 }
 
 test "a fit with nothing to spare is found, even between sixty-fourths" {
   blank = blanks.parse("foam 0.1\n0, 20.2, 0, 2.2\n60.2, 20.2, 0, 2.2")
-  expect best_position(blank, box, 60 * inch)
+  expect best_position(blank, box_corners, 60 * inch)
     == Position { along: inch / 10, up: inch / 10, rise: 0, length: 60 * inch }
 }
 
 test "a board is slid to the one end that's wide enough" {
   blank = blanks.parse("foam 0\n0, 10, 0, 3\n30, 20, 0, 3\n91, 21, 0, 3")
-  expect least_spare(blank, box, best_position(blank, box, 60 * inch)).least() >= 0
+  expect least_spare(blank, box_corners, best_position(blank, box_corners, 60 * inch)).least() >= 0
 }
 
 // Wraps a blank closely round a curved board in some position, which the search has to find again.
@@ -144,7 +135,7 @@ test "no position in a region leaves a point more foam than its bound" (seed: u6
 // The slab slopes by up to 29 degrees. The box is far above its own baseline, which when tilted
 // can start well behind the blank. The slab is just wide enough, and 1/32" longer at each end.
 test "the sweep finds a snug fit at any tilt, wherever the baseline is" (tilt: i8, lift: u8) {
-  spots = box.map(spot => Spot { ..spot, up: spot.up + Int(lift) * inch / 10 })
+  spots = box_corners.map(spot => Spot { ..spot, up: spot.up + Int(lift) * inch / 10 })
   tilted = Position { along: 0, up: 0, rise: Int(tilt) * inch * 29 / 128, length: 60 * inch }
   corners = spots.map(spot => tilted.place(spot))
   ends = corners.map(corner => corner.along).sorted()

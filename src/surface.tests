@@ -1,6 +1,4 @@
-import ./shapes { board, shortboard }
-
-const inch = ticks_per_inch
+import ./shapes { board, inch, shortboard, small_box }
 
 fn spots_at(slices: [Slice], along: Int) -> List<Spot> {
   slices.filter(slice => slice.from_tail == along).flat_map(slice => copy slice.spots)
@@ -36,9 +34,7 @@ test "thickness follows a curve between sections, and holds beyond them" {
 }
 
 test "a box is sampled out to its edges and no further" {
-  slices = sample(
-    board("outline; 0,5; 9,5; bottom; 0,0; 9,0; section 4; 0,0; 5,0,corner; 5,2,corner; 0,2")
-  )
+  slices = sample(board(small_box))
   for slice in slices {
     expect slice.spots.all(spot => spot.out <= 5 * inch and (spot.up == 0 or spot.up == 2 * inch))
     expect slice.spots.has(Spot { along: slice.from_tail, out: 5 * inch, up: 0 })

@@ -1,7 +1,5 @@
-import ./lengths
 import ./search
-
-const inch = lengths.ticks_per_inch
+import ./shapes { box_corners, inch }
 
 // The start, and the heights at the tail and the nose.
 fn numbers(position: Position) -> List<Int> {
@@ -39,21 +37,13 @@ test "a coarse tape doesn't stand a short board on end" {
   expect nearest_marks(ideal, inch) == [0, inch, inch]
 }
 
-// The corners of a box 60" by 20" by 2".
-const box: List<Spot> = [
-  Spot { along: 0, out: 10 * inch, up: 0 },
-  Spot { along: 0, out: 10 * inch, up: 2 * inch },
-  Spot { along: 60 * inch, out: 10 * inch, up: 0 },
-  Spot { along: 60 * inch, out: 10 * inch, up: 2 * inch },
-]
-
 // The slab is small enough for the model to try every quarter inch at which the box could fit.
 test "the nearest marks that fit are chosen, or else the nearest" (lift: u8, climb: u8, room: u8) {
   tape = inch / 4
   (low, high) = (Int(lift) % 32, Int(lift) % 32 + Int(climb) % 128)
   thickness = "{128 + Int(room) % 32}/64"
   blank = blanks.parse("foam 0\n0, 22, {low}/64, {thickness}\n63, 22, {high}/64, {thickness}")
-  ideal = search.best_position(blank, box, 60 * inch)
+  ideal = search.best_position(blank, box_corners, 60 * inch)
 
   var tried = List<(Bool, i128, List<Int>)>()
   for along in 0..=4 * inch by tape {
@@ -61,24 +51,24 @@ test "the nearest marks that fit are chosen, or else the nearest" (lift: u8, cli
       for nose in -inch..=4 * inch by tape {
         position = Position { along, up, rise: nose - up, length: 60 * inch }
         moves = [along - ideal.along, up - ideal.up, nose - ideal.up - ideal.rise]
-        is_short = positions.least_spare(blank, box, position).least() < 0
+        is_short = positions.least_spare(blank, box_corners, position).least() < 0
         tried.push((is_short, moves.sum(move => i128(move) * move), [along, up, nose]))
       }
     }
   }
 
-  expect numbers(onto_marks(blank, box, ideal, tape)) == tried.sorted()[0].2
+  expect numbers(onto_marks(blank, box_corners, ideal, tape)) == tried.sorted()[0].2
 }
 
 test "of two marks that are equally near, it's the higher if only that one fits" {
   blank = blanks.parse("foam 0\n0, 22, 1/16, 2 1/4\n64, 22, 1/16, 2 1/4")
   ideal = Position { along: 2 * inch, up: inch / 8, rise: 0, length: 60 * inch }
-  expect numbers(onto_marks(blank, box, ideal, inch / 4)) == [2 * inch, inch / 4, inch / 4]
+  expect numbers(onto_marks(blank, box_corners, ideal, inch / 4)) == [2 * inch, inch / 4, inch / 4]
 }
 
 test "a board is moved up to sixteen marks to make it fit" {
   (tail_foam, start) = each(("3", 3 * inch), ("3.01", 2 * inch))
   blank = blanks.parse("foam 0\nfoam tail {tail_foam}\n0, 22, 0, 2\n64, 22, 0, 2")
   ideal = Position { along: 2 * inch, up: 0, rise: 0, length: 60 * inch }
-  expect numbers(onto_marks(blank, box, ideal, inch / 16)) == [start, 0, 0]
+  expect numbers(onto_marks(blank, box_corners, ideal, inch / 16)) == [start, 0, 0]
 }
