@@ -1,4 +1,4 @@
-import ./shapes { bottom, inch, outline, section, shortboard, usual_tolerance }
+import ./shapes { Skin, SkinRow, bottom, inch, outline, section, shortboard, usual_tolerance }
 
 // The x of each bump's culprit.
 fn blamed(points: [Point]) -> List<F64> {
@@ -92,20 +92,12 @@ test "a row that's sunk into a rounded section never has too much foam" (depth: 
   expect excess(points, 4 + sunk) is some(inches) and inches < 0.0
 }
 
-type Skin = outline | bottom | deck
-
 // A gentle parabola, with a row every `spacing` inches. Each stands out further by its `errors`.
 fn mistyped(skin: Skin, spacing: Int, errors: [F64]) -> List<Point> {
-  rows = List.filled_by(errors.size, at => {
+  skin.curve(List.filled_by(errors.size, at => {
     foam = 20.0 - F64(at * spacing).powi(2) / 8000.0 + errors[at]
-    "{at * spacing},{(if skin == :bottom { -foam } else { foam }).to_fixed(9)}"
-  })
-
-  match skin {
-    :outline => outline(rows.join(";"))
-    :bottom => bottom(rows.join(";"))
-    :deck => section("0,0; {(errors.size - 1) * spacing},0,corner; {rows.reversed().join(";")}")
-  }
+    SkinRow { x: at * spacing * inch, foam: lengths.from_inches(foam) }
+  }))
 }
 
 test "of two or three wrong neighbors, one is named, with its own error" (

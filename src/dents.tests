@@ -3,31 +3,21 @@
 import ./blame
 import ./boards { Mark }
 import ./curves { Point }
-import ./shapes { inch, usual_tolerance }
+import ./shapes { Skin, SkinRow, inch, usual_tolerance }
 
 // Rows are 6" apart. `foam` is how far the skin stands out there, in 256ths of an inch.
 data Row { foam: Int, mark: Mark? }
 
 const tolerance_in_256ths = 256 * usual_tolerance / inch
 
-type Skin = outline | bottom | section_bottom | deck
-
-fn written(rows: [Row], height: fn(Int) -> Int) -> List<Text> {
-  List.filled_by(rows.size, at => {
-    "{at * 6},{height(rows[at].foam)}/256{rows[at].mark.map(mark => ",{mark.name}") else ""}"
-  })
-}
-
 fn points_of(skin: Skin, rows: [Row]) -> List<Point> {
-  rail = 6 * (rows.size - 1)
-  match skin {
-    :outline => shapes.outline(written(rows, foam => foam).join(";"))
-    :bottom => shapes.bottom(written(rows, foam => -foam).join(";"))
-    :section_bottom => {
-      shapes.section("{written(rows, foam => rows[0].foam - foam).join(";")}; {rail},99; 0,99")
-    }
-    :deck => shapes.section("0,0; {rail},0; {written(rows, foam => foam + 1).reversed().join(";")}")
-  }
+  // A deck has to be above the section's bottom.
+  lift = if skin == :deck { 1 } else { 0 }
+  in_ticks = List.filled_by(rows.size, at => {
+    SkinRow { x: 6 * at * inch, foam: (rows[at].foam + lift) * inch / 256, mark: rows[at].mark }
+  })
+
+  skin.curve(in_ticks, other_edge: none)
 }
 
 // How far row `at` lies under a straightedge from row `a` to row `b`, square to it.
@@ -79,7 +69,7 @@ test "each unmarked dent is reported, and nothing deliberate is" (draws: Draws, 
     mark: marks[Int(draws[at].1) % marks.size],
   })
 
-  rows = if skin is :outline | :bottom { copy half } else { half[1..].reversed() + half }
+  rows = if skin is :section_bottom | :deck { half[1..].reversed() + half } else { copy half }
   origin = rows.size - half.size
   is_deliberate = deliberate(rows, origin)
 

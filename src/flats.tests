@@ -1,12 +1,11 @@
 // A straight run between two curves is a flat spot, however smoothly they ease into it.
 import random { Rng }
 import ./blame
+import ./boards { Mark }
 import ./bumps { Bump }
 import ./curves { Point }
 import ./lengths
-import ./shapes { usual_tolerance }
-
-type Skin = outline | bottom | section_bottom | deck
+import ./shapes { Skin, SkinRow, inch, usual_tolerance }
 
 // It's straight from `from` to `to`. Beyond each end, the curvature builds up steadily over that
 // end's ease, and then holds.
@@ -39,7 +38,7 @@ fn draw_places(edit rng: Rng) -> List<Int> {
 }
 
 // The heights are rounded to the tolerance.
-fn points_of(skin: Skin, shape: Shape, places: [Int], mark: Str) -> List<Point> {
+fn points_of(skin: Skin, shape: Shape, places: [Int], mark: Mark?) -> List<Point> {
   curve_of(skin, places, 32, mark, x => shape.height(x))
 }
 
@@ -48,22 +47,18 @@ fn curve_of(
   skin: Skin,
   places: [Int],
   marks_per_inch: Int,
-  mark: Str,
+  mark: Mark?,
   height: fn(F64) -> F64,
 ) -> List<Point> {
   scale = F64(marks_per_inch)
-  rows = places.map(x => {
+  skin.curve(places.map(x => {
     up = (scale * height(F64(x) / 2.0)).round() - (scale * height(0.0)).round()
-    y = if skin is :outline | :deck { 999.0 * scale / 32.0 - up } else { up }
-    "{x}/2,{y}/{marks_per_inch}{if x == 72 { mark } else if x is 0 | 144 { ",corner" } else { "" }}"
-  })
-
-  match skin {
-    :outline => shapes.outline(rows.join(";"))
-    :bottom => shapes.bottom(rows.join(";"))
-    :section_bottom => shapes.section("{rows.join(";")}; 72,99,corner; 0,99")
-    :deck => shapes.section("0,0; 72,0,corner; {rows.reversed().join(";")}")
-  }
+    SkinRow {
+      x: x * inch / 2,
+      foam: 999 * inch / 32 - lengths.from_inches(up / scale),
+      mark: if x == 72 { mark } else if x is 0 | 144 { :corner } else { none },
+    }
+  }))
 }
 
 fn covers(points: [Point], bump: Bump, x: F64) -> Bool {
@@ -77,11 +72,11 @@ test "a run that the curve eases into is one flat spot, until it's marked" (seed
   shape = draw_shape(edit rng)
   places = draw_places(edit rng)
 
-  points = points_of(skin, shape, places, "")
+  points = points_of(skin, shape, places, none)
   expect bumps.find(points, usual_tolerance) is [bump]
     and bump.kind == :flat_spot
     and covers(points, bump, 36.0)
-  expect bumps.find(points_of(skin, shape, places, ",flat"), usual_tolerance) == []
+  expect bumps.find(points_of(skin, shape, places, :flat), usual_tolerance) == []
 }
 
 // The run isn't quite straight, and is measured finely, so how much of it counts as straight
@@ -91,7 +86,7 @@ fn draw_slack_run(edit rng: Rng, skin: Skin) -> List<Point> {
   slack = rng.float() / 3000.0
   spacing = [4, 6, 12][rng.below(3)]
   places = List.filled_by(144 / spacing + 1, at => at * spacing)
-  curve_of(skin, places, 256, "", x => shape.height(x) + slack * (x - 36.0).powi(2))
+  curve_of(skin, places, 256, none, x => shape.height(x) + slack * (x - 36.0).powi(2))
 }
 
 test "from 1/8 down, half the tolerance keeps a flat spot, or has a bump in its place" (seed: u64) {

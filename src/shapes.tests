@@ -1,8 +1,8 @@
 // Boards and curves for the other tests to share. Rows are separated by semicolons here.
 import ./blanks { Spot }
-import ./boards { Board }
+import ./boards { Board, Mark }
 import ./curves { Point }
-import ./lengths
+import ./lengths { show }
 
 pub const inch = lengths.ticks_per_inch
 
@@ -19,6 +19,9 @@ pub const blank: Str = embed "../examples/blank.txt"
 pub const small_box =
   "outline; 0,5; 9,5; bottom; 0,0; 9,0; section 4; 0,0; 5,0,corner; 5,2,corner; 0,2"
 
+// A section that has only a thickness, for a board whose other curves are what's tested.
+const thin_section = "section 0; 0,0; 0,1"
+
 // The corners of a box that's 60" by 20" by 2".
 pub const box_corners: List<Spot> = [
   Spot { along: 0, out: 10 * inch, up: 0 },
@@ -29,18 +32,49 @@ pub const box_corners: List<Spot> = [
 
 pub fn board(rows: Str) -> Board { boards.parse(rows.replace(";", "\n")) }
 
+// The rows of a level curve that's as long as this one.
+fn level_with(rows: Str) -> Text { "0,1; {(rows.cut_last(';').1 else "").cut(',').0},1" }
+
 pub fn outline(rows: Str) -> List<Point> {
-  length = (rows.cut_last(';').1 else "").cut(',').0
-  whole = board("outline; {rows}; bottom; 0,0; {length},0; section 0; 0,0; 0,1")
-  curves.of_board(whole)[0].points
+  curves.of_board(board("outline; {rows}; bottom; {level_with(rows)}; {thin_section}"))[0].points
 }
 
 pub fn bottom(rows: Str) -> List<Point> {
-  length = (rows.cut_last(';').1 else "").cut(',').0
-  whole = board("bottom; {rows}; outline; 0,1; {length},1; section 0; 0,0; 0,1")
-  curves.of_board(whole)[1].points
+  curves.of_board(board("bottom; {rows}; outline; {level_with(rows)}; {thin_section}"))[1].points
+}
+
+fn foil(rows: Str) -> List<Point> {
+  level = level_with(rows)
+  curves.of_board(
+    board("foil; {rows}; outline; {level}; bottom; {level}; {thin_section}")
+  )[2].points
 }
 
 pub fn section(rows: Str) -> List<Point> {
   curves.of_board(board("section 0; {rows}; outline; 0,1; 9,1; bottom; 0,0; 9,0"))[2].points
+}
+
+// Each part of a board's skin that one run of rows can describe.
+pub type Skin = outline | bottom | foil | section_bottom | deck
+
+// `foam` is how far the skin stands out at `x`. Both are in ticks.
+pub data SkinRow { x: Int, foam: Int, mark: Mark? = none }
+
+// Makes a curve that has the rows as this skin, from the tail or the stringer. A section's other
+// side is level, and its row at the rail is marked `other_edge`.
+pub fn Skin.curve(self, rows: [SkinRow], other_edge: Mark? = :corner) -> List<Point> {
+  upward = rows.map(row => written(row.x, row.foam, row.mark))
+  downward = rows.map(row => written(row.x, rows[0].foam - row.foam, row.mark))
+  rail = rows[rows.size - 1].x
+  match self {
+    :outline => outline(upward.join(";"))
+    :bottom => bottom(downward.join(";"))
+    :foil => foil(upward.join(";"))
+    :section_bottom => section("{downward.join(";")}; {written(rail, 99 * inch, other_edge)}; 0,99")
+    :deck => section("0,0; {written(rail, 0, other_edge)}; {upward.reversed().join(";")}")
+  }
+}
+
+fn written(x: Int, y: Int, mark: Mark?) -> Text {
+  "{show(x)},{show(y)}{mark.map(each => ",{each.name}") else ""}"
 }

@@ -1,4 +1,4 @@
-import ./shapes { board, inch, shortboard, small_box }
+import ./shapes { Skin, board, inch, shortboard, small_box }
 
 fn spots_at(slices: [Slice], along: Int) -> List<Spot> {
   slices.filter(slice => slice.from_tail == along).flat_map(slice => copy slice.spots)
@@ -121,7 +121,6 @@ test "between two measurements, the board is at least as big as the smaller" (st
 
 // Each row has a step from the one before, a height, and a number that picks its mark.
 type Draws = List<(u8, u8, u8)> where 2 <= it.size <= 6
-type Skin = outline | bottom | foil | section_bottom | deck
 
 const marks: List<Str> = [",flat", "", ",flat", ",corner", ",flat", ",hollow"]
 
