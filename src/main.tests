@@ -1,5 +1,6 @@
 // These tests run the real main on a simulated machine.
 import server/scenarios { CommandResult, run_command, start_command, write_file }
+import ./expected { fits, fits_in_middle, misfit, no_bumps, placed }
 import ./lengths { to_inches }
 import ./shapes { blank, shortboard, small_box }
 
@@ -12,7 +13,7 @@ fn mistype(row: Str, typed: Str) { write_file("board", shortboard.replace(row, t
 
 test "the example board is fair" with scenarios {
   with_tool(() => {
-    expect run_command("board") == CommandResult { stdout: "No bumps over 1/32\".\n" }
+    expect run_command("board") == CommandResult { stdout: no_bumps }
   })
 }
 
@@ -66,36 +67,21 @@ test "a reader that goes away ends the tool with 141" with scenarios {
 }
 
 test "the example board fits the example blank" with scenarios {
-  stdout = """
-    No bumps over 1/32".
-
-    It fits the blank, in this position:
-      the board's baseline starts 2 7/64" from the blank's tail, on its stringer
-      it's 25/64" above the blank's baseline at the tail, and 27/64" at the nose
-    Foam to spare, beyond what's required:
-      tail 1 31/32", nose 1 49/64", rails 47/64", bottom 5/64", deck 5/64"
-
-    """
+  spare = `tail 1 31/32", nose 1 49/64", rails 47/64", bottom 5/64", deck 5/64"`
   with_tool(() => {
-    expect run_command("board blank") == CommandResult { stdout }
+    expect run_command("board blank") == fits(placed("2 7/64", "25/64", "27/64"), spare)
   })
 }
 
 test "a blank that's too narrow is a fault" with scenarios {
-  stdout = """
-    No bumps over 1/32".
-
-    It doesn't fit the blank in any position that was tried. The closest was:
-      the board's baseline starts 7/64" from the blank's tail, on its stringer
-      it's 21/32" above the blank's baseline at the tail, and 9/64" at the nose
-    That leaves too little foam in 1 place:
+  shortage = """
       38 3/4" from the tail: 5/16" short at the rails, in a run from 32" to 43 1/4"
         check line 10 (36", 9 5/8"): the board is too wide there
-
     """
   with_tool(() => {
     write_file("blank", blank.replace("39, 21 1/2", "39, 19"))
-    expect run_command("board blank") == CommandResult { exit_code: 1, stdout }
+    expect run_command("board blank")
+      == misfit(placed("7/64", "21/32", "9/64"), "1 place", shortage)
   })
 }
 
@@ -152,18 +138,9 @@ fn run_on(board_rows: Str, blank_rows: Str) -> CommandResult {
 }
 
 test "the only position that fits is printed with no rounding" with scenarios {
-  stdout = """
-    No bumps over 1/32".
-
-    It fits the blank, in this position:
-      the board's baseline starts 1/3" from the blank's tail, on its stringer
-      it's 13/30" above the blank's baseline at the tail, and 13/30" at the nose
-    Foam to spare, beyond what's required:
-      tail 0", nose 0", rails 0", bottom 0", deck 0"
-
-    """
+  spare = `tail 0", nose 0", rails 0", bottom 0", deck 0"`
   with_tool(() => {
-    expect run_on(small_box, snug_slab) == CommandResult { stdout }
+    expect run_on(small_box, snug_slab) == fits(placed("1/3", "13/30", "13/30"), spare)
   })
 }
 
@@ -213,17 +190,6 @@ test "each fault has a distance on the board, and quotes the line that it names"
 
 const plank_section = "section 36; 0,0; 9,0,corner; 9,2,corner; 0,2"
 
-fn fits_with(up: Str, rails: Str, skins: Str) -> Text {
-  """
-    It fits the blank, in this position:
-      the board's baseline starts 2" from the blank's tail, on its stringer
-      it's {up}" above the blank's baseline at the tail, and {up}" at the nose
-    Foam to spare, beyond what's required:
-      tail 1 7/8", nose 1 7/8", rails {rails}", bottom {skins}", deck {skins}"
-
-    """
-}
-
 test "a bottom that's marked flat is level when the fit is judged" with scenarios {
   bottom = "bottom; 0,1; 6,1/4; 12,0,flat; 60,0,flat; 66,1/4; 72,1"
   stations = each(
@@ -233,7 +199,7 @@ test "a bottom that's marked flat is level when the fit is judged" with scenario
 
   with_tool(() => {
     expect run_on("outline; 0,9; 72,9; {bottom}; {plank_section}", "foam 1/8; {stations}")
-      == CommandResult { stdout: "No bumps over 1/32\".\n\n{fits_with("3/16", "7/8", "1/16")}" }
+      == fits_in_middle("3/16", "7/8", "1/16")
   })
 }
 
@@ -242,7 +208,7 @@ test "rails that are marked flat don't swell" with scenarios {
   slab = "foam 1/8; 0,19,0,3; 76,19,0,3"
   with_tool(() => {
     expect run_on("{outline}; bottom; 0,0; 72,0; {plank_section}", slab)
-      == CommandResult { stdout: "No bumps over 1/32\".\n\n{fits_with("1/2", "3/8", "3/8")}" }
+      == fits_in_middle("1/2", "3/8", "3/8")
   })
 }
 
@@ -259,8 +225,7 @@ fn run_without_blank(board_rows: Str) -> CommandResult {
 
 test "a section that's wider than the outline is a fault" with scenarios {
   stdout = """
-    No bumps over 1/32".
-
+    {no_bumps}
     1 fault in the sections:
       36" from the tail: the section is 1" wider than the outline
         check line 14 (10 5/8", 13/16"): line 3 has the outline at 9 5/8"
@@ -274,8 +239,7 @@ test "a section that's wider than the outline is a fault" with scenarios {
 
 test "a marked concave that goes through the deck is a fault" with scenarios {
   stdout = """
-    No bumps over 1/32".
-
+    {no_bumps}
     1 fault in the sections:
       36" from the tail: the section crosses itself
         check line 11 (4", 3"): the edge that ends here crosses the one that ends at line 18
@@ -293,8 +257,6 @@ test "the sections' faults are listed from the tail forward, and before the fit"
   )
   board = "outline; 0,9; 24,9; 48,9; 72,9; bottom; 0,0; 72,0; {sections.join(";")}"
   faults = """
-    No bumps over 1/32".
-
     2 faults in the sections:
       24" from the tail: the section is 3/64" wider than the outline
         check line 21 (9 3/64", 0"): line 3 has the outline at 9"
@@ -302,9 +264,10 @@ test "the sections' faults are listed from the tail forward, and before the fit"
         check line 11 (9 1/4", 0"): line 5 has the outline at 9"
 
     """
+  fit = fits_in_middle("1/2", "5/8", "3/8").stdout.trim_prefix(no_bumps)
   with_tool(() => {
     expect run_on(board, "foam 1/8; 0,20,0,3; 76,20,0,3")
-      == CommandResult { exit_code: 1, stdout: "{faults}\n{fits_with("1/2", "5/8", "3/8")}" }
+      == CommandResult { exit_code: 1, stdout: "{no_bumps}\n{faults}{fit}" }
   })
 }
 
@@ -376,8 +339,7 @@ test "a corner is one kink however closely it's measured, until it's marked" wit
     expect ran.exit_code == 1
     expect ran.stdout.starts_with("1 bump over 1/32\":\n  18\" from the tail: kink in the outline")
     expect ran.stdout.contains("check line {2 + 18 / spacing} (18\", 9\")")
-    expect run_without_blank(hipped_board(spacing, ",corner"))
-      == CommandResult { stdout: "No bumps over 1/32\".\n" }
+    expect run_without_blank(hipped_board(spacing, ",corner")) == CommandResult { stdout: no_bumps }
   })
 }
 
@@ -390,7 +352,7 @@ test "a flat spot that the curve eases into is reported, until it's marked" with
     expect ran.exit_code == 1 and ran.stdout.starts_with("1 bump over")
     expect ran.stdout.contains(`flat spot in the bottom curve between 24" and 42"`)
     expect run_without_blank(board.replace("30,0/32", "30,0,flat"))
-      == CommandResult { stdout: "No bumps over 1/32\".\n" }
+      == CommandResult { stdout: no_bumps }
   })
 }
 
@@ -444,7 +406,7 @@ test "a foil's hollow, flat and corner are bumps only without their marks" with 
   )
 
   with_tool(() => {
-    expect run_without_blank(board) == CommandResult { stdout: "No bumps over 1/32\".\n" }
+    expect run_without_blank(board) == CommandResult { stdout: no_bumps }
     unmarked = board.replace(row, row.cut_last(',').0)
     expect run_without_blank(unmarked).stdout.contains("{bump} in the foil")
   })
@@ -474,8 +436,7 @@ test "a section that's off the foil's row by more than the tolerance is a fault"
 
   foil = "foil; 0,5/8; 12,1 5/8; 36,2 1/2; 60,1 1/2; 72,3/8"
   stdout = """
-    No bumps over 1/32".
-
+    {no_bumps}
     3 faults in the sections:
       36" from the tail: the section is 1/4" wider than the outline
         check line 15 (9 1/4", 0"): line 3 has the outline at 9"
@@ -513,8 +474,7 @@ test "a foil thins the board past its only section, so that it fits a tapered bl
   foil = "foil; 0,1,flat; 24,2 1/2,flat; 48,2 1/2,flat; 72,1,flat"
   tapered = "foam 1/8; 0,20,0,1 3/8; 26,20,0,3; 50,20,0,3; 76,20,0,1 3/8"
   with_tool(() => {
-    expect run_on("{board}; {foil}", tapered)
-      == CommandResult { stdout: "No bumps over 1/32\".\n\n{fits_with("1/4", "7/8", "1/8")}" }
+    expect run_on("{board}; {foil}", tapered) == fits_in_middle("1/4", "7/8", "1/8")
     expect run_on(board, tapered).stdout.contains("It doesn't fit")
   })
 }
@@ -525,23 +485,8 @@ test "a concave deepens as its section is scaled to the foil" with scenarios {
   section = "section 36; 0,0,hollow; 9,-1/4,corner; 9,1,corner; 0,1"
   with_tool(() => {
     expect run_on("{plank}; foil; 0,2; 72,2; {section}", three_inch_slab)
-      == CommandResult { stdout: "No bumps over 1/32\".\n\n{fits_with("3/4", "7/8", "1/8")}" }
+      == fits_in_middle("3/4", "7/8", "1/8")
   })
-}
-
-// The report on a fair board that's 1/4" too thick for a three-inch slab.
-fn too_thick_report(shortages: Str) -> CommandResult {
-  stdout = """
-    No bumps over 1/32".
-
-    It doesn't fit the blank in any position that was tried. The closest was:
-      the board's baseline starts 2" from the blank's tail, on its stringer
-      it's 0" above the blank's baseline at the tail, and 0" at the nose
-    That leaves too little foam in 2 places:
-    {shortages}
-
-    """
-  CommandResult { exit_code: 1, stdout }
 }
 
 test "a foil that's too thick is blamed, at a row between the quarter inches" with scenarios {
@@ -556,7 +501,8 @@ test "a foil that's too thick is blamed, at a row between the quarter inches" wi
         check line 9 (36 1/8", 3"): the foil is too thick there
     """
   with_tool(() => {
-    expect run_on(board, "foam 1/8; 0,20,0,3; 76 1/4,20,0,3") == too_thick_report(shortages)
+    expect run_on(board, "foam 1/8; 0,20,0,3; 76 1/4,20,0,3")
+      == misfit(placed("2", "0", "0"), "2 places", shortages)
   })
 }
 
@@ -569,7 +515,7 @@ test "a section that's thicker than the foil still has to fit, and is blamed" wi
         check line 14 (0", 3"): that section is too thick
     """
   with_tool(() => {
-    expect run_on(board, three_inch_slab) == too_thick_report(shortages)
+    expect run_on(board, three_inch_slab) == misfit(placed("2", "0", "0"), "2 places", shortages)
   })
 }
 
@@ -581,14 +527,10 @@ fn slab(width: Int, thickness: Str) -> Text {
   "foam 1/8; 0,{width},0,{thickness}; 76,{width},0,{thickness}"
 }
 
-fn fair_and_fits(up: Str, rails: Str, skins: Str) -> CommandResult {
-  CommandResult { stdout: "No bumps over 1/32\".\n\n{fits_with(up, rails, skins)}" }
-}
-
 test "a vee gets no belly" with scenarios {
   with_tool(() => {
     expect run_on("{narrow_plank}; foil; 0,1 7/8; 72,1 7/8; {vee_section}", slab(16, "2 3/8"))
-      == fair_and_fits("1/4", "5/8", "1/8")
+      == fits_in_middle("1/4", "5/8", "1/8")
   })
 }
 
@@ -596,7 +538,7 @@ test "a hard edge gets no belly" with scenarios {
   section = "section 36; 0,0; 8 3/4,0,corner; 10,1/2; 9,1 3/4; 0,2 1/2"
   with_tool(() => {
     expect run_on("{wide_plank}; {section}", slab(21, "2 7/8"))
-      == fair_and_fits("3/16", "3/8", "1/16")
+      == fits_in_middle("3/16", "3/8", "1/16")
   })
 }
 
@@ -604,7 +546,7 @@ test "a ridge on the deck gets no crown" with scenarios {
   section = "section 36; 0,0; 6 1/2,1/4; 7 1/4,1; 6 3/4,1 7/8; 0,2,corner"
   with_tool(() => {
     expect run_on("{narrow_plank}; {section}", slab(16, "2 1/2"))
-      == fair_and_fits("1/4", "5/8", "1/8")
+      == fits_in_middle("1/4", "5/8", "1/8")
   })
 }
 
@@ -612,7 +554,7 @@ test "a concave's hard edge is its lowest point once it's scaled to the foil" wi
   section = "section 36; 0,0,hollow; 8 3/4,-1/8,corner; 10,3/8; 9,1 1/2; 0,2"
   with_tool(() => {
     expect run_on("{wide_plank}; foil; 0,3; 72,3; {section}", slab(21, "3 11/16"))
-      == fair_and_fits("7/16", "3/8", "1/8")
+      == fits_in_middle("7/16", "3/8", "1/8")
   })
 }
 
@@ -620,22 +562,15 @@ test "a section with a corner that's really too thick is short by the true amoun
   concave = "section 36; 0,0,hollow; 6 3/4,-1/2,corner; 7 1/4,5/8; 6 1/2,1 1/4; 0,1 7/8"
   (section, thickness, up, short) =
     each((vee_section, "2", "1/16", "1/16"), (concave, "2 3/8", "1/2", "1/8"))
-  stdout = """
-    No bumps over 1/32".
-
-    It doesn't fit the blank in any position that was tried. The closest was:
-      the board's baseline starts 2" from the blank's tail, on its stringer
-      it's {up}" above the blank's baseline at the tail, and {up}" at the nose
-    That leaves too little foam in 2 places:
+  shortages = """
       0" from the tail: {short}" short at the bottom, in a run from 0" to 72"
         check line 12 (0", 1 7/8"): that section is too thick
       0" from the tail: {short}" short at the deck, in a run from 0" to 72"
         check line 12 (0", 1 7/8"): that section is too thick
-
     """
   with_tool(() => {
     expect run_on("{narrow_plank}; {section}", slab(16, thickness))
-      == CommandResult { exit_code: 1, stdout }
+      == misfit(placed("2", up, up), "2 places", shortages)
   })
 }
 
@@ -662,27 +597,13 @@ test "a tape of nothing is refused at its line, and so is a second tape" with sc
   })
 }
 
-fn fits_at(start: Str, tail: Str, nose: Str, spare: Str) -> CommandResult {
-  stdout = """
-    No bumps over 1/32".
-
-    It fits the blank, in this position:
-      the board's baseline starts {start}" from the blank's tail, on its stringer
-      it's {tail}" above the blank's baseline at the tail, and {nose}" at the nose
-    Foam to spare, beyond what's required:
-      {spare}
-
-    """
-  CommandResult { stdout }
-}
-
 test "the position is on the nearest marks, but only if there's a tape" with scenarios {
   rows = "foam 1/8; 0,20,0,2 25/32; 76 7/32,20,0,2 25/32"
   taped = `tail 2", nose 1 31/32", rails 7/8", bottom 1/4", deck 9/32"`
   plain = `tail 1 63/64", nose 1 63/64", rails 7/8", bottom 17/64", deck 17/64"`
   with_tool(() => {
-    expect run_on(square_plank, "tape 1/16; {rows}") == fits_at("2 1/8", "3/8", "3/8", taped)
-    expect run_on(square_plank, rows) == fits_at("2 7/64", "25/64", "25/64", plain)
+    expect run_on(square_plank, "tape 1/16; {rows}") == fits(placed("2 1/8", "3/8", "3/8"), taped)
+    expect run_on(square_plank, rows) == fits(placed("2 7/64", "25/64", "25/64"), plain)
   })
 }
 
@@ -690,7 +611,7 @@ test "of two marks that are equally near, it's the lower, even below the baselin
   spare = `tail 1 7/8", nose 2 1/8", rails 7/8", bottom 1/8", deck 3/8"`
   with_tool(() => {
     expect run_on(square_plank, `foam 1/8; 0,20,-1,2 3/4; 76 1/4,20,-1,2 3/4; tape 1/4"`)
-      == fits_at("2", "-3/4", "-3/4", spare)
+      == fits(placed("2", "-3/4", "-3/4"), spare)
   })
 }
 
@@ -698,27 +619,20 @@ test "each end of a tilted board goes to its own nearest mark" with scenarios {
   spare = `tail 1 53/64", nose 1 7/8", rails 7/8", bottom 21/64", deck 23/64"`
   with_tool(() => {
     expect run_on(square_plank, "foam 1/8; tape 1/8; 0,20,0,3 1/32; 76,20,1 1/4,3 1/32")
-      == fits_at("2", "1/2", "1 3/4", spare)
+      == fits(placed("2", "1/2", "1 3/4"), spare)
   })
 }
 
 test "the closest position of a board that doesn't fit is on the marks too" with scenarios {
-  stdout = """
-    No bumps over 1/32".
-
-    It doesn't fit the blank in any position that was tried. The closest was:
-      the board's baseline starts 2 1/8" from the blank's tail, on its stringer
-      it's 0" above the blank's baseline at the tail, and 0" at the nose
-    That leaves too little foam in 2 places:
+  shortages = """
       0" from the tail: 1/8" short at the bottom, in a run from 0" to 72"
         check line 10 (9", 2"): that section is too thick
       0" from the tail: 1/8" short at the deck, in a run from 0" to 72"
         check line 10 (9", 2"): that section is too thick
-
     """
   with_tool(() => {
     expect run_on(square_plank, "foam 1/8; tape 1/16; 0,20,0,2; 76 7/32,20,0,2")
-      == CommandResult { exit_code: 1, stdout }
+      == misfit(placed("2 1/8", "0", "0"), "2 places", shortages)
   })
 }
 
@@ -738,7 +652,7 @@ test "a board that lacks foam on the nearest marks goes to the next that fit" wi
   spare = `tail 1 35/64", nose 2 5/32", rails 7/8", bottom 0", deck 3/32"`
   with_tool(() => {
     expect run_on(square_plank, rows).stdout.contains(`starts 2 1/16" from`)
-    expect run_on(square_plank, "{rows}; tape 1/4") == fits_at("1 3/4", "1/4", "2 3/4", spare)
+    expect run_on(square_plank, "{rows}; tape 1/4") == fits(placed("1 3/4", "1/4", "2 3/4"), spare)
   })
 }
 
@@ -827,7 +741,7 @@ test "a board that fits a long blank still does when less foam is required" with
   spare = `tail 1 31/32", nose 3 53/64", rails 2 15/64", bottom 3/64", deck 1/16"`
   with_tool(() => {
     expect run_on(shortboard, "{long_blank}; foam nose 46")
-      == fits_at("1 31/32", "2 27/32", "-1 23/32", spare)
+      == fits(placed("1 31/32", "2 27/32", "-1 23/32"), spare)
 
     ran = run_on(shortboard, "{long_blank}; {each("", "tape 1/16")}")
     expect ran.exit_code == 0 and ran.stdout.contains("It fits the blank")
@@ -852,18 +766,11 @@ test "a board that would fit without the tape has the tape's line to check" with
     ),
   )
 
-  stdout = """
-    No bumps over 1/32".
-
-    It doesn't fit the blank in any position that was tried. The closest was:
-      the board's baseline starts {start}" from the blank's tail, on its stringer
-      it's {up}" above the blank's baseline at the tail, and {up}" at the nose
-    That leaves too little foam in 1 place:
+  advice = """
       0" from the tail: {shortage}
         check line {line}: without it, no foam is lacking
-
     """
   with_tool(() => {
-    expect run_on(square_plank, rows) == CommandResult { exit_code: 1, stdout }
+    expect run_on(square_plank, rows) == misfit(placed(start, up, up), "1 place", advice)
   })
 }
