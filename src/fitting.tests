@@ -151,10 +151,10 @@ test "a keel needs foam all along the board, and not only where it was measured"
 
 test "a board that's nowhere measured under 2 1/2 thick doesn't fit a blank that thins to 2" {
   sections = [(0, "2 3/4"), (3, "2 1/2"), (72, "2 1/2")].map(((x, thickness)) => {
-    "section {x}; 0,0; 9,0,corner; 9,{thickness},corner; 0,{thickness}"
+    shapes.box_section(x, thickness)
   })
 
-  board = shapes.board("outline; 0,9; 72,9; bottom; 0,0; 72,0; {sections.join(";")}")
+  board = shapes.board("{shapes.plank}; {sections.join(";")}")
   blank = blanks.parse("foam 0\n0, 22, 0, 3\n36, 22, 0, 2\n72, 22, 0, 3")
   expect fit(blank, surface.sample(board)).verdict is :short(_)
 }

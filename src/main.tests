@@ -2,7 +2,10 @@
 import server/scenarios { CommandResult, run_command, start_command, write_file }
 import ./expected { fits, fits_in_middle, misfit, no_bumps, placed }
 import ./lengths { to_inches }
-import ./shapes { blank, shortboard, small_box }
+import ./shapes {
+  blank, box_section, narrow_plank, plank, shortboard, slab, small_box, snug_slab, square_plank,
+  thin_section, vee_section, wide_plank,
+}
 
 fn with_tool(scene: fn()) {
   scenarios.run(main, autostart: false, files: [("board", shortboard), ("blank", blank)], scene)
@@ -128,9 +131,6 @@ test "the position that's printed leaves the required foam in a sloping slab" wi
   })
 }
 
-// It leaves the small box just the required foam.
-const snug_slab = "foam 1/3; 0, 10 2/3, 0.1, 2 2/3; 9 2/3, 10 2/3, 0.1, 2 2/3"
-
 fn run_on(board_rows: Str, blank_rows: Str) -> CommandResult {
   write_file("board", board_rows.replace(";", "\n"))
   write_file("blank", blank_rows.replace(";", "\n"))
@@ -188,8 +188,6 @@ test "each fault has a distance on the board, and quotes the line that it names"
   })
 }
 
-const plank_section = "section 36; 0,0; 9,0,corner; 9,2,corner; 0,2"
-
 test "a bottom that's marked flat is level when the fit is judged" with scenarios {
   bottom = "bottom; 0,1; 6,1/4; 12,0,flat; 60,0,flat; 66,1/4; 72,1"
   stations = each(
@@ -198,16 +196,15 @@ test "a bottom that's marked flat is level when the fit is judged" with scenario
   )
 
   with_tool(() => {
-    expect run_on("outline; 0,9; 72,9; {bottom}; {plank_section}", "foam 1/8; {stations}")
+    expect run_on("outline; 0,9; 72,9; {bottom}; {box_section(36, "2")}", "foam 1/8; {stations}")
       == fits_in_middle("3/16", "7/8", "1/16")
   })
 }
 
 test "rails that are marked flat don't swell" with scenarios {
   outline = "outline; 0,6; 6,8; 12,9,flat; 60,9,flat; 66,8; 72,6"
-  slab = "foam 1/8; 0,19,0,3; 76,19,0,3"
   with_tool(() => {
-    expect run_on("{outline}; bottom; 0,0; 72,0; {plank_section}", slab)
+    expect run_on("{outline}; bottom; 0,0; 72,0; {box_section(36, "2")}", slab(19, "3"))
       == fits_in_middle("1/2", "3/8", "3/8")
   })
 }
@@ -253,7 +250,7 @@ test "a marked concave that goes through the deck is a fault" with scenarios {
 
 test "the sections' faults are listed from the tail forward, and before the fit" with scenarios {
   sections = [(72, "9 1/4"), (0, "9 1/32"), (24, "9 3/64"), (36, "9 1/8"), (48, "8")].map(
-    ((x, width)) => "section {x}; 0,0; {width},0,corner; {width},2,corner; 0,2"
+    ((x, width)) => box_section(x, "2", width)
   )
   board = "outline; 0,9; 24,9; 48,9; 72,9; bottom; 0,0; 72,0; {sections.join(";")}"
   faults = """
@@ -266,7 +263,7 @@ test "the sections' faults are listed from the tail forward, and before the fit"
     """
   fit = fits_in_middle("1/2", "5/8", "3/8").stdout.trim_prefix(no_bumps)
   with_tool(() => {
-    expect run_on(board, "foam 1/8; 0,20,0,3; 76,20,0,3")
+    expect run_on(board, slab(20, "3"))
       == CommandResult { exit_code: 1, stdout: "{no_bumps}\n{faults}{fit}" }
   })
 }
@@ -329,7 +326,7 @@ fn hipped_board(spacing: Int, mark: Str) -> Text {
     "{x},{36 + min(x, 18)}/6{if x == 18 { mark } else { "" }}"
   })
 
-  "outline; {rows.join(";")}; bottom; 0,0; 72,0; {plank_section}"
+  "outline; {rows.join(";")}; bottom; 0,0; 72,0; {box_section(36, "2")}"
 }
 
 test "a corner is one kink however closely it's measured, until it's marked" with scenarios {
@@ -346,7 +343,7 @@ test "a corner is one kink however closely it's measured, until it's marked" wit
 test "a flat spot that the curve eases into is reported, until it's marked" with scenarios {
   heights = [71, 40, 18, 4, 0, 0, 0, 0, 4, 18, 40, 71, 111]
   rows = List.filled_by(heights.size, at => "{6 * at},{heights[at]}/32").join(";")
-  board = "outline; 0,9; 72,9; bottom; {rows}; {plank_section}"
+  board = "outline; 0,9; 72,9; bottom; {rows}; {box_section(36, "2")}"
   with_tool(() => {
     ran = run_without_blank(board)
     expect ran.exit_code == 1 and ran.stdout.starts_with("1 bump over")
@@ -354,13 +351,6 @@ test "a flat spot that the curve eases into is reported, until it's marked" with
     expect run_without_blank(board.replace("30,0/32", "30,0,flat"))
       == CommandResult { stdout: no_bumps }
   })
-}
-
-const plank = "outline; 0,9; 72,9; bottom; 0,0; 72,0"
-
-// A section with square rails.
-fn box_section(from_tail: Int, thickness: Str, width: Str = "9") -> Text {
-  "section {from_tail}; 0,0; {width},0,corner; {width},{thickness},corner; 0,{thickness}"
 }
 
 test "a foil that stops short of the nose is refused" with scenarios {
@@ -374,7 +364,7 @@ test "a foil that stops short of the nose is refused" with scenarios {
 test "a mistyped heading is refused with a list that has the foil" with scenarios {
   headings = "`outline`, `bottom`, `foil`, `section DISTANCE` or `tolerance LENGTH`"
   with_tool(() => {
-    expect run_without_blank("foyl; 0,2; 72,2; {plank}; {plank_section}")
+    expect run_without_blank("foyl; 0,2; 72,2; {square_plank}")
       == CommandResult { exit_code: 2, stderr: "bumps: board:1: expected {headings}\n" }
   })
 }
@@ -479,12 +469,10 @@ test "a foil thins the board past its only section, so that it fits a tapered bl
   })
 }
 
-const three_inch_slab = "foam 1/8; 0,20,0,3; 76,20,0,3"
-
 test "a concave deepens as its section is scaled to the foil" with scenarios {
   section = "section 36; 0,0,hollow; 9,-1/4,corner; 9,1,corner; 0,1"
   with_tool(() => {
-    expect run_on("{plank}; foil; 0,2; 72,2; {section}", three_inch_slab)
+    expect run_on("{plank}; foil; 0,2; 72,2; {section}", slab(20, "3"))
       == fits_in_middle("3/4", "7/8", "1/8")
   })
 }
@@ -515,16 +503,8 @@ test "a section that's thicker than the foil still has to fit, and is blamed" wi
         check line 14 (0", 3"): that section is too thick
     """
   with_tool(() => {
-    expect run_on(board, three_inch_slab) == misfit(placed("2", "0", "0"), "2 places", shortages)
+    expect run_on(board, slab(20, "3")) == misfit(placed("2", "0", "0"), "2 places", shortages)
   })
-}
-
-const narrow_plank = "outline; 0,7 1/4; 72,7 1/4; bottom; 0,0; 72,0"
-const wide_plank = "outline; 0,10; 72,10; bottom; 0,0; 72,0"
-const vee_section = "section 36; 0,0,corner; 6 3/4,1/8; 7 1/4,5/8; 6 1/2,1 1/4; 0,1 7/8"
-
-fn slab(width: Int, thickness: Str) -> Text {
-  "foam 1/8; 0,{width},0,{thickness}; 76,{width},0,{thickness}"
 }
 
 test "a vee gets no belly" with scenarios {
@@ -575,15 +555,13 @@ test "a section with a corner that's really too thick is short by the true amoun
 }
 
 test "a corner holds its own section, and not the board between sections" with scenarios {
-  square = "0,0; 7 1/4,0,corner; 7 1/4,1 7/8,corner; 0,1 7/8"
   (middle, words) = each((12, `55/64" short at the bottom`), (36, "It fits the blank"))
-  sections = "{vee_section.replace("36", "0")}; section {middle}; {square}; section 72; {square}"
+  square = [middle, 72].map(from_tail => box_section(from_tail, "1 7/8", width: "7 1/4"))
+  sections = "{vee_section.replace("36", "0")}; {square.join(";")}"
   with_tool(() => {
     expect run_on("{narrow_plank}; {sections}", slab(16, "2 3/8")).stdout.contains(words)
   })
 }
-
-const square_plank = "{plank}; {plank_section}"
 
 test "a tape of nothing is refused at its line, and so is a second tape" with scenarios {
   with_tool(() => {
@@ -659,7 +637,7 @@ test "a board that lacks foam on the nearest marks goes to the next that fit" wi
 test "a flat spot that shows at 1/16 is reported in the same words at 1/32" with scenarios {
   board = """
     bottom; 0,1 17/32; 6,3/4; 12,1/4; 18,1/16; 24,0; 30,0; 36,0; 42,1/16; 48,1/4; 54,3/4
-    60,1 17/32; 66,2 19/32; 72,3 15/16; outline; 0,9; 72,9; section 36; 0,0; 0,2
+    60,1 17/32; 66,2 19/32; 72,3 15/16; outline; 0,9; 72,9; {thin_section}
     """
   (setting, tolerance) = each(("tolerance 1/16", "1/16"), ("", "1/32"))
   stdout = """
@@ -695,8 +673,6 @@ test "a deep dent leaves less foam, though its row is nearer to the other side" 
       == CommandResult { exit_code: 1, stdout }
   })
 }
-
-const thin_section = "section 36; 0,0; 0,2"
 
 test "of two neighboring rows that are too high, the deeper is named" with scenarios {
   board = """

@@ -19,8 +19,32 @@ pub const blank: Str = embed "../examples/blank.txt"
 pub const small_box =
   "outline; 0,5; 9,5; bottom; 0,0; 9,0; section 4; 0,0; 5,0,corner; 5,2,corner; 0,2"
 
-// A section that has only a thickness, for a board whose other curves are what's tested.
-const thin_section = "section 0; 0,0; 0,1"
+// It leaves the small box just the required foam.
+pub const snug_slab = "foam 1/3; 0, 10 2/3, 0.1, 2 2/3; 9 2/3, 10 2/3, 0.1, 2 2/3"
+
+// Planks are 72" long, with straight rails and a level bottom. Each needs a section.
+pub const plank = "outline; 0,9; 72,9; bottom; 0,0; 72,0"
+pub const narrow_plank = "outline; 0,7 1/4; 72,7 1/4; bottom; 0,0; 72,0"
+pub const wide_plank = "outline; 0,10; 72,10; bottom; 0,0; 72,0"
+
+// A section with square rails.
+pub fn box_section(from_tail: Int, thickness: Str, width: Str = "9") -> Text {
+  "section {from_tail}; 0,0; {width},0,corner; {width},{thickness},corner; 0,{thickness}"
+}
+
+// It's as wide as the narrow plank.
+pub const vee_section = "section 36; 0,0,corner; 6 3/4,1/8; 7 1/4,5/8; 6 1/2,1 1/4; 0,1 7/8"
+
+// It has only a thickness, for a board of any length whose other curves are what's tested.
+pub const thin_section = "section 0; 0,0; 0,2"
+
+// A whole board, 72" by 18" by 2".
+pub const square_plank = "{plank}; {box_section(36, "2")}"
+
+// A level blank that's 4" longer than a plank.
+pub fn slab(width: Int, thickness: Str) -> Text {
+  "foam 1/8; 0,{width},0,{thickness}; 76,{width},0,{thickness}"
+}
 
 // The corners of a box that's 60" by 20" by 2".
 pub const box_corners: List<Spot> = [
