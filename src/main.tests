@@ -1,7 +1,7 @@
 // These tests run the real main on a simulated machine. This file has the ways to run it, and tests
 // its input, its output and its exit codes. The folder command/ has a file for each kind of rule.
 import server/scenarios { CommandResult, run_command, start_command, write_file }
-import ./shapes { blank, box_section, plank, shortboard, square_plank }
+import ./shapes { blank, box_section, plank, shortboard, square_plank, thin_section }
 
 // The files `board` and `blank` start out as the examples.
 pub fn with_tool(scene: fn()) {
@@ -32,6 +32,14 @@ test "bad input is refused, with its file and line" with scenarios {
       == CommandResult { exit_code: 2, stderr: "bumps: x: no such file or folder\n" }
     expect run_command("").exit_code == 2
     expect run_command("--help").stdout.contains("usage")
+  })
+}
+
+test "a length that can't be held exactly is refused, and isn't rounded" with scenarios {
+  why = "can't be held exactly: use halves down to 1/1024, thirds, or up to nine decimals"
+  with_tool(() => {
+    expect run_without_blank("outline; 0,9; 36,9 1/7; 72,9; bottom; 0,0; 72,0; {thin_section}")
+      == CommandResult { exit_code: 2, stderr: "bumps: board:3: `9 1/7` {why}\n" }
   })
 }
 

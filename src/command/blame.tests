@@ -33,6 +33,34 @@ test "each fault has a distance on the board, and quotes the line that it names"
   })
 }
 
+test "an end row is named with no amount, since it has no curve to go by" with scenarios {
+  bottom = `bottom; 0,2.25; 1',1; 2',.25; 3',0; 4',1/4"; 5'0",1; 6',2-1/4"; 7',3`
+  stdout = """
+    1 bump over 1/16":
+      72" from the tail: reversal in the bottom curve between 60" and 84", 1/4" deep
+        check line 10 (84", 3"): the curve is fairest without it
+
+    """
+  with_tool(() => {
+    expect run_without_blank("tolerance 1/16; {bottom}; outline; 0,9; 84,9; {thin_section}")
+      == CommandResult { exit_code: 1, stdout }
+  })
+}
+
+test "a dent in a run that's marked flat is measured from the straight run" with scenarios {
+  outline = "outline; 0,6; 6,8; 12,9,flat; 36,8 3/4,flat; 60,9,flat; 66,8; 72,6"
+  stdout = """
+    1 bump over 1/32":
+      36" from the tail: reversal in the outline between 12" and 60", 1/4" deep
+        check line 5 (36", 8 3/4"): it leaves 1/4" less foam than the curve through its neighbors
+
+    """
+  with_tool(() => {
+    expect run_without_blank("{outline}; bottom; 0,0; 72,0; {thin_section}")
+      == CommandResult { exit_code: 1, stdout }
+  })
+}
+
 test "a deep dent leaves less foam, though its row is nearer to the other side" with scenarios {
   (rows, place, depth, line) = each(
     ("0,0; 9,0,corner; 9,2,corner; 0,1/4", "deck at", `1 3/4"`, `11 (0", 1/4")`),

@@ -105,6 +105,20 @@ test "a flat spot that shows at 1/16 is reported in the same words at 1/32" with
   })
 }
 
+test "an unmarked corner is a kink, with its height and the rows on each side" with scenarios {
+  outline = "outline; 0,6; 6,7; 12,8; 18,9; 24,9; 30,9; 36,9"
+  stdout = """
+    1 bump over 1/32":
+      18" from the tail: kink in the outline between 12" and 24", 1/2" high
+        check line 5 (18", 9"): it leaves 1/4" more foam than the curve through its neighbors
+
+    """
+  with_tool(() => {
+    expect run_without_blank("{outline}; bottom; 0,0; 36,0; {thin_section}")
+      == CommandResult { exit_code: 1, stdout }
+  })
+}
+
 // It runs straight from `0, 6` to `18, 9`, and straight on to `72, 9`.
 fn hipped_board(spacing: Int, mark: Str) -> Text {
   rows = List.filled_by(72 / spacing + 1, at => {

@@ -3,7 +3,7 @@ import server/scenarios { run_command, write_file }
 import ../boards
 import ../lengths { to_inches }
 import ../main { run_on, with_tool }
-import ../shapes { blank, box_section, plank, shortboard, slab, small_box, snug_slab }
+import ../shapes { blank, box_section, plank, shortboard, slab, small_box, snug_slab, square_plank }
 import ../surface
 import ./expected { fits, misfit, placed }
 
@@ -78,10 +78,49 @@ test "a blank that's too narrow is a fault" with scenarios {
   })
 }
 
+test "the rails' own foam can make a board too wide" with scenarios {
+  shortage = """
+      0" from the tail: 1/8" short at the rails, in a run from 0" to 72"
+        check line 2 (0", 9"): the board is too wide there
+    """
+  with_tool(() => {
+    expect run_on(square_plank, "foam 1/8; foam rails 1/4; 0,18 1/4,0,3; 76,18 1/4,0,3")
+      == misfit(placed("2", "1/2", "1/2"), "1 place", shortage)
+  })
+}
+
 test "a face that has just enough foam isn't listed with one that's short" with scenarios {
   with_tool(() => {
     expect run_on(small_box, "{snug_slab}; foam rails 1/2").stdout
       .contains("too little foam in 1 place:")
+  })
+}
+
+test "a board that's too long is short at both ends, and its nose is blamed" with scenarios {
+  shortages = """
+      0" from the tail: 1/8" short at the tail
+        check line 6 (72", 0"): the board is too long for the blank
+      72" from the tail: 1/8" short at the nose
+        check line 6 (72", 0"): the board is too long for the blank
+    """
+  with_tool(() => {
+    expect run_on(square_plank, "foam 1/8; 0,20,0,3; 72,20,0,3")
+      == misfit(placed("0", "1/2", "1/2"), "2 places", shortages)
+  })
+}
+
+test "too much rocker shows at the tail, the middle and the nose" with scenarios {
+  board = "outline; 0,9; 72,9; bottom; 0,1; 36,0,corner; 72,1; {box_section(36, "2")}"
+  shortages = """
+      0" from the tail: 1/8" short at the deck, in a run from 0" to 4 1/4"
+        check line 5 (0", 1"): the bottom curve strays from the blank's there
+      36" from the tail: 1/8" short at the bottom, in a run from 31 3/4" to 40 1/4"
+        check line 6 (36", 0"): the bottom curve strays from the blank's there
+      72" from the tail: 1/8" short at the deck, in a run from 67 3/4" to 72"
+        check line 7 (72", 1"): the bottom curve strays from the blank's there
+    """
+  with_tool(() => {
+    expect run_on(board, slab(20, "3")) == misfit(placed("2", "0", "0"), "3 places", shortages)
   })
 }
 
