@@ -1,16 +1,9 @@
 // Finds the places where a curve isn't fair, much as a shaper does with a straightedge.
-part broad
+part reversals, flat_spots, kinks
 
 import ./boards { Measurement }
 import ./curves { Bend, Point, Span, bulge }
 import ./lengths { Length, exceeds, ticks_per_inch }
-
-// A point is a kink if it turns this many times as sharply as both of its neighbors.
-const kink_ratio = 3.0
-
-// A point is a flat spot, even if it isn't quite straight, if both of its neighbors turn this many
-// times as sharply. The middle of a longboard that's measured in five places can come close to 5.
-const flat_ratio = 6.0
 
 // A fair curve may bend this many times as sharply, or as gently, as it does on both sides.
 // Rounding can make that look like any ratio at all, so what could be such a curve is no kink or
@@ -159,23 +152,6 @@ fn worst_of_each(candidates: [Bump]) -> List<Bump> {
   kept
 }
 
-pub fn find_dents(points: [Point], tolerance: Length) -> List<Bump> {
-  claim every bump in result { bump.respects_marks(points) }
-  claim every gap: Span {
-    if is_dent(points, gap, tolerance) { has_reversal(result, gap) }
-  }
-
-  stretches = curves.split_at(points.map(point => Kind.reversal.is_excused_at(point)))
-  var found = List<Bump>()
-  for at, stretch in stretches {
-    invariant every done in 0..at { has_each_dent(found, points, stretches[done], tolerance) }
-
-    found.append(reversals(points, stretch, tolerance))
-  }
-
-  found
-}
-
 fn find_uneven_bends(points: [Point], view: View, tolerance: Length) -> List<Bump> {
   claim every bump in result { bump.respects_marks(points) }
 
@@ -221,123 +197,6 @@ fn in_measured_half(points: [Point], found: [Bump]) -> List<Bump> {
   found
     .filter(bump => points[bump.span.first + 1..bump.span.last].any(p => not p.is_mirrored()))
     .sorted_by(bump => bump.worst)
-}
-
-fn reversals(points: [Point], stretch: Span, tolerance: Length) -> List<Bump> {
-  claim every bump in result { bump.kind == :reversal and stretch.holds(bump.span) }
-  claim has_each_dent(result, points, stretch, tolerance)
-
-  gaps = curves.gaps(points, stretch)
-  var found = List<Bump>()
-  for at, gap in gaps {
-    invariant every done in 0..at {
-      if is_deep(points, gaps[done], tolerance) { has_reversal(found, gaps[done]) }
-    }
-
-    depths = points[gap.first + 1..gap.last].map(point => offset(points, gap, point))
-    deepest = depths.find_max_by(depth => depth) else panic("a gap has a point in it")
-    if depths.any(depth => exceeds(depth, tolerance)) {
-      worst = gap.first + 1 + deepest
-      found.push(Bump { kind: :reversal, span: gap, worst, size: depths[deepest], tolerance })
-    }
-  }
-
-  found
-}
-
-// Tries straightedges of many lengths at every point, and keeps the worst of those that overlap.
-fn flat_spots(points: [Point], stretch: Span, tolerance: Length) -> List<Bump> {
-  claim every bump in result { stretch.holds(bump.span) }
-
-  var candidates = List<Bump>()
-  for first in stretch.first + 1..stretch.last {
-    var last = first + 2
-    while last < stretch.last {
-      if flat_spot(points, stretch, Span { first, last }, tolerance) is some(bump) {
-        candidates.push(bump)
-      }
-
-      last += 1 + (last - first) / 8
-    }
-  }
-
-  worst_of_each(candidates)
-}
-
-// A straight run is only a fault between two curves. Its size is how much further the middle would
-// stand out if it bent as the gentler of them does.
-fn flat_spot(points: [Point], stretch: Span, span: Span, tolerance: Length) -> Bump? {
-  claim if result is some(bump) { bump.span == span }
-
-  // A section's bottom or deck may be level across the stringer.
-  if points[span.first].at.x <= 0.0 or points[span.last].at.x <= 0.0 { return none }
-
-  stride = (span.last - span.first) / 2
-  worst = span.first + stride
-  middle = Bend(points[span.first], points[worst], points[span.last])
-  before = bend_at(points, stretch, span.first, stride)
-  if not is_surely_sharper(before, middle, tolerance) { return none }
-  after = bend_at(points, stretch, span.last, stride)
-  if not is_surely_sharper(after, middle, tolerance) { return none }
-
-  due = middle.bulge_for(min(before.curvature(), after.curvature()))
-  is_slack_point = span.last - span.first == 2 and middle.bulge * flat_ratio < due
-  if not is_slack_point and not is_straight(points, span, tolerance) { return none }
-  Bump { kind: :flat_spot, span, worst, size: due - middle.bulge, tolerance }
-}
-
-// Whether, even allowing for rounding, the side bends too sharply for the run to be fair, and the
-// run is missing more than the tolerance of its curve.
-fn is_surely_sharper(side: Bend, run: Bend, tolerance: Length) -> Bool {
-  // Among close rows this settles nearly every case, and much sooner than the rest would.
-  if side.bulge < lengths.to_inches(tolerance) { return false }
-
-  least_due = run.bulge_for(side.gentlest(tolerance))
-  least_due > 0.0
-    and exceeds(least_due - run.bulge, tolerance)
-    and not could_be_fair(side, run, tolerance)
-}
-
-fn is_straight(points: [Point], span: Span, tolerance: Length) -> Bool {
-  points[span.first + 1..span.last].all(
-    point => not exceeds(offset(points, span, point), tolerance)
-  )
-}
-
-fn kinks(points: [Point], stretch: Span, tolerance: Length) -> List<Bump> {
-  claim every bump in result { stretch.holds(bump.span) }
-
-  var found = List<Bump>()
-  for at in stretch.first + 2..stretch.last - 1 {
-    // The apex of a rail, where a section turns back toward the stringer, is meant to be tight.
-    if points[at].at.x >= max(points[at - 1].at.x, points[at + 1].at.x) { continue }
-
-    before = bend_at(points, stretch, at - 1, 1)
-    middle = bend_at(points, stretch, at, 1)
-    after = bend_at(points, stretch, at + 1, 1)
-    if kink_size(before, middle, after, tolerance) is some(size) {
-      span = Span { first: at - 1, last: at + 1 }
-      found.push(Bump { kind: :kink, span, worst: at, size, tolerance })
-    }
-  }
-
-  found
-}
-
-// If the middle bend is a kink, how much less it would stand out if it bent as its sharper neighbor
-// does.
-fn kink_size(before: Bend, middle: Bend, after: Bend, tolerance: Length) -> F64? {
-  if could_be_fair(middle, before, tolerance) or could_be_fair(middle, after, tolerance) {
-    return none
-  }
-
-  due = middle.bulge_for(max(before.curvature().abs(), after.curvature().abs()))
-  most_due = middle.bulge_for(max(before.sharpest(tolerance), after.sharpest(tolerance)))
-  if middle.bulge > due * kink_ratio and exceeds(middle.bulge - max(due, most_due), tolerance) {
-    return middle.bulge - due
-  }
-
-  none
 }
 
 // Whether two bends may have been within `fair_ratio` of each other before they were rounded.

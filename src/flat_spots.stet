@@ -1,66 +1,68 @@
-// The bumps that only show from further away than the rows right beside them.
+// A flat spot is a run that's straight, or nearly, between two curves. It's abrupt if they bend
+// right at its ends, and eased if they only do further on.
 part of bumps
 
-// Between close rows, rounding can explain even a sharp turn. So a corner is also looked for among
-// rows that are this far apart.
-const corner_reach = 3 * ticks_per_inch
+// A point is a flat spot, even if it isn't quite straight, if both of its neighbors turn this many
+// times as sharply. The middle of a longboard that's measured in five places can come close to 5.
+const flat_ratio = 6.0
 
-// Lifts the points in each dent to the straightedge, so that its rim isn't taken for a curve.
-fn with_dents_filled(points: [Point], found: [Bump]) -> List<Point> {
-  claim result.size == points.size
-  claim every at in 0..points.size { result[at].source == points[at].source }
-
-  var filled = copy points
-  for dent in found.filter(bump => bump.kind == :reversal) {
-    rim = points[dent.span.first].at
-    direction = (points[dent.span.last].at - rim).normalize_or_zero()
-    for at in dent.span.first + 1..dent.span.last {
-      filled[at].at = rim + direction.scale((points[at].at - rim).dot(direction))
-    }
-  }
-
-  filled
-}
-
-// For part of a curve that runs from tail to nose.
-pub fn has_close_rows(points: [Point]) -> Bool {
-  any at in 1..points.size { points[at].source.x - points[at - 1].source.x < corner_reach }
-}
-
-// For a curve that runs from tail to nose. It judges each point just as `kinks` would if the rows
-// that are closer than `corner_reach` weren't there.
-fn broad_kinks(points: [Point], stretch: Span, tolerance: Length) -> List<Bump> {
+// Tries straightedges of many lengths at every point, and keeps the worst of those that overlap.
+fn flat_spots(points: [Point], stretch: Span, tolerance: Length) -> List<Bump> {
   claim every bump in result { stretch.holds(bump.span) }
 
   var candidates = List<Bump>()
-  for at in stretch.first + 2..stretch.last - 1 {
-    span = Span { first: step_back(points, stretch, at), last: step_on(points, stretch, at) }
-    if span.first == stretch.first or span.last == stretch.last { continue }
+  for first in stretch.first + 1..stretch.last {
+    var last = first + 2
+    while last < stretch.last {
+      if flat_spot(points, stretch, Span { first, last }, tolerance) is some(bump) {
+        candidates.push(bump)
+      }
 
-    before = Bend(points[step_back(points, stretch, span.first)], points[span.first], points[at])
-    middle = Bend(points[span.first], points[at], points[span.last])
-    after = Bend(points[at], points[span.last], points[step_on(points, stretch, span.last)])
-    size = kink_size(before, middle, after, tolerance) else continue
-
-    // The rows around a corner look like kinks too. It's the one that stands out furthest.
-    furthest = points[span.first + 1..span.last].find_max_by(row => row.at.cross(middle.heading()))
-    worst = span.first + 1 + (furthest else panic("the span has a point in it"))
-    candidates.push(Bump { kind: :kink, span, worst, size, tolerance })
+      last += 1 + (last - first) / 8
+    }
   }
 
   worst_of_each(candidates)
 }
 
-// The nearest row that's at least `corner_reach` toward the tail, or else the end of the stretch.
-fn step_back(points: [Point], stretch: Span, at: Size) -> Size {
-  limit = points[at].source.x - corner_reach
-  stretch.first + points[stretch.first + 1..at].partition_point(point => point.source.x <= limit)
+// A straight run is only a fault between two curves. Its size is how much further the middle would
+// stand out if it bent as the gentler of them does.
+fn flat_spot(points: [Point], stretch: Span, span: Span, tolerance: Length) -> Bump? {
+  claim if result is some(bump) { bump.span == span }
+
+  // A section's bottom or deck may be level across the stringer.
+  if points[span.first].at.x <= 0.0 or points[span.last].at.x <= 0.0 { return none }
+
+  stride = (span.last - span.first) / 2
+  worst = span.first + stride
+  middle = Bend(points[span.first], points[worst], points[span.last])
+  before = bend_at(points, stretch, span.first, stride)
+  if not is_surely_sharper(before, middle, tolerance) { return none }
+  after = bend_at(points, stretch, span.last, stride)
+  if not is_surely_sharper(after, middle, tolerance) { return none }
+
+  due = middle.bulge_for(min(before.curvature(), after.curvature()))
+  is_slack_point = span.last - span.first == 2 and middle.bulge * flat_ratio < due
+  if not is_slack_point and not is_straight(points, span, tolerance) { return none }
+  Bump { kind: :flat_spot, span, worst, size: due - middle.bulge, tolerance }
 }
 
-// The same, toward the nose.
-fn step_on(points: [Point], stretch: Span, at: Size) -> Size {
-  limit = points[at].source.x + corner_reach
-  at + 1 + points[at + 1..stretch.last].partition_point(point => point.source.x < limit)
+// Whether, even allowing for rounding, the side bends too sharply for the run to be fair, and the
+// run is missing more than the tolerance of its curve.
+fn is_surely_sharper(side: Bend, run: Bend, tolerance: Length) -> Bool {
+  // Among close rows this settles nearly every case, and much sooner than the rest would.
+  if side.bulge < lengths.to_inches(tolerance) { return false }
+
+  least_due = run.bulge_for(side.gentlest(tolerance))
+  least_due > 0.0
+    and exceeds(least_due - run.bulge, tolerance)
+    and not could_be_fair(side, run, tolerance)
+}
+
+fn is_straight(points: [Point], span: Span, tolerance: Length) -> Bool {
+  points[span.first + 1..span.last].all(
+    point => not exceeds(offset(points, span, point), tolerance)
+  )
 }
 
 // Where a curve eases into a straight run, it hardly bends at the run's ends. So this looks beyond
