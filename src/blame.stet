@@ -27,9 +27,9 @@ pub fn faults(points: [Point], tolerance: Length) -> List<Fault> {
   }
 
   // Each bump that's found gets a fault.
-  claim identical(result.map(fault => fault.bump), bumps.find(points, tolerance))
+  claim identical(result.map(fault => fault.bump), bumps.find_all(points, tolerance))
 
-  bumps.find(points, tolerance).map(bump => {
+  bumps.find_all(points, tolerance).map(bump => {
     wrong = wrong_neighbors(points, bump)
 
     // This goes by the line, since the deepest point may be a mirror image.
@@ -139,7 +139,7 @@ fn unfairness_without(points: [Point], bump: Bump, suspects: [Point]) -> (F64, F
 
   // A `flat` mark leaves with its row, and the straight run that it excused doesn't count against
   // it.
-  remaining = bumps.find_close_up(rest, bump.tolerance)
+  remaining = bumps.find_from_nearest_rows(rest, bump.tolerance)
     .filter(other => not suspects.any(suspect => other.kind.is_excused_at(suspect)))
   (remaining.sum(other => other.size), unevenness(rest))
 }

@@ -1,4 +1,7 @@
 // Finds the places where a curve isn't fair, much as a shaper does with a straightedge.
+//
+// Each kind of bump has a part of its own. This file puts together what they find: `find_all` goes
+// through the tolerances, and at each one looks first at the nearest rows and then at further ones.
 part reversals, flat_spots, kinks
 
 import ./boards { Measurement }
@@ -17,14 +20,6 @@ pub type Kind =
   | reversal   // The curve bends the wrong way, so a straightedge bridges it.
   | flat_spot  // It stops bending, and then starts again.
   | kink       // It turns a corner at one point.
-
-// Some bumps don't show in the rows right beside them, but do from further away.
-type View = close_up | broad
-
-// A broad view stops at the stringer, or it would take the far rail for the end of a level bottom.
-fn View.stops_at(self, point: Point) -> Bool {
-  point.source.mark is not none or (self == :broad and point.at.x <= 0.0)
-}
 
 // The fault lies strictly between the ends of `span`. At the point `worst`, it's `size` inches.
 // `tolerance` is the one that it showed at, which for a flat spot may be coarser than the board's.
@@ -71,7 +66,8 @@ pub fn Kind.is_excused_at(self, point: Point) -> Bool {
   if self == :reversal { point.is_deliberate() } else { point.source.mark is not none }
 }
 
-pub fn find(points: [Point], tolerance: Length) -> List<Bump> {
+// Finds the bumps at this tolerance, and keeps the flat spots that only a coarser one shows.
+pub fn find_all(points: [Point], tolerance: Length) -> List<Bump> {
   claim every bump in result { bump.respects_marks(points) }
 
   // No dent is dropped, whatever else is found beside it.
@@ -81,53 +77,62 @@ pub fn find(points: [Point], tolerance: Length) -> List<Bump> {
 
   // A place that has a flat spot at twice the tolerance has a bump at this one.
   claim if 0 < 2 * tolerance <= coarsest_tolerance {
-    every flat in find(points, 2 * tolerance) {
+    every flat in find_all(points, 2 * tolerance) {
       if flat.kind == :flat_spot { result.any(bump => bump.span.overlaps(flat.span)) }
     }
   }
 
-  found = find_at(points, tolerance)
+  found = find_at_one_tolerance(points, tolerance)
   if not (0 < 2 * tolerance <= coarsest_tolerance) { return found }
 
   // At a finer tolerance, less of a run counts as straight, and that part may miss too little curve
   // to show.
-  lost = find(points, 2 * tolerance).filter(bump => {
-    bump.kind == :flat_spot and not found.any(other => other.span.overlaps(bump.span))
-  })
+  lost = find_all(points, 2 * tolerance)
+    .filter(bump => bump.kind == :flat_spot and not bump.overlaps_any(found))
 
   (found + lost).sorted_by(bump => bump.worst)
 }
 
-// Looks at just this tolerance, and for each kind only between the marks that excuse it.
-fn find_at(points: [Point], tolerance: Length) -> List<Bump> {
+fn find_at_one_tolerance(points: [Point], tolerance: Length) -> List<Bump> {
   claim every bump in result { bump.respects_marks(points) }
   claim every gap: Span {
     if is_dent(points, gap, tolerance) { has_reversal(result, gap) }
   }
 
-  close = find_close_up(points, tolerance)
-  broad = find_uneven_bends(with_dents_filled(points, close), :broad, tolerance)
-  known = close
-    + broad.filter(bump => bump.kind == :kink and not close.any(other => other.accounts_for(bump)))
-
-  // A run that seems to ease into a kink is no fault once that's marked or mended.
-  eased = broad.filter(bump => {
-    bump.kind == :flat_spot and not known.any(other => other.span.overlaps(bump.span))
-  })
-
-  (known + eased).sorted_by(bump => bump.worst)
+  near = find_from_nearest_rows(points, tolerance)
+  (near + find_from_further_rows(points, near, tolerance)).sorted_by(bump => bump.worst)
 }
 
-pub fn find_close_up(points: [Point], tolerance: Length) -> List<Bump> {
+// Finds the bumps that show against the rows right beside them. Each kind is looked for only
+// between the marks that excuse it.
+pub fn find_from_nearest_rows(points: [Point], tolerance: Length) -> List<Bump> {
   claim every bump in result { bump.respects_marks(points) }
   claim every gap: Span {
     if is_dent(points, gap, tolerance) { has_reversal(result, gap) }
   }
 
   dents = find_dents(points, tolerance)
-  others = find_uneven_bends(points, :close_up, tolerance)
-    .filter(bump => not dents.any(dent => dent.accounts_for(bump)))
+  uneven = abrupt_flat_spots(points, tolerance) + close_kinks(points, tolerance)
+  others = uneven.filter(bump => not dents.any(dent => dent.accounts_for(bump)))
   in_measured_half(points, others + dents)
+}
+
+// Finds the bumps that only show against rows further off, and so aren't among those in `near`.
+fn find_from_further_rows(points: [Point], near: [Bump], tolerance: Length) -> List<Bump> {
+  claim every bump in result { bump.respects_marks(points) }
+
+  filled = with_dents_filled(points, near)
+  kinks =
+    broad_kinks(filled, tolerance).filter(kink => not near.any(other => other.accounts_for(kink)))
+
+  // A run that seems to ease into a kink is no fault once that's marked or mended.
+  known = near + kinks
+  eased = eased_flat_spots(filled, tolerance).filter(flat => not flat.overlaps_any(known))
+  kinks + eased
+}
+
+fn Bump.overlaps_any(self, others: [Bump]) -> Bool {
+  others.any(other => other.span.overlaps(@span))
 }
 
 // Whether the other is only this fault again.
@@ -152,35 +157,15 @@ fn worst_of_each(candidates: [Bump]) -> List<Bump> {
   kept
 }
 
-fn find_uneven_bends(points: [Point], view: View, tolerance: Length) -> List<Bump> {
-  claim every bump in result { bump.respects_marks(points) }
-
-  hollows = curves.gaps(points, Span { first: 0, last: max(points.size - 1, 0) })
-  var rim_behind = Map<Int, Size>(), rim_ahead = Map<Int, Size>()
-  for gap in hollows {
-    if is_in_hollow(points, gap, gap.last - 1, tolerance) { rim_behind[gap.last - 1] = gap.first }
-    if is_in_hollow(points, gap, gap.first + 1, tolerance) { rim_ahead[gap.first + 1] = gap.last }
-  }
-
-  var found = List<Bump>(), bridged = copy points
-  for stretch in curves.split_at(points.map(point => view.stops_at(point))) {
-    // The turn into a marked hollow isn't a curve for a flat spot to lie beside. So an end of the
-    // stretch that's just over a rim gives way to the far rim, as if the hollow weren't there.
-    bridged[stretch.first] = points[rim_behind.get(stretch.first) else stretch.first]
-    bridged[stretch.last] = points[rim_ahead.get(stretch.last) else stretch.last]
-    found.append(match view {
-      :close_up => flat_spots(bridged, stretch, tolerance) + kinks(points, stretch, tolerance)
-      :broad => eased_flat_spots(bridged, stretch, tolerance)
-        + if curves.is_loop(points) { [] } else { broad_kinks(points, stretch, tolerance) }
-    })
-  }
-
-  found
+// Any mark excuses a flat spot or a kink, so they're looked for in these stretches.
+fn between_marks(points: [Point]) -> List<Span> {
+  curves.split_at(points.map(point => point.source.mark is not none))
 }
 
-// Rounding can sink a slight corner into a gap. Bridging that would make a curve of its turn.
-fn is_in_hollow(points: [Point], gap: Span, at: Size, tolerance: Length) -> Bool {
-  points[at].source.mark != :corner or exceeds(offset(points, gap, points[at]), tolerance)
+// Looking further off also stops at the stringer, or it would take the far rail for the end of a
+// level bottom.
+fn between_marks_and_stringer(points: [Point]) -> List<Span> {
+  curves.split_at(points.map(point => point.source.mark is not none or point.at.x <= 0.0))
 }
 
 // Puts the bumps in order. What's wholly in a section's mirrored half is left out, since it's also

@@ -3,7 +3,7 @@ import ./boards
 
 // Lists each bump's kind, and the x of its start, its worst point and its end.
 fn found(points: [Point], tolerance: Length = usual_tolerance) -> Text {
-  find(points, tolerance)
+  find_all(points, tolerance)
     .map(bump => {
       places = [bump.span.first, bump.worst, bump.span.last].map(at => "{points[at].at.x}")
       "{bump.kind.name} {places.join(" ")}"
@@ -96,7 +96,8 @@ type Steps = List<u8> where 3 <= it.size <= 12
 // Tries a straightedge across every pair of points.
 test "a reversal is reported wherever a straightedge shows a dent" (steps: Steps) {
   rows = List.filled_by(steps.size, at => "{at * 6},{steps[at]}/256")
-  reported = find(outline(rows.join(";")), usual_tolerance).filter(bump => bump.kind == :reversal)
+  reported =
+    find_all(outline(rows.join(";")), usual_tolerance).filter(bump => bump.kind == :reversal)
   var dents = Set<Int>()
   for a in 0..steps.size {
     for c in a + 2..steps.size {
@@ -164,7 +165,7 @@ test "a flat spot is found among close measurements, as one fault" {
     "{x},{(1500 - from_middle * from_middle) / 5}/32"
   })
 
-  [bump] = find(outline(rows.join(";")), usual_tolerance) else panic("one bump")
+  [bump] = find_all(outline(rows.join(";")), usual_tolerance) else panic("one bump")
   expect bump.kind == :flat_spot and bump.span == Span { first: 28, last: 44 }
 }
 

@@ -6,19 +6,75 @@ part of bumps
 // times as sharply. The middle of a longboard that's measured in five places can come close to 5.
 const flat_ratio = 6.0
 
-// Tries straightedges of many lengths at every point, and keeps the worst of those that overlap.
-fn flat_spots(points: [Point], stretch: Span, tolerance: Length) -> List<Bump> {
+fn abrupt_flat_spots(points: [Point], tolerance: Length) -> List<Bump> {
+  claim every bump in result { bump.respects_marks(points) }
+
+  hollows = Hollows(points, tolerance)
+  var found = List<Bump>(), bridged = copy points
+  for stretch in between_marks(points) {
+    hollows.bridge_ends(points, stretch, edit bridged)
+    found.append(abrupt_flat_spots_in(bridged, stretch, tolerance))
+  }
+
+  found
+}
+
+fn eased_flat_spots(points: [Point], tolerance: Length) -> List<Bump> {
+  claim every bump in result { bump.respects_marks(points) }
+
+  hollows = Hollows(points, tolerance)
+  var found = List<Bump>(), bridged = copy points
+  for stretch in between_marks_and_stringer(points) {
+    hollows.bridge_ends(points, stretch, edit bridged)
+    found.append(eased_flat_spots_in(bridged, stretch, tolerance))
+  }
+
+  found
+}
+
+// For each point that's just over a rim of a hollow, the hollow's far rim. All are by index.
+type Hollows { rim_behind: Map<Int, Size>, rim_ahead: Map<Int, Size> }
+
+fn Hollows.new(points: [Point], tolerance: Length) -> Hollows {
+  var rim_behind = Map<Int, Size>(), rim_ahead = Map<Int, Size>()
+  for gap in curves.gaps(points, Span { first: 0, last: max(points.size - 1, 0) }) {
+    if is_in_hollow(points, gap, gap.last - 1, tolerance) { rim_behind[gap.last - 1] = gap.first }
+    if is_in_hollow(points, gap, gap.first + 1, tolerance) { rim_ahead[gap.first + 1] = gap.last }
+  }
+
+  Hollows { rim_behind, rim_ahead }
+}
+
+// Rounding can sink a slight corner into a gap. Bridging that would make a curve of its turn.
+fn is_in_hollow(points: [Point], gap: Span, at: Size, tolerance: Length) -> Bool {
+  points[at].source.mark != :corner or exceeds(offset(points, gap, points[at]), tolerance)
+}
+
+// The turn into a marked hollow isn't a curve for a flat spot to lie beside. So an end of the
+// stretch that's just over a rim gives way to the far rim, as if the hollow weren't there.
+fn Hollows.bridge_ends(self, points: [Point], stretch: Span, edit bridged: [Point]) {
+  bridged[stretch.first] = points[@rim_behind.get(stretch.first) else stretch.first]
+  bridged[stretch.last] = points[@rim_ahead.get(stretch.last) else stretch.last]
+}
+
+// Trying runs of every length would be far too slow on a dense scan, so each is about an eighth
+// longer than the last. Under a hundred lengths then reach across 100,000 rows. Every short run is
+// still tried, and a long one is tried at nearly its length.
+fn next_length(steps: Int) -> Int { steps + 1 + steps / 8 }
+
+// Tries runs of many lengths at every point, and keeps the worst of those that overlap.
+fn abrupt_flat_spots_in(points: [Point], stretch: Span, tolerance: Length) -> List<Bump> {
   claim every bump in result { stretch.holds(bump.span) }
 
   var candidates = List<Bump>()
   for first in stretch.first + 1..stretch.last {
     var last = first + 2
     while last < stretch.last {
-      if flat_spot(points, stretch, Span { first, last }, tolerance) is some(bump) {
+      if abrupt_flat_spot(points, stretch, Span { first, last }, tolerance) is some(bump) {
         candidates.push(bump)
       }
 
-      last += 1 + (last - first) / 8
+      last = first + next_length(last - first)
     }
   }
 
@@ -27,7 +83,7 @@ fn flat_spots(points: [Point], stretch: Span, tolerance: Length) -> List<Bump> {
 
 // A straight run is only a fault between two curves. Its size is how much further the middle would
 // stand out if it bent as the gentler of them does.
-fn flat_spot(points: [Point], stretch: Span, span: Span, tolerance: Length) -> Bump? {
+fn abrupt_flat_spot(points: [Point], stretch: Span, span: Span, tolerance: Length) -> Bump? {
   claim if result is some(bump) { bump.span == span }
 
   // A section's bottom or deck may be level across the stringer.
@@ -67,12 +123,14 @@ fn is_straight(points: [Point], span: Span, tolerance: Length) -> Bool {
 
 // Where a curve eases into a straight run, it hardly bends at the run's ends. So this looks beyond
 // them. It goes by inches and not by rows, since a run may be measured more closely than its sides.
-fn eased_flat_spots(points: [Point], stretch: Span, tolerance: Length) -> List<Bump> {
+fn eased_flat_spots_in(points: [Point], stretch: Span, tolerance: Length) -> List<Bump> {
   claim every bump in result { stretch.holds(bump.span) }
 
   track = Track(points[stretch.first..=stretch.last])
   var candidates = List<Bump>(), steps = 2
   while steps < track.points.size {
+    // Long runs that start a few rows apart show much the same. Sliding by a sixteenth is half of
+    // the step from one length to the next, so it places a run's ends no worse than that does.
     for first in 1..track.points.size - 1 - steps by 1 + steps / 16 {
       run = Span { first, last: first + steps }
       size = track.missing_curve(run, tolerance) else continue
@@ -81,7 +139,7 @@ fn eased_flat_spots(points: [Point], stretch: Span, tolerance: Length) -> List<B
       candidates.push(Bump { kind: :flat_spot, span, worst, size, tolerance })
     }
 
-    steps += 1 + steps / 8
+    steps = next_length(steps)
   }
 
   worst_of_each(candidates)

@@ -73,10 +73,10 @@ test "a run that the curve eases into is one flat spot, until it's marked" (seed
   places = draw_places(edit rng)
 
   points = points_of(skin, shape, places, none)
-  expect bumps.find(points, usual_tolerance) is [bump]
+  expect bumps.find_all(points, usual_tolerance) is [bump]
     and bump.kind == :flat_spot
     and covers(points, bump, 36.0)
-  expect bumps.find(points_of(skin, shape, places, :flat), usual_tolerance) == []
+  expect bumps.find_all(points_of(skin, shape, places, :flat), usual_tolerance) == []
 }
 
 // The run isn't quite straight, and is measured finely, so how much of it counts as straight

@@ -9,7 +9,23 @@ const kink_ratio = 3.0
 // rows that are this far apart.
 const corner_reach = 3 * ticks_per_inch
 
-fn kinks(points: [Point], stretch: Span, tolerance: Length) -> List<Bump> {
+// Judges each row against the very next ones.
+fn close_kinks(points: [Point], tolerance: Length) -> List<Bump> {
+  claim every bump in result { bump.respects_marks(points) }
+
+  between_marks(points).flat_map(stretch => close_kinks_in(points, stretch, tolerance))
+}
+
+// Judges each row just as `close_kinks` would if those closer than `corner_reach` weren't there.
+// That goes by the distance from the tail, so a section has none.
+fn broad_kinks(points: [Point], tolerance: Length) -> List<Bump> {
+  claim every bump in result { bump.respects_marks(points) }
+
+  if curves.is_loop(points) { return [] }
+  between_marks_and_stringer(points).flat_map(stretch => broad_kinks_in(points, stretch, tolerance))
+}
+
+fn close_kinks_in(points: [Point], stretch: Span, tolerance: Length) -> List<Bump> {
   claim every bump in result { stretch.holds(bump.span) }
 
   var found = List<Bump>()
@@ -45,14 +61,7 @@ fn kink_size(before: Bend, middle: Bend, after: Bend, tolerance: Length) -> F64?
   none
 }
 
-// For part of a curve that runs from tail to nose.
-pub fn has_close_rows(points: [Point]) -> Bool {
-  any at in 1..points.size { points[at].source.x - points[at - 1].source.x < corner_reach }
-}
-
-// For a curve that runs from tail to nose. It judges each point just as `kinks` would if the rows
-// that are closer than `corner_reach` weren't there.
-fn broad_kinks(points: [Point], stretch: Span, tolerance: Length) -> List<Bump> {
+fn broad_kinks_in(points: [Point], stretch: Span, tolerance: Length) -> List<Bump> {
   claim every bump in result { stretch.holds(bump.span) }
 
   var candidates = List<Bump>()
@@ -84,4 +93,9 @@ fn step_back(points: [Point], stretch: Span, at: Size) -> Size {
 fn step_on(points: [Point], stretch: Span, at: Size) -> Size {
   limit = points[at].source.x + corner_reach
   at + 1 + points[at + 1..stretch.last].partition_point(point => point.source.x < limit)
+}
+
+// For part of a curve that runs from tail to nose.
+pub fn has_close_rows(points: [Point]) -> Bool {
+  any at in 1..points.size { points[at].source.x - points[at - 1].source.x < corner_reach }
 }

@@ -10,7 +10,7 @@ import ./shapes { bottom, exactly, inch, outline, section }
 const curves_per_seed = 10
 
 fn bumps_over(marks_per_inch: Int, points: [Point]) -> List<Bump> {
-  bumps.find(points, inch / marks_per_inch)
+  bumps.find_all(points, inch / marks_per_inch)
 }
 
 // Writes the rows as a shaper would, to the nearest mark on the tape.
@@ -119,10 +119,10 @@ fn was_there(places: [Vec2<F64>], bump: Bump) -> Bool {
   })
 }
 
-// The same for a flat spot that only a broad view shows: beyond each end, and within twice the
+// The same for a flat spot that the curve eases into: beyond each end, and within twice the
 // run's length, some row bent more than twice as sharply as the run.
 fn was_eased_into(places: [Vec2<F64>], points: [Point], marks_per_inch: Int, bump: Bump) -> Bool {
-  close = bumps.find_close_up(points, inch / marks_per_inch)
+  close = bumps.find_from_nearest_rows(points, inch / marks_per_inch)
   if bump.kind != :flat_spot or close.has(bump) { return false }
 
   inside = radius(places, bump.span.first, bump.worst, bump.span.last)
