@@ -18,6 +18,14 @@ const most_wrong = 3
 // A bump, with the measurement to check and that measurement's `excess`.
 pub data Fault { bump: Bump, culprit: Measurement, excess: F64? }
 
+// The point whose row is to be checked, and all the points that are taken to be wrong, which
+// include it. Here a row always goes by the index of its point.
+data Choice { at: Size, wrong: Span }
+
+fn Choice.alone(at: Size) -> Choice { Choice { at, wrong: only(at) } }
+
+fn only(at: Size) -> Span { Span { first: at, last: at } }
+
 pub fn faults(points: [Point], tolerance: Length) -> List<Fault> {
   // A row is never in a bump that its mark excuses, and never blamed for one.
   claim every fault in result { fault.bump.respects_marks(points) }
@@ -30,98 +38,118 @@ pub fn faults(points: [Point], tolerance: Length) -> List<Fault> {
   claim identical(result.map(fault => fault.bump), bumps.find_all(points, tolerance))
 
   bumps.find_all(points, tolerance).map(bump => {
-    wrong = wrong_neighbors(points, bump)
-
-    // This goes by the line, since the deepest point may be a mirror image.
-    deepest = points[bump.worst].source.line
-    at = wrong.min_by(row => (points[row].source.line - deepest).abs()) else culprit(points, bump)
-    left_out = wrong.map(row => points[row])
-    Fault { bump, culprit: points[at].source, excess: excess(points, at, left_out) }
+    choice = choose(points, bump)
+    Fault { bump, culprit: points[choice.at].source, excess: excess(points, choice) }
   })
 }
 
-// For a dent that remains whichever one row is left out, returns the indexes of the fewest
-// neighbors without which it's gone. Otherwise there are none.
-fn wrong_neighbors(points: [Point], bump: Bump) -> List<Size> {
-  claim every at in result { at < points.size and bump.kind.may_name(points[at].source) }
+fn choose(points: [Point], bump: Bump) -> Choice {
+  claim result.at == bump.worst
+    or (result.at < points.size and bump.kind.may_name(points[result.at].source))
 
-  if bump.kind != :reversal or not cures(points, bump, 1).is_empty() { return [] }
-  for count in 2..=most_wrong {
-    runs = cures(points, bump, count).filter(run => run.all(at => may_be_wrong(points, at, bump)))
-    fairest = runs.min_by(run => {
-      // With very few rows left, any curve is as fair as another. Then it's those in the dent.
-      outside = run.count(at => at <= bump.span.first or at >= bump.span.last)
-      (unfairness_without(points, bump, run.map(at => points[at])), outside)
-    })
-
-    if fairest is some(run) { return run }
+  match bump.kind {
+    // Leaving out one of many close rows doesn't take a corner away. It can only hide it.
+    :kink if is_among_close_rows(points, bump) => Choice.alone(bump.worst)
+    :reversal if wrong_together(points, bump) is some(wrong) => {
+      Choice { at: nearest_to_deepest(points, bump, wrong), wrong }
+    }
+    :reversal | :flat_spot | :kink => Choice.alone(fairest_to_leave_out(points, bump))
   }
-
-  []
 }
 
-// Lists the indexes of each run of `count` rows without which the dent is gone.
-fn cures(points: [Point], dent: Bump, count: Size) -> List<List<Size>> {
+fn is_among_close_rows(points: [Point], bump: Bump) -> Bool {
+  nearby = surroundings(points, bump)
+  not curves.is_loop(points) and bumps.has_close_rows(points[nearby.first..=nearby.last])
+}
+
+// The one row without which the curve is fairest.
+fn fairest_to_leave_out(points: [Point], bump: Bump) -> Size {
+  claim result == bump.worst or (result < points.size and bump.kind.may_name(points[result].source))
+
+  suspects = [bump.worst, bump.worst - 1, bump.worst + 1, bump.span.first, bump.span.last].filter(
+    at => may_be_wrong(points, at, bump)
+  )
+  suspects.min_by(at => unfairness_without(points, bump, only(at))) else bump.worst
+}
+
+// The fewest neighbors without which the dent is gone. It's none if one row is enough, or if
+// `most_wrong` aren't.
+fn wrong_together(points: [Point], dent: Bump) -> Span? {
+  claim if result is some(run) {
+    every at in run.first..=run.last { at < points.size and dent.kind.may_name(points[at].source) }
+  }
+
+  if not cures(points, dent, 1).is_empty() { return none }
+  for count in 2..=most_wrong {
+    runs = cures(points, dent, count).filter(run => may_all_be_wrong(points, run, dent))
+    fairest = runs.min_by(run => {
+      // With very few rows left, any curve is as fair as another. Then it's those in the dent.
+      outside = run.indexes().count(at => at <= dent.span.first or at >= dent.span.last)
+      (unfairness_without(points, dent, run), outside)
+    })
+
+    if fairest is not none { return fairest }
+  }
+
+  none
+}
+
+// This goes by the line, since the deepest point may be a mirror image.
+fn nearest_to_deepest(points: [Point], dent: Bump, run: Span) -> Size {
+  deepest = points[dent.worst].source.line
+  run.indexes().min_by(at => (points[at].source.line - deepest).abs()) else panic("a run has rows")
+}
+
+// Lists each run of `count` rows without which the dent is gone.
+fn cures(points: [Point], dent: Bump, count: Size) -> List<Span> {
   // A dent is just as deep for as long as it has its rims and its deepest row.
-  key_rows = [points[dent.span.first], points[dent.worst], points[dent.span.last]]
+  key_rows = [dent.span.first, dent.worst, dent.span.last]
   nearby = surroundings(points, dent)
-  var found = List<List<Size>>()
+  var found = List<Span>()
   for first in nearby.first..=nearby.last + 1 - count {
-    run = points[first..first + count]
-    if run.any(point => point.is_mirrored()) { continue }
-    if run.any(point => is_among(key_rows, point)) and not remains_without(points, dent, run) {
-      found.push(List.filled_by(count, at => first + at))
+    run = Span { first, last: first + count - 1 }
+    if points[run.first..=run.last].any(point => point.is_mirrored()) { continue }
+    if key_rows.any(at => is_among(points, run, at)) and not remains_without(points, dent, run) {
+      found.push(run)
     }
   }
 
   found
 }
 
-fn remains_without(points: [Point], dent: Bump, left_out: [Point]) -> Bool {
-  kept = kept_nearby(points, dent, left_out)
+fn remains_without(points: [Point], dent: Bump, left_out: Span) -> Bool {
+  kept = without(points, surroundings(points, dent), left_out)
   bumps.find_dents(kept.map(at => points[at]), dent.tolerance).any(other => {
     dent.span.overlaps(Span { first: kept[other.span.first], last: kept[other.span.last] })
   })
 }
 
 // The points that are looked at to judge a bump.
-fn surroundings(points: [Point], bump: Bump) -> Span {
-  last = min(bump.span.last + context, points.size - 1)
-  Span { first: max(bump.span.first - context, 0), last }
+fn surroundings(points: [Point], bump: Bump) -> Span { widened(points, bump.span, context) }
+
+// Takes in `reach` more points each way, or as many as the curve has.
+fn widened(points: [Point], span: Span, reach: Size) -> Span {
+  Span { first: max(span.first - reach, 0), last: min(span.last + reach, points.size - 1) }
 }
 
-// The indexes of those that aren't left out.
-fn kept_nearby(points: [Point], bump: Bump, left_out: [Point]) -> List<Size> {
-  nearby = surroundings(points, bump)
+// The points of the span that remain once some rows are left out, with their mirror images.
+fn without(points: [Point], span: Span, left_out: Span) -> List<Size> {
   var kept = List<Size>()
-  for at in nearby.first..=nearby.last {
-    if not is_among(left_out, points[at]) { kept.push(at) }
+  for at in span.first..=span.last {
+    if not is_among(points, left_out, at) { kept.push(at) }
   }
 
   kept
 }
 
 // Going by the line also takes in a row's mirror image.
-fn is_among(rows: [Point], point: Point) -> Bool {
-  rows.any(row => row.source.line == point.source.line)
+fn is_among(points: [Point], run: Span, at: Size) -> Bool {
+  line = points[at].source.line
+  points[run.first..=run.last].any(point => point.source.line == line)
 }
 
-// Returns the index of the point to check.
-fn culprit(points: [Point], bump: Bump) -> Size {
-  claim result == bump.worst or (result < points.size and bump.kind.may_name(points[result].source))
-
-  around = surroundings(points, bump)
-  nearby = points[around.first..=around.last]
-
-  // Leaving out one of many close rows doesn't take a corner away. It can only hide it.
-  if bump.kind == :kink and not curves.is_loop(points) and bumps.has_close_rows(nearby) {
-    return bump.worst
-  }
-
-  suspects = [bump.worst, bump.worst - 1, bump.worst + 1, bump.span.first, bump.span.last].filter(
-    at => may_be_wrong(points, at, bump)
-  )
-  suspects.min_by(at => unfairness_without(points, bump, [points[at]])) else bump.worst
+fn may_all_be_wrong(points: [Point], run: Span, bump: Bump) -> Bool {
+  every at in run.first..run.last + 1 { may_be_wrong(points, at, bump) }
 }
 
 fn may_be_wrong(points: [Point], at: Size, bump: Bump) -> Bool {
@@ -134,11 +162,12 @@ fn is_datum(points: [Point], at: Size) -> Bool {
 }
 
 // The size of the bumps that remain comes first, and how unevenly the curve bends settles a tie.
-fn unfairness_without(points: [Point], bump: Bump, suspects: [Point]) -> (F64, F64) {
-  rest = kept_nearby(points, bump, suspects).map(at => points[at])
+fn unfairness_without(points: [Point], bump: Bump, left_out: Span) -> (F64, F64) {
+  rest = without(points, surroundings(points, bump), left_out).map(at => points[at])
 
   // A `flat` mark leaves with its row, and the straight run that it excused doesn't count against
   // it.
+  suspects = points[left_out.first..=left_out.last]
   remaining = bumps.find_from_nearest_rows(rest, bump.tolerance)
     .filter(other => not suspects.any(suspect => other.kind.is_excused_at(suspect)))
   (remaining.sum(other => other.size), unevenness(rest))
@@ -157,31 +186,47 @@ fn unevenness(points: [Point]) -> F64 {
   total
 }
 
-// How many inches a point stands outside the smooth curve through its neighbors. It's negative for
-// one that's inside. It's none at the end of a curve, or beyond the point's own side of a section,
-// where there's nothing to go by. No rows that are `left_out` count as neighbors.
-fn excess(points: [Point], at: Size, left_out: [Point] = []) -> F64? {
-  // With their mirror images, the rows that are left out may be twice as many points.
-  reach = context + 2 * left_out.size
-  before = points[..at].last_items(reach).filter(point => not is_among(left_out, point))
-  after = points[at + 1..].first_items(reach).filter(point => not is_among(left_out, point))
-  previous = try before.last()
-  next = try after.first()
-  behind = before.last_items(context)
-  var neighbors = behind + after.first_items(context)
+// How many inches the chosen point stands outside the smooth curve through its neighbors. It's
+// negative for one that's inside. It's none at the end of a curve, or beyond the point's own side
+// of a section, where there's nothing to go by.
+fn excess(points: [Point], choice: Choice) -> F64? {
+  (behind, ahead) = neighbors(points, choice)
+  if behind.is_empty() or ahead.is_empty() { return none }
+  sound = (behind + ahead).map(at => points[at])
 
   // Leaving out a row mustn't join two `flat` ones into a straight run that wasn't there.
-  if points[at].source.mark != :flat or left_out.any(point => point.source.mark != :flat) {
-    for edit point in neighbors {
-      if point.source.mark == :flat { point.source.mark = none }
-    }
+  is_flat_run = choice.wrong.indexes().all(at => points[at].source.mark == :flat)
+  curve = if is_flat_run { sound } else { without_flat_marks(sound) }
+  distance_outside(curve, Span { first: behind.size - 1, last: behind.size }, points[choice.at])
+}
+
+// The nearest points behind the chosen one, and ahead of it, that aren't taken to be wrong.
+fn neighbors(points: [Point], choice: Choice) -> (List<Size>, List<Size>) {
+  count = choice.wrong.last - choice.wrong.first + 1
+
+  // With their mirror images, the wrong rows may be twice as many points. But a row that's wrong
+  // alone keeps its own mirror image as a neighbor.
+  nearby = widened(points, only(choice.at), context + 2 * count)
+  kept = if count == 1 { nearby.indexes() } else { without(points, nearby, choice.wrong) }
+  behind = kept.filter(at => at < choice.at)
+  ahead = kept.filter(at => at > choice.at)
+  (behind.last_items(context), ahead.first_items(context))
+}
+
+fn without_flat_marks(take points: List<Point>) -> List<Point> {
+  for edit point in points {
+    if point.source.mark == :flat { point.source.mark = none }
   }
 
-  place = points[at].at
-  direction = try (next.at - previous.at).normalize()
-  side = own_side(neighbors, Span { first: behind.size - 1, last: behind.size })
-  due = try splines.through(neighbors).part(side).crossings(place, direction).first()
-  (place - due).cross(direction)
+  points
+}
+
+// Measures square to `gap`, which spans the two points of the curve that the point lies between.
+fn distance_outside(curve: [Point], gap: Span, point: Point) -> F64? {
+  direction = try (curve[gap.last].at - curve[gap.first].at).normalize()
+  side = splines.through(curve).part(own_side(curve, gap))
+  due = try side.crossings(point.at, direction).first()
+  (point.at - due).cross(direction)
 }
 
 // Widens the span for as long as the curve keeps going that way. So it stops at a section's rail,

@@ -5,10 +5,12 @@ fn blamed(points: [Point]) -> List<F64> {
   faults(points, usual_tolerance).map(fault => lengths.to_inches(fault.culprit.x))
 }
 
+fn excess_alone(points: [Point], at: Size) -> F64? { excess(points, Choice.alone(at)) }
+
 test "a point that stands out is blamed for the dents on both sides of it" {
   points = outline("0,5; 12,7.5; 24,9; 36,11; 48,9; 60,7.5; 72,5")
   expect blamed(points) == [36.0, 36.0]
-  expect excess(points, 3) is some(inches) and inches.is_near(1.5, 1.0 / 64.0)
+  expect excess_alone(points, 3) is some(inches) and inches.is_near(1.5, 1.0 / 64.0)
 }
 
 test "a point that's sunk is blamed for its own dent or flat spot" {
@@ -18,7 +20,7 @@ test "a point that's sunk is blamed for its own dent or flat spot" {
 test "a nose that droops is blamed, though the reversal shows behind it" {
   points = bottom("0,2.25; 12,1; 24,1/4; 36,0; 48,1/4; 60,1; 72,2.25; 84,3")
   expect blamed(points) == [84.0]
-  expect excess(points, 7) is none
+  expect excess_alone(points, 7) is none
 }
 
 test "a corner isn't blamed even if leaving it out would cure the bump, but a `flat` row is" {
@@ -33,9 +35,9 @@ test "a shallow dent in a long flat is blamed on its own row, though that has th
 
 test "a row is measured from a straight run only if it's part of one" {
   rows = "0,6; 6,8; 12,9,flat; 36,8 3/4,flat; 60,9,flat; 66,8; 72,6"
-  expect excess(outline(rows), 3) is some(inches) and inches.is_near(-0.25, 1e-9)
-  expect excess(outline(rows.replace("3/4,flat", "3/4")), 3)
-    == excess(outline(rows.replace(",flat", "")), 3)
+  expect excess_alone(outline(rows), 3) is some(inches) and inches.is_near(-0.25, 1e-9)
+  expect excess_alone(outline(rows.replace("3/4,flat", "3/4")), 3)
+    == excess_alone(outline(rows.replace(",flat", "")), 3)
 }
 
 test "a dent in a deck is blamed on the deck, and not on the rail beside it" {
@@ -78,7 +80,7 @@ test "a sunken row is measured against its own side, however deep it lies" (plac
 
   at = points.find_where(point => point.at.x == F64(sunk) and 0.0 < point.at.y < 2.0)
     else panic("one row is sunk")
-  expect excess(points, at) is some(found) and found.is_near(-inches, 1e-9)
+  expect excess_alone(points, at) is some(found) and found.is_near(-inches, 1e-9)
 }
 
 test "a row that's sunk into a rounded section never has too much foam" (depth: u8) {
@@ -89,7 +91,7 @@ test "a row that's sunk into a rounded section never has too much foam" (depth: 
   points = section(List.filled_by(9, at => "{xs[at]},{heights[at].to_fixed(6)}").join(";"))
 
   // The four mirrored rows of the bottom come first.
-  expect excess(points, 4 + sunk) is some(inches) and inches < 0.0
+  expect excess_alone(points, 4 + sunk) is some(inches) and inches < 0.0
 }
 
 // A gentle parabola, with a row every `spacing` inches. Each stands out further by its `errors`.
@@ -153,5 +155,5 @@ test "a corner is never one of the wrong neighbors" {
 test "four wrong neighbors are too many, so the row is measured against those beside it" {
   points = outline("0,9; 6,9; 12,9; 18,9; 24,8; 30,8; 36,8; 42,8; 48,9; 54,9; 60,9; 66,9")
   [fault] = faults(points, usual_tolerance) else panic("one dent")
-  expect fault.excess == excess(points, fault.culprit.x / (6 * inch))
+  expect fault.excess == excess_alone(points, fault.culprit.x / (6 * inch))
 }

@@ -14,6 +14,8 @@ pub data Span { first: Size, last: Size }
 
 pub spec fn Span.holds(self, inner: Span) -> Bool { @first <= inner.first and inner.last <= @last }
 
+pub fn Span.indexes(self) -> List<Size> { List.filled_by(@last - @first + 1, at => @first + at) }
+
 // Whether they share more than an end.
 pub fn Span.overlaps(self, other: Span) -> Bool {
   max(@first, other.first) < min(@last, other.last)
