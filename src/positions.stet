@@ -8,6 +8,9 @@ pub data Position { along: Int, up: Int, rise: Int, length: Int } where rise.abs
 
 pub fn Position.up_at_nose(self) -> Int { @up + @rise }
 
+// A board is tilted by at most 30 degrees each way, and the sine of that is a half.
+pub fn steepest_rise(length: Int) -> Int { length / 2 }
+
 // Returns where a point of the board is in the blank. If the board is tilted, that's to the nearest
 // tick, and otherwise it's exact.
 pub fn Position.place(self, spot: Spot) -> Spot {

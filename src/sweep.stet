@@ -26,22 +26,20 @@ fn sweep(blank: Blank, spots: [Spot], length: Int) -> Position? {
   // The baseline can start beyond an end of the blank, but no further than it is from the board.
   beyond = (spots[0].along.abs() + spots[0].up.abs()).round_up(sixty_fourth)
   starts = Range { low: -beyond, high: blank.length().round_down(sixty_fourth) + beyond }
-  steepest = (length / 2).round_down(sixty_fourth)
+  steepest = steepest_rise(length).round_down(sixty_fourth)
   rises = Range { low: -steepest, high: steepest }
 
   var regions: List<Region> = [Region { starts, rises, length }]
-  var tight: List<Spot> = [spots[0], spots[spots.size - 1]]
+  var tight = Tight(spots)
   while regions.pop() is some(region) {
-    if not could_fit(blank, tight, region) { continue }
-    trial = best_lift(blank, tight, region.at(region.starts.center(), region.rises.center()))
-    if trial.score.0 < 0 {
-      regions.append(split(blank, tight, region))
+    if not could_fit(blank, tight.spots, region) { continue }
+    trial = best_lift(blank, tight.spots, region.at(region.starts.center(), region.rises.center()))
+    if trial.lacks_foam() {
+      regions.append(split(blank, tight.spots, region))
       continue
     }
 
-    tighter = tighter_spots(blank, spots, tight, trial.position)
-    if tighter.is_empty() { return trial.position }
-    tight.append(tighter)
+    if not tight.add_tighter(blank, spots, trial.position) { return trial.position }
     regions.push(region)
   }
 

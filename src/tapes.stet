@@ -1,6 +1,6 @@
 // Moves a position onto the marks of the shaper's tape. Whether it then fits is judged apart.
 import ./blanks { Blank, Spot, Tape, leaves_foam }
-import ./positions { Position }
+import ./positions { Position, steepest_rise }
 
 // How many marks each way are tried for each number, in case the nearest lack foam.
 const reach = 16
@@ -57,8 +57,7 @@ fn nearest_first(ideal: Position, tape: Tape) -> List<Position> {
   for along in marks_near(ideal.along, tape) {
     for up in marks_near(ideal.up, tape) {
       for nose in marks_near(ideal.up_at_nose(), tape) {
-        // As in the search, the board is tilted by at most 30 degrees.
-        if (nose - up).abs() <= ideal.length / 2 {
+        if (nose - up).abs() <= steepest_rise(ideal.length) {
           found.push(Position { ..ideal, along, up, rise: nose - up })
         }
       }
