@@ -26,6 +26,9 @@ pub data Board {
 // Names one of a board's curves.
 pub type Part = outline | bottom | foil | section(from_tail: Length)
 
+// The line of the file at which a curve begins.
+data Heading { line: Int, part: Part }
+
 pub spec fn Board.has_row(self, row: Measurement) -> Bool {
   @outline.has(row)
     or @bottom.has(row)
@@ -93,8 +96,7 @@ pub fn parse(text: Str) -> Board {
 
   claim if succeeds { is_in_order(result.foil) }
 
-  var board = Board {}, has_tolerance = false, headings = List<Part>()
-  var foil_heading: Int? = none
+  var board = Board {}, has_tolerance = false, headings = List<Heading>()
   lines = sheet.lines(text)
   for at, line in lines {
     invariant every done in 0..at { board.accounts_for(lines[done]) }
@@ -104,24 +106,25 @@ pub fn parse(text: Str) -> Board {
       has_tolerance = true
       board.tolerance = line.size(value)
     } else if parse_heading(line) is some(part) {
-      if headings.has(part) { fail line.mistake("`{line.text}` is given twice") }
-      headings.push(part)
-      if part == :foil { foil_heading = line.number }
+      if headings.any(heading => heading.part == part) {
+        fail line.mistake("`{line.text}` is given twice")
+      }
+
+      headings.push(Heading { line: line.number, part })
       if part is :section(from_tail) {
         board.sections.push(Section { line: line.number, from_tail, points: [] })
       }
     } else {
-      part = headings.last() else fail line.mistake(
+      heading = headings.last() else fail line.mistake(
         "expected `outline`, `bottom`, `foil`, `section DISTANCE` or `tolerance LENGTH`"
       )
 
-      board.add_row(part, line)
+      board.add_row(heading.part, line)
     }
   }
 
   board.sections.sort_by(section => section.from_tail)
-  board.check_complete()
-  if foil_heading is some(line) { board.check_foil(line) }
+  board.check_complete(headings)
   board
 }
 
@@ -180,7 +183,7 @@ fn Board.add_row(edit self, part: Part, line: Line) {
   }
 }
 
-fn Board.check_complete(self) {
+fn Board.check_complete(self, headings: [Heading]) {
   if @outline.size < 2 {
     fail missing("an `outline`, with a row for the tail and one for the nose")
   }
@@ -193,15 +196,16 @@ fn Board.check_complete(self) {
 
   @check_ends_at_nose("bottom", @bottom)
   for section in @sections { section.check_complete(@nose().x) }
-}
 
-fn Board.check_foil(self, heading_line: Int) {
-  if @foil.size < 2 {
-    message = "the foil needs a row for the tail and one for the nose"
-    fail Mistake { line: heading_line, message }
+  // A board needn't have a foil, but one that's begun has to be whole.
+  if headings.first_where(heading => heading.part == :foil) is some(heading) {
+    if @foil.size < 2 {
+      message = "the foil needs a row for the tail and one for the nose"
+      fail Mistake { line: heading.line, message }
+    }
+
+    @check_ends_at_nose("foil", @foil)
   }
-
-  @check_ends_at_nose("foil", @foil)
 }
 
 fn Board.check_ends_at_nose(self, name: Str, rows: [Measurement]) {
