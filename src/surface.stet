@@ -42,6 +42,18 @@ fn Batten.height_at(self, inches_along: F64) -> F64 {
   @outward * @reach.y_without_sag(inches_along)
 }
 
+// The smooth curves through a board's rows. The battens run from `first_section` to `last_section`.
+type Surface {
+  outline: Spline,
+  bottom: Spline,
+  foil: Spline,
+  battens: List<Batten>,
+  deck_stringer: Size,  // This is the batten whose height the foil gives.
+  first_section: Length,
+  last_section: Length,
+}
+  claim @deck_stringer < @battens.size and @battens[@deck_stringer].share == 0.0
+
 // Whether the thickness is just what a row at that distance says, and between two rows is no less
 // than the thinner.
 spec fn follows_foil(rows: [Measurement], along: Int, thickness: Int?) -> Bool {
@@ -55,11 +67,13 @@ spec fn follows_foil(rows: [Measurement], along: Int, thickness: Int?) -> Bool {
     }
 }
 
-spec fn is_length(ticks: Int) -> Bool { Length.of(ticks) is not none }
+// A fitted foil can swell past the longest length that a file may give. The claims about its deck
+// say nothing beyond that.
+spec fn is_within_100_feet(ticks: Int) -> Bool { Length.of(ticks) is not none }
 
 // Whether the deck is sampled on the stringer, just the foil's thickness above the bottom curve.
 spec fn Slice.has_foil_deck(self) -> Bool {
-  if @thickness is some(ticks) and is_length(ticks) {
+  if @thickness is some(ticks) and is_within_100_feet(ticks) {
     any spot in @spots {
       spot.along == @from_tail and spot.out == 0 and spot.up == @rocker + ticks
     }
@@ -79,42 +93,56 @@ pub fn sample(board: Board) -> List<Slice> {
 
   claim every slice in result { slice.has_foil_deck() }
 
-  outline = splines.through(curves.plot(board.outline))
-  bottom = splines.through(curves.plot(board.bottom))
-  foil = splines.through(curves.plot(board.foil))
+  surface = Surface(board)
+  distances(board).map(along => surface.slice_at(board, along))
+}
+
+fn Surface.new(board: Board) -> Surface {
   battens = battens_through(board.sections)
-  deck_stringer = battens.find_where(batten => batten.share == 0.0 and batten.outward > 0.0)
-    else panic("the deck's battens go all the way to the stringer")
-  first_section = board.sections[0].from_tail
-  last_section = board.sections[board.sections.size - 1].from_tail
+  Surface {
+    outline: splines.through(curves.plot(board.outline)),
+    bottom: splines.through(curves.plot(board.bottom)),
+    foil: splines.through(curves.plot(board.foil)),
+    deck_stringer: battens.find_where(batten => batten.share == 0.0 and batten.outward > 0.0)
+      else panic("the deck's battens go all the way to the stringer"),
+    battens,
+    first_section: board.sections[0].from_tail,
+    last_section: board.sections[board.sections.size - 1].from_tail,
+  }
+}
 
-  var slices = List<Slice>()
-  places = distances(board)
-  for at, along in places {
-    invariant slices.size == at and every done in 0..at { slices[done].from_tail == places[done] }
+fn Surface.slice_at(self, board: Board, along: Length) -> Slice {
+  claim result.from_tail == along and result.has_foil_deck()
+  claim if boards.is_in_order(board.foil) { follows_foil(board.foil, along, result.thickness) }
 
-    // A fitted curve can sag far over a long gap, and a fit mustn't rest on a waist that's a guess.
-    half_width = outline.y_without_sag(to_inches(along))
-    rocker = from_inches(bottom.y_at(to_inches(along)))
-    thickness = thickness_at(board.foil, foil, along)
+  // A fitted curve can sag far over a long gap, and a fit mustn't rest on a waist that's a guess.
+  half_width = @outline.y_without_sag(to_inches(along))
+  rocker = from_inches(@bottom.y_at(to_inches(along)))
+  thickness = thickness_at(board.foil, @foil, along)
+  spots = @batten_spots(along, half_width, rocker, thickness)
+  with_measured_rows(board, along, from_inches(half_width), thickness, rocker, spots)
+}
 
-    // Past the end sections, the board keeps their shape. Only a foil can tell how it thins there.
-    on_battens = to_inches(along.clamp(first_section, last_section))
-    on_stringer = battens[deck_stringer].height_at(on_battens)
-    spots = battens.map(batten => Spot {
-      along,
-      out: batten.out(half_width),
-      up: rocker + scale_to(thickness, batten.height_at(on_battens), on_stringer),
-    })
-
-    prove if thickness is some(ticks) and is_length(ticks) {
-      spots[deck_stringer].up == rocker + ticks
-    }
-
-    slices.push(slice_at(board, along, from_inches(half_width), thickness, rocker, spots))
+// A point on each batten, which is stretched to the outline and scaled to any foil.
+fn Surface.batten_spots(
+  self,
+  along: Length,
+  half_width: F64,
+  rocker: Int,
+  thickness: Int?,
+) -> List<Spot> {
+  claim if thickness is some(ticks) and is_within_100_feet(ticks) {
+    result[@deck_stringer] == Spot { along, out: 0, up: rocker + ticks }
   }
 
-  slices
+  // Past the end sections, the board keeps their shape. Only a foil can tell how it thins there.
+  on_battens = to_inches(along.clamp(@first_section, @last_section))
+  on_stringer = @battens[@deck_stringer].height_at(on_battens)
+  @battens.map(batten => Spot {
+    along,
+    out: batten.out(half_width),
+    up: rocker + scale_to(thickness, batten.height_at(on_battens), on_stringer),
+  })
 }
 
 // `curve` goes through the foil's rows. It's kept from sagging as the outline is, but in exact
@@ -131,7 +159,9 @@ fn thickness_at(rows: [Measurement], curve: Spline, along: Length) -> Int? {
 // Takes a height in a shape that's `on_stringer` inches thick, and returns it in ticks, once the
 // shape has the foil's thickness. With no foil, it isn't scaled.
 fn scale_to(thickness: Int?, height: F64, on_stringer: F64) -> Int {
-  claim if thickness is some(ticks) and is_length(ticks) and identical(height, on_stringer) {
+  claim if thickness is some(ticks)
+      and is_within_100_feet(ticks)
+      and identical(height, on_stringer) {
     result == ticks
   }
 
@@ -139,6 +169,8 @@ fn scale_to(thickness: Int?, height: F64, on_stringer: F64) -> Int {
   share_of(wanted, ratio(height, on_stringer))
 }
 
+// This stands alone for the sake of its claim. With the division inside `scale_to`, the prover
+// doesn't find that the deck on the stringer is scaled by exactly 1.
 fn ratio(a: F64, b: F64) -> F64 {
   claim if identical(a, b) { result == 1.0 or result.is_nan() }
 
@@ -147,7 +179,7 @@ fn ratio(a: F64, b: F64) -> F64 {
 
 fn share_of(ticks: Int, share: F64) -> Int {
   claim not share.is_nan()
-  claim if share == 1.0 and is_length(ticks) { result == ticks }
+  claim if share == 1.0 and is_within_100_feet(ticks) { result == ticks }
 
   // A section that's a hair thick on the stringer can scale its rails to more than an Int holds.
   from_inches((to_inches(ticks) * share).clamp(-beyond_any_blank, beyond_any_blank))
@@ -205,7 +237,8 @@ fn bottom_and_deck(share: F64, sections: [Section], extents: [(F64, F64)]) -> Li
   ]
 }
 
-fn slice_at(
+// Makes a slice of the fitted points, with whatever was measured at just that distance.
+fn with_measured_rows(
   board: Board,
   along: Length,
   half_width: Int,
