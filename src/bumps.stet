@@ -36,6 +36,10 @@ pub spec fn Bump.respects_marks(self, points: [Point]) -> Bool {
     and every at in @span.first + 1..@span.last { @kind.may_name(points[at].source) }
 }
 
+spec fn Bump.is_within(self, stretches: [Span]) -> Bool {
+  any stretch in stretches { stretch.holds(@span) }
+}
+
 // Whether a straightedge across the gap passes more than the tolerance above a measured point.
 spec fn is_deep(points: [Point], gap: Span, tolerance: Length) -> Bool {
   gap.last < points.size and any at in gap.first + 1..gap.last {
@@ -103,8 +107,7 @@ fn find_at_one_tolerance(points: [Point], tolerance: Length) -> List<Bump> {
   (near + find_from_further_rows(points, near, tolerance)).sorted_by(bump => bump.worst)
 }
 
-// Finds the bumps that show against the rows right beside them. Each kind is looked for only
-// between the marks that excuse it.
+// Finds the bumps that show against the rows right beside them.
 pub fn find_from_nearest_rows(points: [Point], tolerance: Length) -> List<Bump> {
   claim every bump in result { bump.respects_marks(points) }
   claim every gap: Span {
@@ -112,7 +115,11 @@ pub fn find_from_nearest_rows(points: [Point], tolerance: Length) -> List<Bump> 
   }
 
   dents = find_dents(points, tolerance)
-  uneven = abrupt_flat_spots(points, tolerance) + close_kinks(points, tolerance)
+
+  // Any mark excuses a flat spot or a kink.
+  stretches = curves.split_at(points.map(point => point.source.mark is not none))
+  uneven =
+    abrupt_flat_spots(points, stretches, tolerance) + close_kinks(points, stretches, tolerance)
   others = uneven.filter(bump => not dents.any(dent => dent.accounts_for(bump)))
   in_measured_half(points, others + dents)
 }
@@ -122,12 +129,17 @@ fn find_from_further_rows(points: [Point], near: [Bump], tolerance: Length) -> L
   claim every bump in result { bump.respects_marks(points) }
 
   filled = with_dents_filled(points, near)
-  kinks =
-    broad_kinks(filled, tolerance).filter(kink => not near.any(other => other.accounts_for(kink)))
+
+  // This also stops at the stringer, or it would take the far rail for the end of a level bottom.
+  stretches =
+    curves.split_at(filled.map(point => point.source.mark is not none or point.at.x <= 0.0))
+  kinks = broad_kinks(filled, stretches, tolerance)
+    .filter(kink => not near.any(other => other.accounts_for(kink)))
 
   // A run that seems to ease into a kink is no fault once that's marked or mended.
   known = near + kinks
-  eased = eased_flat_spots(filled, tolerance).filter(flat => not flat.overlaps_any(known))
+  eased =
+    eased_flat_spots(filled, stretches, tolerance).filter(flat => not flat.overlaps_any(known))
   kinks + eased
 }
 
@@ -155,17 +167,6 @@ fn worst_of_each(candidates: [Bump]) -> List<Bump> {
   }
 
   kept
-}
-
-// Any mark excuses a flat spot or a kink, so they're looked for in these stretches.
-fn between_marks(points: [Point]) -> List<Span> {
-  curves.split_at(points.map(point => point.source.mark is not none))
-}
-
-// Looking further off also stops at the stringer, or it would take the far rail for the end of a
-// level bottom.
-fn between_marks_and_stringer(points: [Point]) -> List<Span> {
-  curves.split_at(points.map(point => point.source.mark is not none or point.at.x <= 0.0))
 }
 
 // Puts the bumps in order. What's wholly in a section's mirrored half is left out, since it's also

@@ -6,12 +6,12 @@ part of bumps
 // times as sharply. The middle of a longboard that's measured in five places can come close to 5.
 const flat_ratio = 6.0
 
-fn abrupt_flat_spots(points: [Point], tolerance: Length) -> List<Bump> {
-  claim every bump in result { bump.respects_marks(points) }
+fn abrupt_flat_spots(points: [Point], stretches: [Span], tolerance: Length) -> List<Bump> {
+  claim every bump in result { bump.is_within(stretches) }
 
   hollows = Hollows(points, tolerance)
   var found = List<Bump>(), bridged = copy points
-  for stretch in between_marks(points) {
+  for stretch in stretches {
     hollows.bridge_ends(points, stretch, edit bridged)
     found.append(abrupt_flat_spots_in(bridged, stretch, tolerance))
   }
@@ -19,12 +19,12 @@ fn abrupt_flat_spots(points: [Point], tolerance: Length) -> List<Bump> {
   found
 }
 
-fn eased_flat_spots(points: [Point], tolerance: Length) -> List<Bump> {
-  claim every bump in result { bump.respects_marks(points) }
+fn eased_flat_spots(points: [Point], stretches: [Span], tolerance: Length) -> List<Bump> {
+  claim every bump in result { bump.is_within(stretches) }
 
   hollows = Hollows(points, tolerance)
   var found = List<Bump>(), bridged = copy points
-  for stretch in between_marks_and_stringer(points) {
+  for stretch in stretches {
     hollows.bridge_ends(points, stretch, edit bridged)
     found.append(eased_flat_spots_in(bridged, stretch, tolerance))
   }
@@ -60,7 +60,7 @@ fn Hollows.bridge_ends(self, points: [Point], stretch: Span, edit bridged: [Poin
 // Trying runs of every length would be far too slow on a dense scan, so each is about an eighth
 // longer than the last. Under a hundred lengths then reach across 100,000 rows. Every short run is
 // still tried, and a long one is tried at nearly its length.
-fn next_length(steps: Int) -> Int { steps + 1 + steps / 8 }
+fn next_length(steps: Size) -> Int { steps + 1 + steps / 8 }
 
 // Tries runs of many lengths at every point, and keeps the worst of those that overlap.
 fn abrupt_flat_spots_in(points: [Point], stretch: Span, tolerance: Length) -> List<Bump> {
@@ -68,13 +68,11 @@ fn abrupt_flat_spots_in(points: [Point], stretch: Span, tolerance: Length) -> Li
 
   var candidates = List<Bump>()
   for first in stretch.first + 1..stretch.last {
-    var last = first + 2
-    while last < stretch.last {
-      if abrupt_flat_spot(points, stretch, Span { first, last }, tolerance) is some(bump) {
-        candidates.push(bump)
-      }
-
-      last = first + next_length(last - first)
+    var steps = 2
+    while steps < stretch.last - first {
+      run = Span { first, last: first + steps }
+      if abrupt_flat_spot(points, stretch, run, tolerance) is some(bump) { candidates.push(bump) }
+      steps = next_length(steps)
     }
   }
 

@@ -10,19 +10,19 @@ const kink_ratio = 3.0
 const corner_reach = 3 * ticks_per_inch
 
 // Judges each row against the very next ones.
-fn close_kinks(points: [Point], tolerance: Length) -> List<Bump> {
-  claim every bump in result { bump.respects_marks(points) }
+fn close_kinks(points: [Point], stretches: [Span], tolerance: Length) -> List<Bump> {
+  claim every bump in result { bump.is_within(stretches) }
 
-  between_marks(points).flat_map(stretch => close_kinks_in(points, stretch, tolerance))
+  stretches.flat_map(stretch => close_kinks_in(points, stretch, tolerance))
 }
 
 // Judges each row just as `close_kinks` would if those closer than `corner_reach` weren't there.
 // That goes by the distance from the tail, so a section has none.
-fn broad_kinks(points: [Point], tolerance: Length) -> List<Bump> {
-  claim every bump in result { bump.respects_marks(points) }
+fn broad_kinks(points: [Point], stretches: [Span], tolerance: Length) -> List<Bump> {
+  claim every bump in result { bump.is_within(stretches) }
 
   if curves.is_loop(points) { return [] }
-  between_marks_and_stringer(points).flat_map(stretch => broad_kinks_in(points, stretch, tolerance))
+  stretches.flat_map(stretch => broad_kinks_in(points, stretch, tolerance))
 }
 
 fn close_kinks_in(points: [Point], stretch: Span, tolerance: Length) -> List<Bump> {
