@@ -26,9 +26,6 @@ pub data Board {
 // Names one of a board's curves.
 pub type Part = outline | bottom | foil | section(from_tail: Length)
 
-// The line of the file at which a curve begins.
-data Heading { line: Int, part: Part }
-
 pub spec fn Board.has_row(self, row: Measurement) -> Bool {
   @outline.has(row)
     or @bottom.has(row)
@@ -96,7 +93,8 @@ pub fn parse(text: Str) -> Board {
 
   claim if succeeds { is_in_order(result.foil) }
 
-  var board = Board {}, has_tolerance = false, headings = List<Heading>()
+  var board = Board {}, has_tolerance = false
+  var heading_lines = Map<Part, Int>(), current: Part? = none
   lines = sheet.lines(text)
   for at, line in lines {
     invariant every done in 0..at { board.accounts_for(lines[done]) }
@@ -106,25 +104,23 @@ pub fn parse(text: Str) -> Board {
       has_tolerance = true
       board.tolerance = line.size(value)
     } else if parse_heading(line) is some(part) {
-      if headings.any(heading => heading.part == part) {
-        fail line.mistake("`{line.text}` is given twice")
-      }
-
-      headings.push(Heading { line: line.number, part })
+      if heading_lines.has(part) { fail line.mistake("`{line.text}` is given twice") }
+      heading_lines[part] = line.number
+      current = part
       if part is :section(from_tail) {
         board.sections.push(Section { line: line.number, from_tail, points: [] })
       }
     } else {
-      heading = headings.last() else fail line.mistake(
+      part = current else fail line.mistake(
         "expected `outline`, `bottom`, `foil`, `section DISTANCE` or `tolerance LENGTH`"
       )
 
-      board.add_row(heading.part, line)
+      board.add_row(part, line)
     }
   }
 
   board.sections.sort_by(section => section.from_tail)
-  board.check_complete(headings)
+  board.check_complete(heading_lines)
   board
 }
 
@@ -183,7 +179,7 @@ fn Board.add_row(edit self, part: Part, line: Line) {
   }
 }
 
-fn Board.check_complete(self, headings: [Heading]) {
+fn Board.check_complete(self, heading_lines: Map<Part, Int>) {
   if @outline.size < 2 {
     fail missing("an `outline`, with a row for the tail and one for the nose")
   }
@@ -198,10 +194,10 @@ fn Board.check_complete(self, headings: [Heading]) {
   for section in @sections { section.check_complete(@nose().x) }
 
   // A board needn't have a foil, but one that's begun has to be whole.
-  if headings.first_where(heading => heading.part == :foil) is some(heading) {
+  if heading_lines.get(:foil) is some(line) {
     if @foil.size < 2 {
       message = "the foil needs a row for the tail and one for the nose"
-      fail Mistake { line: heading.line, message }
+      fail Mistake { line, message }
     }
 
     @check_ends_at_nose("foil", @foil)
