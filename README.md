@@ -29,7 +29,7 @@ Leave out the blank to look only for bumps. Here one digit has been dropped from
     check line 12 (48", 8 9/32"): it leaves 39/64" less foam than the curve through its neighbors
 ```
 
-The line to check is the row without which the curve is fairest. Mend it, and run the check again.
+The line to check is usually the row without which the curve is fairest. Mend it, and run the check again.
 
 The command exits with 0 if all is well, 1 for a fault, and 2 for input that it can't use. It exits with 3 if the report couldn't be written, and 141 if its reader closed the pipe.
 
@@ -65,7 +65,7 @@ There are three kinds of bump:
 
 A section can also be **wider than the outline**, or **thicker or thinner than the foil**, by more than the tolerance. Or the straight edges between its rows can **cross**. No mark excuses these faults.
 
-To find **the fit**, the command samples smooth curves through your rows, every 1/4" and at every measurement. It then slides, lifts and tilts the board in the blank. If nothing fits, it gives the closest position, and each run of the board that lacks foam there.
+To find **the fit**, the command samples smooth curves through your rows, every 1/4" and at every measurement. It then slides, lifts and tilts the board in the blank. If nothing fits, it gives the closest position, and each run of the board that lacks foam there. Too much rocker usually shows at the tail, the middle and the nose at once.
 
 ## Limits
 **Measurements**
@@ -99,7 +99,7 @@ To find **the fit**, the command samples smooth curves through your rows, every 
 
 **The position**
 - The board is tilted by at most 30 degrees, and is never turned end for end, rolled or moved off the blank's stringer.
-- A fit with less than 1/32" to spare can be missed. The search goes in steps of 1/64", so it can also miss one if the board is wedged against faces that slope by over 45 degrees, or stands more than half its length from its own baseline.
+- A fit with less than 1/32" to spare can be missed. The search goes in steps of 1/64", so a roomier one can be missed too if the board is wedged against faces that slope by over 45 degrees, or stands more than half its length from its own baseline.
 - In a long blank, a fit needn't be the roomiest. The closest misfit is the best that a quick search found, and another position may lack a little less.
 - With no tape, a snug position can be too fine to measure, such as `533800829/1500000000"`.
 - With a tape, only 16 marks each way from one position are tried. So a snug board may not fit on a coarse tape, even if it would further along the blank.
@@ -117,7 +117,7 @@ These hold for any run that finishes:
 - **The fit.** The verdict is "fits" exactly when the one position that comes with it leaves the required foam at every sampled point. "Doesn't fit" doesn't prove that no other position would do.
 - **The tape.** The position's three numbers are each on a mark. If any marks that are tried leave the foam, so do those that are chosen. A misfit is blamed on the tape, and on no row, exactly when the position before going to the marks leaves the foam.
 
-It's checked as the command runs that it reads no file but those that it's given.
+The command also reads no file but those that it's given, which is checked as it runs.
 
 ## What is only tested
 The proofs rest on these steps, which are only tested:
